@@ -1,0 +1,59 @@
+// Runs each declared promise's check on each sample.
+
+import ./faults { Encoded, Evidence }
+import ./promises { Breach, Promise }
+import ./report { Report }
+
+// `encode` and `decode` return none for what they refuse.
+pub fn run<T: Owned>(
+  samples: [T],
+  encode: fn(T) -> List<u8>?,
+  decode: fn([u8]) -> T?,
+  promises: [Promise<T>],
+  same: fn(T, T) -> Bool,
+) -> Report<T> {
+  var encoded = List<Encoded<T>?>()
+  for value in samples { encoded.push(encode_sample(value, encode, decode)) }
+
+  declared = without_repeats(promises)
+  var broken = List<Breach<T>>()
+  for promise in declared {
+    for index in 0..encoded.size {
+      if find_evidence(promise, index, encoded, same) is some(Evidence { fault, input }) {
+        broken.push(Breach { promise, sample: index, fault, input })
+      }
+    }
+  }
+
+  Report { promises: declared, broken }
+}
+
+fn encode_sample<T: Owned>(
+  value: T,
+  encode: fn(T) -> List<u8>?,
+  decode: fn([u8]) -> T?,
+) -> Encoded<T>? {
+  bytes = try encode(value)
+  decoded = decode(bytes)
+  Encoded { value, bytes, decoded }
+}
+
+fn find_evidence<T: Owned>(
+  promise: Promise<T>,
+  index: Size,
+  samples: [Encoded<T>?],
+  same: fn(T, T) -> Bool,
+) -> Evidence? {
+  // Skipping a refused sample would let an encoder that refuses everything keep every promise.
+  sample = samples[index] else return Evidence { fault: :not_encoded, input: [] }
+
+  match promise {
+    :round_trips => faults.against_round_trip(sample, same)
+  }
+}
+
+fn without_repeats<Item: Equal + Copy + Owned>(items: [Item]) -> List<Item> {
+  var distinct = List<Item>()
+  for item in items { distinct.push_unique(item) }
+  distinct
+}
