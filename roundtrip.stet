@@ -7,6 +7,8 @@ import ./src/promises as vocabulary
 import ./src/report
 import ./src/suite
 
+pub type Trial = vocabulary.Trial
+
 pub type Promise<T> = vocabulary.Promise<T>
 pub type Fault = vocabulary.Fault
 pub type Breach<T> = vocabulary.Breach<T>

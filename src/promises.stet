@@ -4,12 +4,24 @@
 pub type Promise<T> =
   // Decoding a sample's bytes gives the sample back.
   | round_trips
+  // No proper prefix of a message is a message, and what follows one doesn't change it.
+  | marks_its_end
+
+// What was done to a sample's bytes before the decoder got them.
+pub type Trial =
+  | intact
+  // Only this many bytes were kept.
+  | cut(Size)
+  // The bytes of the sample at this position were added after them.
+  | joined(Size)
 
 pub type Fault =
   // The encoder refused the sample, so no promise could be checked for it.
   | not_encoded
-  | rejected
-  | wrong_value
+  | rejected(Trial)
+  // The decoder should have rejected the bytes.
+  | accepted(Trial)
+  | wrong_value(Trial)
 
 // The first evidence that was found of one sample breaking one promise.
 pub data Breach<T> {

@@ -19,7 +19,7 @@ pub fn run<T: Owned>(
   var broken = List<Breach<T>>()
   for promise in declared {
     for index in 0..encoded.size {
-      if find_evidence(promise, index, encoded, same) is some(Evidence { fault, input }) {
+      if find_evidence(promise, index, encoded, decode, same) is some(Evidence { fault, input }) {
         broken.push(Breach { promise, sample: index, fault, input })
       }
     }
@@ -42,6 +42,7 @@ fn find_evidence<T: Owned>(
   promise: Promise<T>,
   index: Size,
   samples: [Encoded<T>?],
+  decode: fn([u8]) -> T?,
   same: fn(T, T) -> Bool,
 ) -> Evidence? {
   // Skipping a refused sample would let an encoder that refuses everything keep every promise.
@@ -49,6 +50,7 @@ fn find_evidence<T: Owned>(
 
   match promise {
     :round_trips => faults.against_round_trip(sample, same)
+    :marks_its_end => faults.against_marked_end(sample, samples, decode, same)
   }
 }
 

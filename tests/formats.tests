@@ -20,3 +20,19 @@ pub fn encode_little(number: u16) -> List<u8> { copy number.le_bytes()[..] }
 pub fn decode_little(bytes: [u8]) -> u16? {
   if bytes.size == 2 { bytes.le16(0) } else { none }
 }
+
+pub type Short = List<u8> where it.size <= 12
+
+// The bytes as they are, with nothing to say where they end.
+pub fn encode_raw(payload: List<u8>) -> List<u8> { payload }
+pub fn decode_raw(bytes: [u8]) -> List<u8> { bytes }
+
+// A byte for the length, and then the payload.
+pub fn encode_counted(payload: List<u8>) -> List<u8> { concat([[u8(payload.size)], payload]) }
+
+pub fn decode_counted(bytes: [u8]) -> List<u8>? {
+  size = try bytes.first()
+  if bytes.size == 1 + Int(size) { bytes[1..] } else { none }
+}
+
+pub fn payloads(texts: [Str]) -> List<List<u8>> { texts.map(text => copy text.bytes) }

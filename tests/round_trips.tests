@@ -7,8 +7,9 @@ test "a matching pair round-trips" (samples: List<u16>) {
 
 test "a value that comes back different is reported with its bytes" {
   report = check([0x0101, 0x0102], encode_big, decode_little, [:round_trips])
-  expect report.broken
-    == [Breach<u16> { promise: :round_trips, sample: 1, fault: :wrong_value, input: [1, 2] }]
+  expect report.broken == [
+    Breach<u16> { promise: :round_trips, sample: 1, fault: :wrong_value(:intact), input: [1, 2] },
+  ]
 }
 
 test "a round trip that wasn't promised can't be broken" {
@@ -27,8 +28,9 @@ fn decode_only_odd(bytes: [u8]) -> u16 {
 }
 
 test "a decoder rejects by failing or by returning none" {
-  expect faults(check([1, 2], encode_big, decode_only_odd, [:round_trips])) == [(1, :rejected)]
-  expect faults(check([u16(1)], encode_big, _ => none, [:round_trips])) == [(0, :rejected)]
+  expect faults(check([1, 2], encode_big, decode_only_odd, [:round_trips]))
+    == [(1, :rejected(:intact))]
+  expect faults(check([u16(1)], encode_big, _ => none, [:round_trips])) == [(0, :rejected(:intact))]
 }
 
 fn encode_only_small(number: u16) -> List<u8> {
@@ -46,7 +48,8 @@ fn decode_float(bytes: [u8]) -> F64? { F64.from_bits(try bytes.be64(0)) }
 
 test "the caller can say which values are the same" {
   samples = [1.5, 0.0 / 0.0]
-  expect faults(check(samples, encode_float, decode_float, [:round_trips])) == [(1, :wrong_value)]
+  expect faults(check(samples, encode_float, decode_float, [:round_trips]))
+    == [(1, :wrong_value(:intact))]
 
   by_bits =
     check(samples, encode_float, decode_float, [:round_trips], (a, b) => a.bits() == b.bits())
