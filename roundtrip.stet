@@ -3,6 +3,7 @@
 
 pub module
 
+import ./src/faults { Message }
 import ./src/promises as vocabulary
 import ./src/report
 import ./src/suite
@@ -26,7 +27,30 @@ pub fn check<T: Owned, E>(
   suite.run(
     samples,
     value => encode(value) catch _ { none },
-    bytes => decode(bytes) catch _ { none },
+    bytes => Message { value: try (decode(bytes) catch _ { none }), size: bytes.size },
+    :whole,
+    promises,
+    same,
+  )
+}
+
+// Like `check`, for a decoder that reads one message from the front of its input, and returns the
+// value and the number of bytes that it took.
+pub fn check_stream<T: Owned, E>(
+  samples: [T],
+  encode: fn(T) -> List<u8> fails E,
+  decode: fn([u8]) -> (T, Int)? fails E,
+  promises: [Promise<T>],
+  same: fn(T, T) -> Bool = equal,
+) -> Report<T> {
+  suite.run(
+    samples,
+    value => encode(value) catch _ { none },
+    bytes => {
+      (value, size) = try (decode(bytes) catch _ { none })
+      Message { value, size }
+    },
+    :stream,
     promises,
     same,
   )

@@ -22,6 +22,8 @@ pub type Fault =
   // The decoder should have rejected the bytes.
   | accepted(Trial)
   | wrong_value(Trial)
+  // A stream's decoder said that the message took this many bytes.
+  | wrong_size(Trial, Int)
 
 // The first evidence that was found of one sample breaking one promise.
 pub data Breach<T> {

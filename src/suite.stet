@@ -1,6 +1,6 @@
 // Runs each declared promise's check on each sample.
 
-import ./faults { Encoded, Evidence }
+import ./faults { Encoded, Evidence, Framing, Message }
 import ./promises { Breach, Promise }
 import ./report { Report }
 
@@ -8,7 +8,8 @@ import ./report { Report }
 pub fn run<T: Owned>(
   samples: [T],
   encode: fn(T) -> List<u8>?,
-  decode: fn([u8]) -> T?,
+  decode: fn([u8]) -> Message<T>?,
+  framing: Framing,
   promises: [Promise<T>],
   same: fn(T, T) -> Bool,
 ) -> Report<T> {
@@ -19,7 +20,8 @@ pub fn run<T: Owned>(
   var broken = List<Breach<T>>()
   for promise in declared {
     for index in 0..encoded.size {
-      if find_evidence(promise, index, encoded, decode, same) is some(Evidence { fault, input }) {
+      if find_evidence(promise, index, encoded, framing, decode, same)
+          is some(Evidence { fault, input }) {
         broken.push(Breach { promise, sample: index, fault, input })
       }
     }
@@ -31,7 +33,7 @@ pub fn run<T: Owned>(
 fn encode_sample<T: Owned>(
   value: T,
   encode: fn(T) -> List<u8>?,
-  decode: fn([u8]) -> T?,
+  decode: fn([u8]) -> Message<T>?,
 ) -> Encoded<T>? {
   bytes = try encode(value)
   decoded = decode(bytes)
@@ -42,7 +44,8 @@ fn find_evidence<T: Owned>(
   promise: Promise<T>,
   index: Size,
   samples: [Encoded<T>?],
-  decode: fn([u8]) -> T?,
+  framing: Framing,
+  decode: fn([u8]) -> Message<T>?,
   same: fn(T, T) -> Bool,
 ) -> Evidence? {
   // Skipping a refused sample would let an encoder that refuses everything keep every promise.
@@ -50,7 +53,7 @@ fn find_evidence<T: Owned>(
 
   match promise {
     :round_trips => faults.against_round_trip(sample, same)
-    :marks_its_end => faults.against_marked_end(sample, samples, decode, same)
+    :marks_its_end => faults.against_marked_end(sample, samples, framing, decode, same)
   }
 }
 

@@ -1,5 +1,6 @@
 // Small formats for the tests to check. Some are wrong on purpose.
 
+import leb128
 import roundtrip { Fault, Report }
 
 pub data Refused {}
@@ -36,3 +37,15 @@ pub fn decode_counted(bytes: [u8]) -> List<u8>? {
 }
 
 pub fn payloads(texts: [Str]) -> List<List<u8>> { texts.map(text => copy text.bytes) }
+
+pub fn encode_varint(number: u64) -> List<u8> {
+  var bytes = List<u8>()
+  leb128.put(edit bytes, number)
+  bytes
+}
+
+pub fn read_varint(bytes: [u8]) -> (u64, Int)? {
+  var at = 0
+  number = try leb128.read(bytes, edit at)
+  (number, at)
+}
