@@ -3,6 +3,8 @@
 
 pub module
 
+import ./src/byte_map
+import ./src/damage as alterations
 import ./src/faults { Message }
 import ./src/promises as vocabulary
 import ./src/report
@@ -14,6 +16,29 @@ pub type Promise<T> = vocabulary.Promise<T>
 pub type Fault = vocabulary.Fault
 pub type Breach<T> = vocabulary.Breach<T>
 pub type Report<T> = report.Report<T>
+pub type Damage = alterations.Damage
+pub type Mask = alterations.Mask
+pub type ByteMap = byte_map.ByteMap
+pub type Row = byte_map.Row
+pub type Verdict = byte_map.Verdict
+
+// The default for `damage`.
+pub const usual_damage: List<Damage> = [
+  :flip(0x01),
+  :flip(0x02),
+  :flip(0x04),
+  :flip(0x08),
+  :flip(0x10),
+  :flip(0x20),
+  :flip(0x40),
+  :flip(0x80),
+  :flip(0xff),
+  :increment,
+  :decrement,
+  :drop,
+  :repeat,
+  :insert(0),
+]
 
 // Checks a format whose decoder is given exactly one message. The decoder rejects its input by
 // failing or by returning none. Pass `same` if `==` isn't the way to compare the values.
@@ -23,6 +48,7 @@ pub fn check<T: Owned, E>(
   decode: fn([u8]) -> T? fails E,
   promises: [Promise<T>],
   same: fn(T, T) -> Bool = equal,
+  damage: [Damage] = usual_damage,
 ) -> Report<T> {
   suite.run(
     samples,
@@ -31,6 +57,7 @@ pub fn check<T: Owned, E>(
     :whole,
     promises,
     same,
+    damage,
   )
 }
 
@@ -42,6 +69,7 @@ pub fn check_stream<T: Owned, E>(
   decode: fn([u8]) -> (T, Int)? fails E,
   promises: [Promise<T>],
   same: fn(T, T) -> Bool = equal,
+  damage: [Damage] = usual_damage,
 ) -> Report<T> {
   suite.run(
     samples,
@@ -53,6 +81,7 @@ pub fn check_stream<T: Owned, E>(
     :stream,
     promises,
     same,
+    damage,
   )
 }
 

@@ -1,5 +1,7 @@
 // Runs each declared promise's check on each sample.
 
+import ./byte_map { ByteMap }
+import ./damage { Damage }
 import ./faults { Encoded, Evidence, Framing, Message }
 import ./promises { Breach, Promise }
 import ./report { Report }
@@ -12,9 +14,15 @@ pub fn run<T: Owned>(
   framing: Framing,
   promises: [Promise<T>],
   same: fn(T, T) -> Bool,
+  kinds: [Damage],
 ) -> Report<T> {
   var encoded = List<Encoded<T>?>()
   for value in samples { encoded.push(encode_sample(value, encode, decode)) }
+
+  var maps = List<ByteMap?>()
+  for sample in encoded {
+    maps.push(sample.map(found => map_damage(found, kinds, decode, same)))
+  }
 
   declared = without_repeats(promises)
   var broken = List<Breach<T>>()
@@ -27,7 +35,7 @@ pub fn run<T: Owned>(
     }
   }
 
-  Report { promises: declared, broken }
+  Report { promises: declared, broken, maps }
 }
 
 fn encode_sample<T: Owned>(
@@ -38,6 +46,18 @@ fn encode_sample<T: Owned>(
   bytes = try encode(value)
   decoded = decode(bytes)
   Encoded { value, bytes, decoded }
+}
+
+fn map_damage<T: Owned>(
+  sample: Encoded<T>,
+  kinds: [Damage],
+  decode: fn([u8]) -> Message<T>?,
+  same: fn(T, T) -> Bool,
+) -> ByteMap {
+  byte_map.survey(sample.bytes, kinds, damaged => {
+    message = decode(damaged) else return :rejected
+    if sample.means(message.value, same) { :ignored } else { :changed }
+  })
 }
 
 fn find_evidence<T: Owned>(

@@ -49,3 +49,10 @@ pub fn read_varint(bytes: [u8]) -> (u64, Int)? {
   number = try leb128.read(bytes, edit at)
   (number, at)
 }
+
+// A byte that's reserved, the value, and a byte that has to be 0x7e.
+pub fn encode_padded(value: u8) -> List<u8> { [0, value, 0x7e] }
+
+pub fn decode_padded(bytes: [u8]) -> u8? {
+  if bytes is [_, value, 0x7e] { value } else { none }
+}

@@ -1,0 +1,34 @@
+// The ways in which one position in an encoding is altered.
+
+pub type Mask = u8 where it != 0
+
+// Every kind alters any byte that it's applied to. That's why none sets a byte to a fixed value,
+// which would be reported as ignored wherever the byte had that value already.
+pub type Damage =
+  // Flips the bits that are set in the mask.
+  | flip(Mask)
+  // These two wrap around.
+  | increment
+  | decrement
+  | drop
+  | repeat
+  // Puts a byte in front of this one.
+  | insert(u8)
+
+// Returns a copy of the bytes with this damage at one position.
+pub fn Damage.apply(self, bytes: [u8], position: Size) -> List<u8> {
+  require position < bytes.size
+
+  var damaged = copy bytes
+  byte = bytes[position]
+  match self {
+    :flip(mask) => damaged[position] = byte ^ mask
+    :increment => damaged[position] = byte +% 1
+    :decrement => damaged[position] = byte -% 1
+    :drop => _ = damaged.remove(position)
+    :repeat => damaged.insert(position, byte)
+    :insert(extra) => damaged.insert(position, extra)
+  }
+
+  damaged
+}

@@ -1,0 +1,63 @@
+import roundtrip { ByteMap, Damage, Report, check, check_stream, usual_damage }
+import ./formats {
+  decode_big, decode_padded, decode_raw, encode_big, encode_padded, encode_raw, encode_varint,
+  payloads, read_varint, Refused,
+}
+
+fn first_map<T>(report: Report<T>) -> ByteMap { report.maps[0] else panic("it was encoded") }
+
+test "the map tells padding from data and from bytes that are checked" {
+  map = first_map(check([5], encode_padded, decode_padded, []))
+  expect map.bytes == [0, 5, 0x7e]
+  expect map.verdict(0, :flip(0x10)) == :ignored
+  expect map.verdict(1, :flip(0x10)) == :changed
+  expect map.verdict(2, :flip(0x10)) == :rejected
+  expect map.positions(:ignored) == [0] and map.positions(:changed) == [1]
+  expect map.positions(:rejected) == [0, 1, 2]
+  expect map.count(:ignored) == 11 and map.count(:changed) == 11 and map.count(:rejected) == 20
+}
+
+test "what the map shows breaks no promise by itself" {
+  expect check([5], encode_padded, decode_padded, [:round_trips, :marks_its_end]).broken == []
+}
+
+test "there's no verdict for what wasn't tried" {
+  map = first_map(check([5], encode_padded, decode_padded, [], damage: [:drop]))
+  expect map.verdict(-1, :drop) is none and map.verdict(3, :drop) is none
+  expect map.verdict(0, :repeat) is none
+}
+
+test "each position has one verdict for each kind" (payload: List<u8>, kinds: List<Damage>) {
+  map = first_map(check([payload], encode_raw, decode_raw, [], damage: kinds + kinds))
+  expect map.rows.map(row => row.damage) == Set.of(kinds).keys()
+
+  // Raw bytes hide nothing, so any other verdict would be damage that did nothing.
+  expect map.rows.all(row => row.verdicts == List.filled(payload.size, roundtrip.Verdict.changed))
+}
+
+test "an empty encoding has an empty map" {
+  map = first_map(check(payloads([""]), encode_raw, decode_raw, []))
+  expect map.rows.size == usual_damage.size and map.rows.all(row => row.verdicts.is_empty())
+}
+
+test "a refused sample has no map, and the others keep their positions" {
+  report = check(
+    [1, 2],
+    number => if number == 1 { fail Refused {} } else { encode_big(number) },
+    decode_big,
+    [],
+  )
+
+  expect report.maps[0] is none and report.maps[1]?.bytes == [0, 2]
+}
+
+test "a lossy format's damage is judged against what its intact bytes decode to" {
+  map = first_map(check([0x0107], encode_big, bytes => u16(try bytes.first()) << 8, []))
+  expect map.verdict(0, :increment) == :changed and map.verdict(1, :increment) == :ignored
+}
+
+test "a stream's decoder ignores what's pushed past the end of the message" {
+  map = first_map(check_stream([300], encode_varint, read_varint, []))
+  expect map.verdict(1, :repeat) == :ignored
+  expect map.verdict(1, :drop) == :rejected and map.verdict(0, :drop) == :changed
+}
