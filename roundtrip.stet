@@ -5,9 +5,9 @@ pub module
 
 import ./src/byte_map
 import ./src/damage as alterations
-import ./src/faults { Message }
 import ./src/promises as vocabulary
 import ./src/report
+import ./src/samples { Message }
 import ./src/suite
 
 pub type Trial = vocabulary.Trial

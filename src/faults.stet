@@ -1,26 +1,8 @@
 // Looks for evidence that one sample breaks one promise.
 
+import ./byte_map { ByteMap }
 import ./promises { Fault, Trial }
-
-// A value that a decoder returned, and how many bytes it says that it took.
-pub data Message<T> { value: T, size: Int }
-
-// Whether a decoder is given exactly one message, or reads one from the front of a stream.
-pub type Framing = whole | stream
-
-// A sample that the encoder accepted.
-pub data Encoded<T> {
-  value: read T,
-  bytes: List<u8>,
-  // What the decoder made of those bytes, or none if it rejected them.
-  decoded: Message<T>?,
-}
-
-// Whether a value is the one that the intact bytes stand for. That's what they decode to, and not
-// the sample, so that a lossy format is only blamed for its loss if it promises round trips.
-pub fn Encoded.means<T: Owned>(self, value: T, same: fn(T, T) -> Bool) -> Bool {
-  if @decoded is some(intact) { same(value, intact.value) } else { same(value, @value) }
-}
+import ./samples { Encoded, Framing, Message }
 
 pub data Evidence { fault: Fault, input: List<u8> }
 
@@ -79,6 +61,16 @@ fn fault_in_join<T: Owned>(
   if not first.means(message.value, same) { return :wrong_value(trial) }
   if framing == :stream and message.size != first.bytes.size {
     return :wrong_size(trial, message.size)
+  }
+
+  none
+}
+
+pub fn against_detecting_damage(map: ByteMap) -> Evidence? {
+  for position in 0..map.bytes.size {
+    row = map.rows.first_where(each_row => each_row.verdicts[position] == :changed) else continue
+    input = row.damage.apply(map.bytes, position)
+    return Evidence { fault: :wrong_value(:damaged(position, row.damage)), input }
   }
 
   none

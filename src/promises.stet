@@ -1,11 +1,15 @@
 // What a format can promise, and the ways in which it can break a promise.
 
+import ./damage { Damage }
+
 // T is the type of the values that the format encodes.
 pub type Promise<T> =
   // Decoding a sample's bytes gives the sample back.
   | round_trips
   // No proper prefix of a message is a message, and what follows one doesn't change it.
   | marks_its_end
+  // Damage never changes the value silently. It's either rejected or ignored.
+  | detects_damage
 
 // What was done to a sample's bytes before the decoder got them.
 pub type Trial =
@@ -14,6 +18,8 @@ pub type Trial =
   | cut(Size)
   // The bytes of the sample at this position were added after them.
   | joined(Size)
+  // The byte at this position was altered.
+  | damaged(Size, Damage)
 
 pub type Fault =
   // The encoder refused the sample, so no promise could be checked for it.

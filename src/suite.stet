@@ -1,14 +1,14 @@
 // Runs each declared promise's check on each sample.
 
-import ./byte_map { ByteMap }
 import ./damage { Damage }
-import ./faults { Encoded, Evidence, Framing, Message }
+import ./faults { Evidence }
 import ./promises { Breach, Promise }
 import ./report { Report }
+import ./samples { Encoded, Framing, Message }
 
 // `encode` and `decode` return none for what they refuse.
 pub fn run<T: Owned>(
-  samples: [T],
+  values: [T],
   encode: fn(T) -> List<u8>?,
   decode: fn([u8]) -> Message<T>?,
   framing: Framing,
@@ -17,63 +17,37 @@ pub fn run<T: Owned>(
   kinds: [Damage],
 ) -> Report<T> {
   var encoded = List<Encoded<T>?>()
-  for value in samples { encoded.push(encode_sample(value, encode, decode)) }
-
-  var maps = List<ByteMap?>()
-  for sample in encoded {
-    maps.push(sample.map(found => map_damage(found, kinds, decode, same)))
+  for value in values {
+    encoded.push(samples.examine(value, encode, decode, same, kinds))
   }
 
   declared = without_repeats(promises)
   var broken = List<Breach<T>>()
   for promise in declared {
     for index in 0..encoded.size {
-      if find_evidence(promise, index, encoded, framing, decode, same)
-          is some(Evidence { fault, input }) {
-        broken.push(Breach { promise, sample: index, fault, input })
-      }
+      evidence = find_evidence(promise, index, encoded, framing, decode, same) else continue
+      broken.push(Breach { promise, sample: index, fault: evidence.fault, input: evidence.input })
     }
   }
 
-  Report { promises: declared, broken, maps }
-}
-
-fn encode_sample<T: Owned>(
-  value: T,
-  encode: fn(T) -> List<u8>?,
-  decode: fn([u8]) -> Message<T>?,
-) -> Encoded<T>? {
-  bytes = try encode(value)
-  decoded = decode(bytes)
-  Encoded { value, bytes, decoded }
-}
-
-fn map_damage<T: Owned>(
-  sample: Encoded<T>,
-  kinds: [Damage],
-  decode: fn([u8]) -> Message<T>?,
-  same: fn(T, T) -> Bool,
-) -> ByteMap {
-  byte_map.survey(sample.bytes, kinds, damaged => {
-    message = decode(damaged) else return :rejected
-    if sample.means(message.value, same) { :ignored } else { :changed }
-  })
+  Report { promises: declared, broken, maps: encoded.map(sample => sample?.map) }
 }
 
 fn find_evidence<T: Owned>(
   promise: Promise<T>,
   index: Size,
-  samples: [Encoded<T>?],
+  encoded: [Encoded<T>?],
   framing: Framing,
   decode: fn([u8]) -> Message<T>?,
   same: fn(T, T) -> Bool,
 ) -> Evidence? {
   // Skipping a refused sample would let an encoder that refuses everything keep every promise.
-  sample = samples[index] else return Evidence { fault: :not_encoded, input: [] }
+  sample = encoded[index] else return Evidence { fault: :not_encoded, input: [] }
 
   match promise {
     :round_trips => faults.against_round_trip(sample, same)
-    :marks_its_end => faults.against_marked_end(sample, samples, framing, decode, same)
+    :marks_its_end => faults.against_marked_end(sample, encoded, framing, decode, same)
+    :detects_damage => faults.against_detecting_damage(sample.map)
   }
 }
 

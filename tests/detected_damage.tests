@@ -1,0 +1,26 @@
+import roundtrip { check }
+import ./formats { decode_big, decode_padded, encode_big, encode_padded, faults }
+
+fn encode_with_parity(number: u16) -> List<u8> {
+  bytes = encode_big(number)
+  bytes + [bytes[0] ^ bytes[1]]
+}
+
+fn decode_with_parity(bytes: [u8]) -> u16? {
+  if bytes is [high, low, parity] and (high ^ low) == parity { bytes.be16(0) } else { none }
+}
+
+test "a parity byte detects damage to any one byte" (samples: List<u16>) {
+  expect check(samples, encode_with_parity, decode_with_parity, [:detects_damage]).broken == []
+}
+
+test "the first silent change is the evidence, and ignored damage isn't any" {
+  report = check([4], encode_padded, decode_padded, [:detects_damage])
+  expect faults(report) == [(0, :wrong_value(:damaged(1, :flip(0x01))))]
+  expect report.broken[0].input == [0, 5, 0x7e]
+}
+
+test "only the damage that was asked for counts" {
+  report = check([4], encode_big, decode_big, [:detects_damage], damage: [:drop, :repeat])
+  expect report.broken == []
+}
