@@ -66,6 +66,64 @@ fn fault_in_join<T: Owned>(
   none
 }
 
+pub fn against_canonical_form<T: Owned>(
+  sample: Encoded<T>,
+  others: [Encoded<T>?],
+  encode: fn(T) -> List<u8>?,
+  decode: fn([u8]) -> Message<T>?,
+  same: fn(T, T) -> Bool,
+) -> Evidence? {
+  for index in 0..others.size {
+    other = others[index] else continue
+    if other.bytes != sample.bytes and same(sample.value, other.value) {
+      return Evidence { fault: :encoded_differently(index), input: sample.bytes }
+    }
+  }
+
+  first_not_canonical(sample, others, input => {
+    message = decode(input) else return true
+    taken = input.slice(0, message.size) else return false
+    encoding = encode(message.value) else return false
+
+    // Encoding it again isn't enough, since equal values can differ in a way that the encoder sees,
+    // as 0.0 and -0.0 do.
+    taken == encoding and (taken == sample.bytes or not sample.means(message.value, same))
+  })
+}
+
+// Any bytes that the decoder accepts could be a second encoding, so this makes every trial.
+fn first_not_canonical<T: Owned>(
+  sample: Encoded<T>,
+  others: [Encoded<T>?],
+  passes: fn([u8]) -> Bool,
+) -> Evidence? {
+  if not passes(sample.bytes) { return not_canonical(:intact, sample.bytes) }
+
+  for size in 0..sample.bytes.size {
+    if not passes(sample.bytes[..size]) { return not_canonical(:cut(size), sample.bytes[..size]) }
+  }
+
+  for position in 0..sample.bytes.size {
+    for row in sample.map.rows {
+      if row.verdicts[position] == :rejected { continue }
+      input = row.damage.apply(sample.bytes, position)
+      if not passes(input) { return not_canonical(:damaged(position, row.damage), input) }
+    }
+  }
+
+  for index in 0..others.size {
+    next = others[index] else continue
+    input = sample.bytes + next.bytes
+    if not passes(input) { return not_canonical(:joined(index), input) }
+  }
+
+  none
+}
+
+fn not_canonical(trial: Trial, input: [u8]) -> Evidence {
+  Evidence { fault: :not_canonical(trial), input }
+}
+
 pub fn against_detecting_damage(map: ByteMap) -> Evidence? {
   for position in 0..map.bytes.size {
     row = map.rows.first_where(each_row => each_row.verdicts[position] == :changed) else continue

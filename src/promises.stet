@@ -8,6 +8,8 @@ pub type Promise<T> =
   | round_trips
   // No proper prefix of a message is a message, and what follows one doesn't change it.
   | marks_its_end
+  // A value has one encoding: the encoder writes no other, and the decoder accepts no other.
+  | canonical
   // Damage never changes the value silently. It's either rejected or ignored.
   | detects_damage
 
@@ -30,6 +32,10 @@ pub type Fault =
   | wrong_value(Trial)
   // A stream's decoder said that the message took this many bytes.
   | wrong_size(Trial, Int)
+  // The decoder accepted bytes that aren't the one encoding of the value that it returned.
+  | not_canonical(Trial)
+  // The sample at this position is the same value, and has other bytes.
+  | encoded_differently(Size)
 
 // The first evidence that was found of one sample breaking one promise.
 pub data Breach<T> {

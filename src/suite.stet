@@ -25,7 +25,7 @@ pub fn run<T: Owned>(
   var broken = List<Breach<T>>()
   for promise in declared {
     for index in 0..encoded.size {
-      evidence = find_evidence(promise, index, encoded, framing, decode, same) else continue
+      evidence = find_evidence(promise, index, encoded, framing, encode, decode, same) else continue
       broken.push(Breach { promise, sample: index, fault: evidence.fault, input: evidence.input })
     }
   }
@@ -38,6 +38,7 @@ fn find_evidence<T: Owned>(
   index: Size,
   encoded: [Encoded<T>?],
   framing: Framing,
+  encode: fn(T) -> List<u8>?,
   decode: fn([u8]) -> Message<T>?,
   same: fn(T, T) -> Bool,
 ) -> Evidence? {
@@ -47,6 +48,7 @@ fn find_evidence<T: Owned>(
   match promise {
     :round_trips => faults.against_round_trip(sample, same)
     :marks_its_end => faults.against_marked_end(sample, encoded, framing, decode, same)
+    :canonical => faults.against_canonical_form(sample, encoded, encode, decode, same)
     :detects_damage => faults.against_detecting_damage(sample.map)
   }
 }

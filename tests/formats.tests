@@ -56,3 +56,9 @@ pub fn encode_padded(value: u8) -> List<u8> { [0, value, 0x7e] }
 pub fn decode_padded(bytes: [u8]) -> u8? {
   if bytes is [_, value, 0x7e] { value } else { none }
 }
+
+pub fn encode_float(number: F64) -> List<u8> { copy number.bits().be_bytes()[..] }
+
+pub fn decode_float(bytes: [u8]) -> F64? {
+  if bytes.size == 8 { F64.from_bits(try bytes.be64(0)) } else { none }
+}

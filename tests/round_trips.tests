@@ -1,5 +1,7 @@
 import roundtrip { Breach, check }
-import ./formats { Refused, decode_big, decode_little, encode_big, faults }
+import ./formats {
+  Refused, decode_big, decode_float, decode_little, encode_big, encode_float, faults,
+}
 
 test "a matching pair round-trips" (samples: List<u16>) {
   expect check(samples, encode_big, decode_big, [:round_trips]).broken == []
@@ -42,9 +44,6 @@ test "a sample that the encoder refuses isn't skipped" {
   report = check([1, 10, 2], encode_only_small, decode_big, [:round_trips])
   expect faults(report) == [(1, :not_encoded)]
 }
-
-fn encode_float(number: F64) -> List<u8> { copy number.bits().be_bytes()[..] }
-fn decode_float(bytes: [u8]) -> F64? { F64.from_bits(try bytes.be64(0)) }
 
 test "the caller can say which values are the same" {
   samples = [1.5, 0.0 / 0.0]

@@ -1,0 +1,67 @@
+import roundtrip { check, check_stream }
+import ./formats {
+  Refused, decode_big, decode_float, decode_little, decode_padded, encode_big, encode_float,
+  encode_padded, encode_varint, faults, read_varint,
+}
+
+test "a fixed-width number is canonical" (samples: List<u16>) {
+  expect check(samples, encode_big, decode_big, [:canonical]).broken == []
+}
+
+test "a reserved byte that isn't checked gives a second encoding" {
+  report = check([5], encode_padded, decode_padded, [:canonical])
+  expect faults(report) == [(0, :not_canonical(:damaged(0, :flip(0x01))))]
+}
+
+test "a second encoding of some other value counts too" {
+  report = check_stream([300], encode_varint, read_varint, [:canonical], damage: [:flip(0x02)])
+  expect faults(report) == [(0, :not_canonical(:damaged(1, :flip(0x02))))]
+  expect report.broken[0].input == [0xac, 0x00]  // This is 44, which needs only one byte.
+}
+
+test "bytes after the message are a second encoding, unless they're the rest of a stream" {
+  whole = check([1], encode_big, bytes => bytes.be16(0), [:canonical], damage: [])
+  expect faults(whole) == [(0, :not_canonical(:joined(0)))]
+  expect check_stream([1], encode_big, bytes => (try bytes.be16(0), 2), [:canonical]).broken == []
+}
+
+test "so is a prefix that's filled out with zeros" {
+  report = check([0x0100], encode_big, bytes => concat([bytes, [0, 0]]).be16(0), [:canonical])
+  expect faults(report) == [(0, :not_canonical(:cut(0)))]
+}
+
+test "the intact bytes have to be written the same way again" {
+  report = check([0x0102], encode_big, decode_little, [:canonical])
+  expect faults(report) == [(0, :not_canonical(:intact))]
+}
+
+test "the decoder mustn't accept a value that the encoder refuses" {
+  report = check(
+    [1],
+    number => if number > 0xff { fail Refused {} } else { encode_big(number) },
+    decode_big,
+    [:canonical],
+  )
+
+  expect faults(report) == [(0, :not_canonical(:damaged(0, :flip(0x01))))]
+}
+
+test "a size that's outside the input is a fault and not a panic" {
+  size = each(Int.min_value(), -1, 3, Int.max_value())
+  report = check_stream([1], encode_big, bytes => (try bytes.be16(0), size), [:canonical])
+  expect faults(report) == [(0, :not_canonical(:intact))]
+}
+
+test "equal sets that were filled in different orders need the same bytes" {
+  samples: List<Set<u8>> = [Set.of([1, 2]), Set.of([2, 1])]
+  report = check(samples, set => set.keys(), bytes => Set.of(bytes), [:canonical])
+  expect faults(report) == [(0, :encoded_differently(1)), (1, :encoded_differently(0))]
+}
+
+test "the two zeros are one value with two encodings, unless the caller tells them apart" {
+  report = check([0.0], encode_float, decode_float, [:canonical])
+  expect faults(report) == [(0, :not_canonical(:damaged(0, :flip(0x80))))]
+
+  by_bits = check([0.0], encode_float, decode_float, [:canonical], (a, b) => a.bits() == b.bits())
+  expect by_bits.broken == []
+}
