@@ -85,5 +85,9 @@ pub fn check_stream<T: Owned, E>(
   )
 }
 
+// The usual orders, as in `:sorts_by(roundtrip.ascending)`.
+pub fn ascending<T: Ordered>(a: T, b: T) -> Bool { a < b }
+pub fn descending<T: Ordered>(a: T, b: T) -> Bool { a > b }
+
 // The default for `same`.
 pub fn equal<T: Equal>(a: T, b: T) -> Bool { a == b }

@@ -124,6 +124,22 @@ fn not_canonical(trial: Trial, input: [u8]) -> Evidence {
   Evidence { fault: :not_canonical(trial), input }
 }
 
+// This compares every pair, and not just neighbors, so it needn't trust `is_before` to be an order.
+pub fn against_sort_order<T: Owned>(
+  sample: Encoded<T>,
+  others: [Encoded<T>?],
+  is_before: fn(T, T) -> Bool,
+) -> Evidence? {
+  for index in 0..others.size {
+    other = others[index] else continue
+    if is_before(sample.value, other.value) != (sample.bytes < other.bytes) {
+      return Evidence { fault: :out_of_order(index), input: sample.bytes }
+    }
+  }
+
+  none
+}
+
 pub fn against_detecting_damage(map: ByteMap) -> Evidence? {
   for position in 0..map.bytes.size {
     row = map.rows.first_where(each_row => each_row.verdicts[position] == :changed) else continue

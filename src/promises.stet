@@ -10,6 +10,8 @@ pub type Promise<T> =
   | marks_its_end
   // A value has one encoding: the encoder writes no other, and the decoder accepts no other.
   | canonical
+  // One value's bytes sort before another's exactly when this says that the value comes first.
+  | sorts_by(fn(T, T) -> Bool)
   // Damage never changes the value silently. It's either rejected or ignored.
   | detects_damage
 
@@ -36,6 +38,8 @@ pub type Fault =
   | not_canonical(Trial)
   // The sample at this position is the same value, and has other bytes.
   | encoded_differently(Size)
+  // The values and the bytes disagree on whether this sample is before the one at this position.
+  | out_of_order(Size)
 
 // The first evidence that was found of one sample breaking one promise.
 pub data Breach<T> {

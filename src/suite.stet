@@ -49,6 +49,7 @@ fn find_evidence<T: Owned>(
     :round_trips => faults.against_round_trip(sample, same)
     :marks_its_end => faults.against_marked_end(sample, encoded, framing, decode, same)
     :canonical => faults.against_canonical_form(sample, encoded, encode, decode, same)
+    :sorts_by(is_before) => faults.against_sort_order(sample, encoded, is_before)
     :detects_damage => faults.against_detecting_damage(sample.map)
   }
 }
