@@ -2,6 +2,9 @@
 
 import ./damage { Damage }
 
+const bytes_per_line = 16
+const label_width = 12
+
 pub type Verdict =
   // The decoder refused the damaged bytes.
   | rejected
@@ -48,4 +51,36 @@ pub fn ByteMap.positions(self, verdict: Verdict) -> List<Int> {
 // How many alterations got this verdict.
 pub fn ByteMap.count(self, verdict: Verdict) -> Int {
   @rows.sum(row => row.verdicts.count(given => given == verdict))
+}
+
+// A hex dump, with a line of verdicts under it for each kind of damage.
+pub ByteMap is Shown {
+  fn text(self) -> Text {
+    var lines = List<Text>()
+    for start in 0..@bytes.size by bytes_per_line {
+      end = min(start + bytes_per_line, @bytes.size)
+      lines.push(line("at {start}", @bytes[start..end].map(byte => byte.hex(2))))
+      for row in @rows {
+        lines.push(line("  {row.damage}", row.verdicts[start..end].map(mark)))
+      }
+    }
+
+    lines.push(
+      [Verdict.rejected, :ignored, :changed]
+        .map(verdict => "{mark(verdict)} {@count(verdict)} {verdict.name}")
+        .join("   ")
+    )
+
+    lines.join("\n")
+  }
+}
+
+fn line(label: Str, cells: [Text]) -> Text {
+  label.pad_end(label_width) + cells.map(cell => cell.pad_start(3)).join("")
+}
+
+table mark(verdict: Verdict) -> Text {
+  :rejected => "."
+  :ignored  => "o"
+  :changed  => "X"
 }

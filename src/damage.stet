@@ -15,6 +15,19 @@ pub type Damage =
   // Puts a byte in front of this one.
   | insert(u8)
 
+Damage is Shown {
+  fn text(self) -> Text {
+    match self {
+      :flip(mask) => "flip {mask.hex(2)}"
+      :increment => "increment"
+      :decrement => "decrement"
+      :drop => "drop"
+      :repeat => "repeat"
+      :insert(extra) => "insert {extra.hex(2)}"
+    }
+  }
+}
+
 // Returns a copy of the bytes with this damage at one position.
 pub fn Damage.apply(self, bytes: [u8], position: Size) -> List<u8> {
   require position < bytes.size

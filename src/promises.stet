@@ -1,6 +1,10 @@
 // What a format can promise, and the ways in which it can break a promise.
 
+import codec
 import ./damage { Damage }
+
+// A breach's text shows at most this much of its input.
+const max_bytes_shown = 32
 
 // T is the type of the values that the format encodes.
 pub type Promise<T> =
@@ -49,4 +53,55 @@ pub data Breach<T> {
   fault: Fault,
   // The bytes that show the fault, to give to the decoder again.
   input: List<u8>,
+}
+
+Promise<T> is Shown {
+  fn text(self) -> Text {
+    match self {
+      :round_trips => "round trips"
+      :marks_its_end => "marks its end"
+      :canonical => "is canonical"
+      :sorts_by(_) => "sorts like its values"
+      :detects_damage => "detects damage"
+    }
+  }
+}
+
+Trial is Shown {
+  fn text(self) -> Text {
+    match self {
+      :intact => "left intact"
+      :cut(size) => "cut to {size.with_noun("byte", "bytes")}"
+      :joined(next) => "followed by sample {next}"
+      :damaged(position, damage) => "with {damage} at byte {position}"
+    }
+  }
+}
+
+// Each of these follows the words "sample 3".
+Fault is Shown {
+  fn text(self) -> Text {
+    match self {
+      :not_encoded => "was refused by the encoder"
+      :rejected(trial) => "{trial} was rejected"
+      :accepted(trial) => "{trial} was accepted"
+      :wrong_value(trial) => "{trial} decoded to another value"
+      :wrong_size(trial, size) =>
+        "{trial} was wrongly read as {size.with_noun("byte", "bytes")} long"
+      :not_canonical(trial) => "{trial} was accepted, but isn't its value's one encoding"
+      :encoded_differently(other) => "is the same value as sample {other}, but has other bytes"
+      :out_of_order(other) => "and sample {other} don't sort as their bytes do"
+    }
+  }
+}
+
+Breach<T> is Shown {
+  fn text(self) -> Text {
+    sentence = "sample {@sample} {@fault}"
+    if @input.is_empty() { return sentence }
+
+    shown = codec.hex(@input.first_items(max_bytes_shown))
+    if @input.size <= max_bytes_shown { return "{sentence}: {shown}" }
+    "{sentence}: {shown}... ({@input.size} bytes)"
+  }
 }

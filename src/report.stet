@@ -11,3 +11,25 @@ pub data Report<T> {
   // One for each sample, which is none if the encoder refused it.
   maps: List<ByteMap?>,
 }
+
+// A line for each promise, with the breaches under it. The maps are printed separately.
+Report<T> is Shown {
+  fn text(self) -> Text {
+    var lines: List<Text> = ["checked {@maps.size.with_noun("sample", "samples")}"]
+    for promise in @promises {
+      breaches = @broken.filter(breach => breach.promise == promise)
+      status = if @maps.is_empty() {
+        "untried"
+      } else if breaches.is_empty() {
+        "kept"
+      } else {
+        "BROKEN"
+      }
+
+      lines.push("{status}: {promise}")
+      for breach in breaches { lines.push("  {breach}") }
+    }
+
+    lines.join("\n")
+  }
+}

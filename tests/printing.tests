@@ -1,0 +1,61 @@
+import roundtrip { Fault, ascending, check }
+import ./formats {
+  decode_little, decode_padded, decode_raw, encode_little, encode_padded, encode_raw, payloads,
+}
+
+test "a report lists each promise, and the evidence against it" {
+  report = check([256, 1], encode_little, decode_little, [:round_trips, :sorts_by(ascending)])
+  expect "{report}" == """
+    checked 2 samples
+    kept: round trips
+    BROKEN: sorts like its values
+      sample 0 and sample 1 don't sort as their bytes do: 0001
+      sample 1 and sample 0 don't sort as their bytes do: 0100
+    """
+}
+
+test "with no samples, no promise is called kept" {
+  report = check(List<u16>(), encode_little, decode_little, [:canonical])
+  expect "{report}" == "checked 0 samples\nuntried: is canonical"
+}
+
+test "a long input is cut short in the text, but not in the breach" {
+  report = check(payloads(["a".repeat(33)]), encode_raw, _ => none, [:round_trips])
+  breach = report.broken[0]
+  expect "{breach}" == "sample 0 left intact was rejected: {"61".repeat(32)}... (33 bytes)"
+  expect breach.input.size == 33
+}
+
+fn described(fault: Fault) -> Text { "{fault}" }
+
+test described {
+  :not_encoded                          => "was refused by the encoder"
+  :accepted(:cut(1))                    => "cut to 1 byte was accepted"
+  :wrong_value(:damaged(3, :insert(0))) => "with insert 00 at byte 3 decoded to another value"
+  :wrong_size(:joined(2), 5)            => "followed by sample 2 was wrongly read as 5 bytes long"
+  :not_canonical(:intact)               => "left intact was accepted, but isn't its value's one encoding"
+  :encoded_differently(4)               => "is the same value as sample 4, but has other bytes"
+}
+
+test "a map has a column for each byte and a line for each kind of damage" {
+  report = check([5], encode_padded, decode_padded, [], damage: [:flip(0x80), :drop])
+  map = report.maps[0] else panic("it was encoded")
+  expect "{map}" == """
+    at 0         00 05 7e
+      flip 80     o  X  .
+      drop        .  .  .
+    . 4 rejected   o 1 ignored   X 1 changed
+    """
+}
+
+test "a long map continues on more lines" {
+  report = check(payloads(["abcdefghijklmnopq"]), encode_raw, decode_raw, [], damage: [:repeat])
+  map = report.maps[0] else panic("it was encoded")
+  expect "{map}" == """
+    at 0         61 62 63 64 65 66 67 68 69 6a 6b 6c 6d 6e 6f 70
+      repeat      X  X  X  X  X  X  X  X  X  X  X  X  X  X  X  X
+    at 16        71
+      repeat      X
+    . 0 rejected   o 0 ignored   X 17 changed
+    """
+}
