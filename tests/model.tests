@@ -1,0 +1,149 @@
+// Compares the package with a plain reading of each promise, on formats that are generated. Each
+// is a sound format with a few quirks, so that promises are both kept and broken.
+
+import roundtrip { Damage, Promise, Verdict, ascending, check, check_stream }
+import ./formats { Refused }
+
+// With so few values, samples often repeat and damage often turns one into another.
+type Value = u8 where it < 4
+
+// Makes the decoder give another answer for about one input in sixteen.
+data Quirk { bucket: u8, answer: (Value, Taken)? }
+type Taken = Int where -1 <= it <= 5
+
+data Format {
+  is_stream: Bool,
+  // Whether each value is followed by a copy of itself.
+  is_doubled: Bool,
+  // Other bytes for some values, where none makes the encoder refuse the value.
+  exceptions: List<(Value, Short?)>,
+  quirks: List<Quirk>,
+} where exceptions.size <= 2 and quirks.size <= 3
+
+type Short = List<Value> where it.size <= 3
+type Samples = List<Value> where it.size <= 5
+
+fn Format.encode(self, value: u8) -> List<u8>? {
+  for (special, bytes) in @exceptions {
+    if special == value { return (try bytes).map(byte => u8(byte)) }
+  }
+
+  if @is_doubled { [value, value] } else { [value] }
+}
+
+fn Format.read(self, input: [u8]) -> (u8, Int)? {
+  bucket = (input.size * 5 + input.sum(byte => Int(byte) * 3)) % 16
+  for quirk in @quirks {
+    if Int(quirk.bucket) % 16 != bucket { continue }
+    (value, taken) = try quirk.answer
+    return (value, if @is_stream { taken } else { input.size })
+  }
+
+  size = if @is_doubled { 2 } else { 1 }
+  if input.size < size or input[0] != input[size - 1] { return none }
+  if input.size > size and not @is_stream { return none }
+  (input[0], size)
+}
+
+const kinds: List<Damage> = [:flip(3), :increment, :decrement, :drop, :repeat, :insert(1)]
+
+// The bytes after each of `kinds`, in the same order.
+fn alterations(bytes: [u8], at: Int) -> List<List<u8>> {
+  byte = bytes[at]
+  middles: List<List<u8>> = [[byte ^ 3], [byte +% 1], [byte -% 1], [], [byte, byte], [1, byte]]
+  middles.map(middle => concat([bytes[..at], middle, bytes[at + 1..]]))
+}
+
+fn Format.verdict(self, sample: u8, bytes: [u8], damaged: [u8]) -> Verdict {
+  (value, _) = @read(damaged) else return :rejected
+  (intact, _) = @read(bytes) else (sample, 0)
+  if value == intact { :ignored } else { :changed }
+}
+
+fn Format.keeps(self, promise: Promise<u8>, sample: u8, samples: [u8]) -> Bool {
+  bytes = @encode(sample) else return false
+  (intact, taken) = @read(bytes) else (sample, -1)
+  prefixes = List.filled_by(bytes.size, size => copy bytes[..size])
+  joins = samples.filter_map(other => bytes + try @encode(other))
+  damaged = List.filled_by(bytes.size, at => alterations(bytes, at)).flat_map(inputs => inputs)
+
+  match promise {
+    :round_trips => @read(bytes) == (sample, bytes.size)
+    :marks_its_end => taken == bytes.size
+      and prefixes.all(prefix => @read(prefix) is none)
+      and joins.all(join => match @read(join) {
+        none => not @is_stream
+        some((value, size)) => value == intact and (size == bytes.size or not @is_stream)
+      })
+    :canonical => ([bytes] + prefixes + joins + damaged).all(input => {
+      (value, size) = @read(input) else return true
+      if size < 0 or size > input.size { return false }
+      @encode(value) == copy input[..size] and (value != intact or input[..size] == bytes)
+    })
+    :sorts_by(_) => samples.all(other => {
+      other_bytes = @encode(other) else return true
+      (sample < other) == (bytes < other_bytes)
+    })
+    :detects_damage => damaged.all(input => @verdict(sample, bytes, input) != :changed)
+  }
+}
+
+fn Format.check(self, samples: [u8], promises: [Promise<u8>]) -> roundtrip.Report<u8> {
+  if @is_stream {
+    check_stream(
+      samples,
+      value => @encode_or_fail(value),
+      input => @read(input),
+      promises,
+      damage: kinds,
+    )
+  } else {
+    check(
+      samples,
+      value => @encode_or_fail(value),
+      input => (try @read(input)).0,
+      promises,
+      damage: kinds,
+    )
+  }
+}
+
+fn Format.encode_or_fail(self, value: u8) -> List<u8> { @encode(value) else fail Refused {} }
+
+test "exactly the declared promises that the model breaks are reported" (
+  format: Format,
+  values: Samples,
+  is_declared: [Bool; 5],
+) {
+  samples = values.map(value => u8(value))
+  all: List<Promise<u8>> = [
+    :round_trips,
+    :marks_its_end,
+    :canonical,
+    :sorts_by(ascending),
+    :detects_damage,
+  ]
+  var declared = List<Promise<u8>>(), expected = List<(Promise<u8>, Int)>()
+  for at, promise in all {
+    if not is_declared[at] { continue }
+    declared.push(promise)
+    for index, sample in samples {
+      if not format.keeps(promise, sample, samples) { expected.push((promise, index)) }
+    }
+  }
+
+  report = format.check(samples, declared)
+  expect report.broken.map(breach => (breach.promise, Int(breach.sample))) == expected
+}
+
+test "each verdict is what the decoder did" (format: Format, sample: Value) {
+  report = format.check([sample], [])
+  expect report.maps[0]?.bytes == format.encode(sample)
+
+  map = report.maps[0] else return
+  for at in 0..map.bytes.size {
+    for kind, damaged in alterations(map.bytes, at) {
+      expect map.verdict(at, kinds[kind]) == format.verdict(sample, map.bytes, damaged)
+    }
+  }
+}
