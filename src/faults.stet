@@ -39,7 +39,7 @@ pub fn against_marked_end<T: Owned>(
 
   for index in 0..others.size {
     next = others[index] else continue
-    input = sample.bytes + next.bytes
+    input = concat([sample.bytes, next.bytes])
     if fault_in_join(sample, :joined(index), decode(input), framing, same) is some(fault) {
       return Evidence { fault, input }
     }
@@ -113,7 +113,7 @@ fn first_not_canonical<T: Owned>(
 
   for index in 0..others.size {
     next = others[index] else continue
-    input = sample.bytes + next.bytes
+    input = concat([sample.bytes, next.bytes])
     if not passes(input) { return not_canonical(:joined(index), input) }
   }
 
