@@ -1,0 +1,43 @@
+// Runs the suite at sizes where careless work would show: one long sample, and many short ones.
+
+import roundtrip { ascending, check }
+
+fn encode_block(payload: List<u8>) -> List<u8> {
+  var bytes = List<u8>()
+  bytes.put_be32(u32(payload.size))
+  bytes + payload
+}
+
+fn decode_block(bytes: [u8]) -> List<u8>? {
+  size = try bytes.be32(0)
+  if bytes.size - 4 == size { bytes[4..] } else { none }
+}
+
+fn check_long_sample(size: Size) {
+  payload = List.filled_by(size, at => u8.wrap(at))
+  report = check([payload], encode_block, decode_block, [:round_trips, :marks_its_end, :canonical])
+  if not report.broken.is_empty() { panic("a sound format broke a promise") }
+
+  map = report.maps[0] else panic("the sample has no map")
+  verdicts = map.count(:rejected) + map.count(:ignored) + map.count(:changed)
+  if verdicts != (size + 4) * roundtrip.usual_damage.size { panic("a verdict is missing") }
+  if map.positions(:changed).size != size { panic("the map doesn't show the whole payload") }
+}
+
+fn check_many_samples(count: Size) {
+  report = check(
+    List.filled_by(count, at => u32(at) *% 2_654_435_761),
+    number => copy number.be_bytes()[..],
+    bytes => if bytes.size == 4 { bytes.be32(0) } else { none },
+    [:round_trips, :marks_its_end, :canonical, :sorts_by(ascending), :detects_damage],
+  )
+
+  // Every sample breaks the last promise, since the format has no checksum.
+  if report.broken.size != count { panic("each sample should have one breach") }
+  if report.broken.any(breach => breach.promise != :detects_damage) { panic("a wrong breach") }
+}
+
+fn main() {
+  check_long_sample(32_768)
+  check_many_samples(5_000)
+}
