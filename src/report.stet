@@ -17,7 +17,7 @@ Report<T> is Shown {
   fn text(self) -> Text {
     var lines: List<Text> = ["checked {@maps.size.with_noun("sample", "samples")}"]
     for promise in @promises {
-      breaches = @broken.filter(breach => breach.promise == promise)
+      breaches = @broken.filter(breach => is_same(breach.promise, promise))
       status = if @maps.is_empty() {
         "untried"
       } else if breaches.is_empty() {
@@ -33,3 +33,7 @@ Report<T> is Shown {
     lines.join("\n")
   }
 }
+
+// An order whose stored arguments include a NaN isn't equal to itself, so `==` would find none of
+// its breaches.
+fn is_same<T>(a: Promise<T>, b: Promise<T>) -> Bool { a == b or (a != a and b != b) }

@@ -59,3 +59,11 @@ test "a long map continues on more lines" {
     . 0 rejected   o 0 ignored   X 17 changed
     """
 }
+
+fn is_below_limit(a: u16, _b: u16, limit: F64) -> Bool { F64(a) < limit }
+
+test "a broken order isn't printed as kept when its function holds a NaN" {
+  report = check([1, 2], encode_little, decode_little, [:sorts_by(is_below_limit(_, _, 0.0 / 0.0))])
+  expect report.broken.size == 1
+  expect "{report}".contains("BROKEN: sorts like its values")
+}
