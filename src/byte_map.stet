@@ -17,9 +17,16 @@ pub type Verdict =
 pub data Row { damage: Damage, verdicts: List<Verdict> }
 
 pub type ByteMap { pub readonly bytes: List<u8>, pub readonly rows: List<Row> }
+  // Each position has exactly one verdict for each kind of damage that was tried.
+  claim every row in @rows { row.verdicts.size == @bytes.size }
+  claim every i in 0..@rows.size {
+    every j in 0..i { @rows[i].damage != @rows[j].damage }
+  }
 
 // Tries each kind of damage at each position, and asks `judge` about the bytes that result.
 pub fn survey(bytes: [u8], kinds: [Damage], judge: fn([u8]) -> Verdict) -> ByteMap {
+  claim result.covers(bytes, kinds)
+
   var rows = List<Row>()
   for damage in kinds {
     if rows.any(row => row.damage == damage) { continue }
@@ -32,8 +39,18 @@ pub fn survey(bytes: [u8], kinds: [Damage], judge: fn([u8]) -> Verdict) -> ByteM
   ByteMap { bytes, rows }
 }
 
+pub spec fn ByteMap.has_tried(self, damage: Damage) -> Bool {
+  any row in @rows { row.damage == damage }
+}
+
+pub spec fn ByteMap.covers(self, bytes: [u8], kinds: [Damage]) -> Bool {
+  @bytes == bytes and every damage: Damage { @has_tried(damage) == kinds.has(damage) }
+}
+
 // Returns none if there's no such position, or if that damage wasn't tried.
 pub fn ByteMap.verdict(self, position: Int, damage: Damage) -> Verdict? {
+  claim (result is not none) == (0 <= position < @bytes.size and @has_tried(damage))
+
   row = try @rows.first_where(each_row => each_row.damage == damage)
   try row.verdicts.get(position)
 }

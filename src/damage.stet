@@ -32,6 +32,14 @@ Damage is Shown {
 pub fn Damage.apply(self, bytes: [u8], position: Size) -> List<u8> {
   require position < bytes.size
 
+  // Something always changes, and only at that position.
+  spec after = bytes.size - position - 1
+
+  claim result != bytes
+  claim position + after <= result.size <= bytes.size + 1
+  claim result[..position] == bytes[..position]
+  claim result[result.size - after..] == bytes[position + 1..]
+
   var damaged = copy bytes
   byte = bytes[position]
   match self {

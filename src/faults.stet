@@ -27,6 +27,8 @@ pub fn against_marked_end<T: Owned>(
   decode: fn([u8]) -> Message<T>?,
   same: fn(T, T) -> Bool,
 ) -> Evidence? {
+  claim if accepts_a_prefix(sample.bytes, decode) { result is not none }
+
   for size in 0..sample.bytes.size {
     prefix = sample.bytes[..size]
     if decode(prefix) is not none {
@@ -46,6 +48,10 @@ pub fn against_marked_end<T: Owned>(
   }
 
   none
+}
+
+pub spec fn accepts_a_prefix<T>(bytes: [u8], decode: fn([u8]) -> Message<T>?) -> Bool {
+  any size in 0..bytes.size { decode(bytes[..size]) is not none }
 }
 
 // A stream's decoder has to stop where the first message ends. One that expects a single message

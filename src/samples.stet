@@ -26,6 +26,11 @@ pub fn examine<T: Owned>(
   same: fn(T, T) -> Bool,
   kinds: [Damage],
 ) -> Encoded<T>? {
+  claim (result is none) == (encode(value) is none)
+  claim if result is some(sample) {
+    encode(value) == sample.bytes and sample.map.covers(sample.bytes, kinds)
+  }
+
   bytes = try encode(value)
   decoded = decode(bytes)
   map = byte_map.survey(bytes, kinds, damaged => {

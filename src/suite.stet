@@ -1,7 +1,7 @@
 // Runs each declared promise's check on each sample.
 
 import ./damage { Damage }
-import ./faults { Evidence }
+import ./faults { Evidence, accepts_a_prefix }
 import ./promises { Breach, Promise }
 import ./report { Report }
 import ./samples { Encoded, Framing, Message }
@@ -16,6 +16,23 @@ pub fn run<T: Owned>(
   same: fn(T, T) -> Bool,
   kinds: [Damage],
 ) -> Report<T> {
+  claim every breach in result.broken {
+    any promise in promises { identical(promise, breach.promise) }
+  }
+
+  claim if promises.has(:marks_its_end) {
+    every index, value in values {
+      if encode(value) is some(bytes) and accepts_a_prefix(bytes, decode) {
+        blames_its_end(result.broken, index)
+      }
+    }
+  }
+
+  claim result.maps.size == values.size
+  claim every index, value in values {
+    if encode(value) is some(bytes) { result.maps[index] is some(map) and map.covers(bytes, kinds) }
+  }
+
   var encoded = List<Encoded<T>?>()
   for value in values {
     encoded.push(samples.examine(value, encode, decode, same, kinds))
@@ -23,8 +40,13 @@ pub fn run<T: Owned>(
 
   declared = without_repeats(promises)
   var broken = List<Breach<T>>()
-  for promise in declared {
+  for at, promise in declared {
+    invariant if declared[..at].has(:marks_its_end) { blames_cuts(broken, encoded, decode) }
+
     for index in 0..encoded.size {
+      invariant if declared[..at].has(:marks_its_end) { blames_cuts(broken, encoded, decode) }
+      invariant if promise is :marks_its_end { blames_cuts(broken, encoded[..index], decode) }
+
       evidence = find_evidence(promise, index, encoded, framing, encode, decode, same) else continue
       broken.push(Breach { promise, sample: index, fault: evidence.fault, input: evidence.input })
     }
@@ -42,6 +64,10 @@ fn find_evidence<T: Owned>(
   decode: fn([u8]) -> Message<T>?,
   same: fn(T, T) -> Bool,
 ) -> Evidence? {
+  claim if promise is :marks_its_end and encoded[index] is some(sample) {
+    if accepts_a_prefix(sample.bytes, decode) { result is not none }
+  }
+
   // Skipping a refused sample would let an encoder that refuses everything keep every promise.
   sample = encoded[index] else return Evidence { fault: :not_encoded, input: [] }
 
@@ -55,7 +81,32 @@ fn find_evidence<T: Owned>(
 }
 
 fn without_repeats<Item: Equal + Copy + Owned>(items: [Item]) -> List<Item> {
+  claim every kept in result {
+    any item in items { identical(item, kept) }
+  }
+
+  claim every item in items {
+    any kept in result { identical(item, kept) or kept == item }
+  }
+
   var distinct = List<Item>()
   for item in items { distinct.push_unique(item) }
   distinct
+}
+
+spec fn blames_its_end<T>(broken: [Breach<T>], sample: Int) -> Bool {
+  any breach in broken { breach.promise is :marks_its_end and breach.sample == sample }
+}
+
+// Whether there's a breach for each of these samples that has a prefix which the decoder accepts.
+spec fn blames_cuts<T>(
+  broken: [Breach<T>],
+  encoded: [Encoded<T>?],
+  decode: fn([u8]) -> Message<T>?,
+) -> Bool {
+  every index, entry in encoded {
+    if entry is some(sample) and accepts_a_prefix(sample.bytes, decode) {
+      blames_its_end(broken, index)
+    }
+  }
 }

@@ -1,0 +1,66 @@
+// This file is only here for its proofs, and the package's users can't import it.
+//
+// A generic function is proved for the functions that it's given. These callers give the package a
+// format about which nothing is known, except that the same input gets the same answer.
+
+import ./roundtrip { Damage, Promise, Report }
+
+pub port AnyFormat {
+  encode(value: Int) pure -> List<u8>?
+  decode(bytes: [u8]) pure -> Int?
+  read(bytes: [u8]) pure -> (Int, Int)?
+  same(a: Int, b: Int) pure -> Bool
+}
+
+pub data Refused {}
+
+fn encode(value: Int) -> List<u8> { AnyFormat.encode(value) else fail Refused {} }
+
+pub fn check_any_format(samples: [Int], promises: [Promise<Int>], kinds: [Damage]) -> Report<Int> {
+  claim blames_only(result, promises)
+  claim has_every_verdict(result, samples, kinds)
+  claim every index, sample in samples {
+    if promises.has(:marks_its_end) and AnyFormat.encode(sample) is some(bytes) {
+      every size in 0..bytes.size {
+        if AnyFormat.decode(bytes[..size]) is not none { blames_the_end(result, index) }
+      }
+    }
+  }
+
+  roundtrip.check(samples, encode, AnyFormat.decode, promises, AnyFormat.same, kinds)
+}
+
+pub fn check_any_stream(samples: [Int], promises: [Promise<Int>], kinds: [Damage]) -> Report<Int> {
+  claim blames_only(result, promises)
+  claim has_every_verdict(result, samples, kinds)
+  claim every index, sample in samples {
+    if promises.has(:marks_its_end) and AnyFormat.encode(sample) is some(bytes) {
+      every size in 0..bytes.size {
+        if AnyFormat.read(bytes[..size]) is not none { blames_the_end(result, index) }
+      }
+    }
+  }
+
+  roundtrip.check_stream(samples, encode, AnyFormat.read, promises, AnyFormat.same, kinds)
+}
+
+spec fn blames_only(report: Report<Int>, declared: [Promise<Int>]) -> Bool {
+  every breach in report.broken {
+    any promise in declared { identical(promise, breach.promise) }
+  }
+}
+
+spec fn blames_the_end(report: Report<Int>, sample: Int) -> Bool {
+  any breach in report.broken { breach.promise is :marks_its_end and breach.sample == sample }
+}
+
+// ByteMap's own claims add that no position has two verdicts for one kind of damage.
+spec fn has_every_verdict(report: Report<Int>, samples: [Int], kinds: [Damage]) -> Bool {
+  report.maps.size == samples.size and every index, sample in samples {
+    if AnyFormat.encode(sample) is some(bytes) {
+      report.maps[index] is some(map) and map.bytes == bytes and every damage in kinds {
+        any row in map.rows { row.damage == damage and row.verdicts.size == bytes.size }
+      }
+    }
+  }
+}
