@@ -1,5 +1,5 @@
 import roundtrip { check_stream }
-import ./formats { decode_big, encode_big, encode_varint, faults, read_varint }
+import ./formats { Refused, decode_big, encode_big, encode_varint, faults, read_varint }
 
 test "varints can be read one after another" (samples: List<u64>) {
   report = check_stream(samples, encode_varint, read_varint, [:round_trips, :marks_its_end])
@@ -33,4 +33,10 @@ test "each sample is joined to every other" {
   report = check_stream(samples, encode_big, read_with_optional_suffix, [:marks_its_end])
   expect report.broken.map(breach => breach.sample) == [0, 1, 2]
   expect report.broken.all(breach => breach.fault == :wrong_size(:joined(2), 3))
+}
+
+fn read_or_fail(bytes: [u8]) -> (u16, Int) { (bytes.be16(0) else fail Refused {}, 2) }
+
+test "a stream's decoder may reject by failing" {
+  expect check_stream([1], encode_big, read_or_fail, [:round_trips, :marks_its_end]).broken == []
 }
