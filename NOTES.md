@@ -10,3 +10,13 @@
 3. Every byte of every encoding has exactly one verdict for each kind of damage, and it's what my decoder really did.
 4. Damage always alters the bytes, so "ignored" never means that nothing was done.
 5. A promise that a sample breaks is never reported as kept, and one that the format keeps is never reported as broken.
+
+## Other rules
+- Damaged and joined bytes are compared with what the intact bytes decode to, so a bad round trip isn't counted again as damage. If the intact bytes are rejected, they're compared with the sample.
+- A verdict looks only at the value. If a stream's decoder returns the same value and takes a different number of bytes, the damage was ignored.
+- A sample is joined to itself as well as to the others.
+- For `check`, a decoder may refuse bytes after the message or leave them unread, and still mark its end. Leaving them unread isn't canonical.
+- Bytes sort as unsigned numbers from the first, and a prefix comes before what it begins. Values that tie in the order need equal bytes.
+- A promise or a kind of damage that's listed twice is tried once.
+- Breaches are listed by promise, in the order declared, and then by sample. Positions and samples count from 0.
+- With no samples nothing is broken, and the report's text calls each promise untried.
