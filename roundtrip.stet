@@ -10,9 +10,8 @@ import ./src/report
 import ./src/samples { Message }
 import ./src/suite
 
-pub type Trial = vocabulary.Trial
-
 pub type Promise<T> = vocabulary.Promise<T>
+pub type Trial = vocabulary.Trial
 pub type Fault = vocabulary.Fault
 pub type Breach<T> = vocabulary.Breach<T>
 pub type Report<T> = report.Report<T>
