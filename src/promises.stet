@@ -19,6 +19,14 @@ pub type Promise<T> =
   // Damage never changes the value silently. It's either rejected or ignored.
   | detects_damage
 
+// The `order` of the breaches of the promise at this position.
+pub fn order_at<T>(promises: [Promise<T>], at: Size) -> Size {
+  require at < promises.size
+
+  if promises[at] is not :sorts_by(_) { return 0 }
+  promises[..at].count(earlier => earlier is :sorts_by(_))
+}
+
 // What was done to a sample's bytes before the decoder got them.
 pub type Trial =
   | intact
@@ -48,6 +56,9 @@ pub type Fault =
 // The first evidence that was found of one sample breaking one promise.
 pub data Breach<T> {
   promise: Promise<T>,
+  // Which of the report's `:sorts_by` promises this is, or 0 for any other promise. `==` can't
+  // always say, since an order whose stored arguments include a NaN isn't equal to itself.
+  order: Size = 0,
   // The sample's position in the list that was checked.
   sample: Size,
   fault: Fault,

@@ -1,7 +1,7 @@
 // The result of checking a format.
 
 import ./byte_map { ByteMap }
-import ./promises { Breach, Promise }
+import ./promises { Breach, Promise, order_at }
 
 pub data Report<T> {
   // What was declared, without repeats.
@@ -16,8 +16,9 @@ pub data Report<T> {
 Report<T> is Shown {
   fn text(self) -> Text {
     var lines: List<Text> = ["checked {@maps.size.with_noun("sample", "samples")}"]
-    for promise in @promises {
-      breaches = @broken.filter(breach => is_same(breach.promise, promise))
+    for at, promise in @promises {
+      order = order_at(@promises, at)
+      breaches = @broken.filter(breach => is_breach_of(breach, promise, order))
       status = if @maps.is_empty() {
         "untried"
       } else if breaches.is_empty() {
@@ -34,6 +35,7 @@ Report<T> is Shown {
   }
 }
 
-// An order whose stored arguments include a NaN isn't equal to itself, so `==` would find none of
-// its breaches.
-fn is_same<T>(a: Promise<T>, b: Promise<T>) -> Bool { a == b or (a != a and b != b) }
+fn is_breach_of<T>(breach: Breach<T>, promise: Promise<T>, order: Size) -> Bool {
+  if promise is not :sorts_by(_) { return breach.promise == promise }
+  breach.promise is :sorts_by(_) and breach.order == order
+}

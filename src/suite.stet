@@ -2,7 +2,7 @@
 
 import ./damage { Damage }
 import ./faults { Evidence, accepts_a_prefix }
-import ./promises { Breach, Promise }
+import ./promises { Breach, Promise, order_at }
 import ./report { Report }
 import ./samples { Encoded, Framing, Message }
 
@@ -43,12 +43,19 @@ pub fn run<T: Owned>(
   for at, promise in declared {
     invariant if declared[..at].has(:marks_its_end) { blames_cuts(broken, encoded, decode) }
 
+    order = order_at(declared, at)
     for index in 0..encoded.size {
       invariant if declared[..at].has(:marks_its_end) { blames_cuts(broken, encoded, decode) }
       invariant if promise is :marks_its_end { blames_cuts(broken, encoded[..index], decode) }
 
       evidence = find_evidence(promise, index, encoded, framing, encode, decode, same) else continue
-      broken.push(Breach { promise, sample: index, fault: evidence.fault, input: evidence.input })
+      broken.push(Breach {
+        promise,
+        order,
+        sample: index,
+        fault: evidence.fault,
+        input: evidence.input,
+      })
     }
   }
 

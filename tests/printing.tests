@@ -1,4 +1,4 @@
-import roundtrip { Fault, ascending, check }
+import roundtrip { Fault, Promise, ascending, check, descending }
 import ./formats {
   decode_little, decode_padded, decode_raw, encode_little, encode_padded, encode_raw, payloads,
 }
@@ -66,4 +66,38 @@ test "a broken order isn't printed as kept when its function holds a NaN" {
   report = check([1, 2], encode_little, decode_little, [:sorts_by(is_below_limit(_, _, 0.0 / 0.0))])
   expect report.broken.size == 1
   expect "{report}".contains("BROKEN: sorts like its values")
+}
+
+fn is_before_holding(a: u16, b: u16, is_rising: Bool, _held: F64) -> Bool {
+  if is_rising { a < b } else { a > b }
+}
+
+test "each order is printed with its own breaches, even if == can't tell which they are" {
+  has_nan = each(false, true)
+  rising: Promise<u16> =
+    :sorts_by(if has_nan { is_before_holding(_, _, true, 0.0 / 0.0) } else { ascending })
+  falling: Promise<u16> =
+    :sorts_by(if has_nan { is_before_holding(_, _, false, 0.0 / 0.0) } else { descending })
+
+  report = check([1, 2], encode_little, _ => none, [:canonical, rising, falling, :round_trips])
+  expect report.broken.map(breach => breach.order) == [1, 1, 0, 0]
+  expect "{report}" == """
+    checked 2 samples
+    kept: is canonical
+    kept: sorts like its values
+    BROKEN: sorts like its values
+      sample 0 and sample 1 don't sort as their bytes do: 0100
+      sample 1 and sample 0 don't sort as their bytes do: 0200
+    BROKEN: round trips
+      sample 0 left intact was rejected: 0100
+      sample 1 left intact was rejected: 0200
+    """
+
+  expect "{check([1, 2], encode_little, decode_little, [falling, rising])}" == """
+    checked 2 samples
+    BROKEN: sorts like its values
+      sample 0 and sample 1 don't sort as their bytes do: 0100
+      sample 1 and sample 0 don't sort as their bytes do: 0200
+    kept: sorts like its values
+    """
 }
