@@ -17,6 +17,6 @@
 - A sample is joined to itself as well as to the others.
 - For `check`, a decoder may refuse bytes after the message or leave them unread, and still mark its end. Leaving them unread isn't canonical.
 - Bytes sort as unsigned numbers from the first, and a prefix comes before what it begins. Values that tie in the order need equal bytes.
-- A promise or a kind of damage that's listed twice is tried once.
+- A promise or a kind of damage that's listed twice is tried once. Two orders are one promise only if they're `==` and agree about the samples, so one that stores a NaN is tried each time that it's listed.
 - Breaches are listed by promise, in the order declared, and then by sample. Positions and samples count from 0.
 - With no samples nothing is broken, and the report's text calls each promise untried.

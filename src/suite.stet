@@ -38,7 +38,7 @@ pub fn run<T: Owned>(
     encoded.push(samples.examine(value, encode, decode, same, kinds))
   }
 
-  declared = without_repeats(promises)
+  declared = without_repeats(promises, values)
   var broken = List<Breach<T>>()
   for at, promise in declared {
     invariant if declared[..at].has(:marks_its_end) { blames_cuts(broken, encoded, decode) }
@@ -87,18 +87,29 @@ fn find_evidence<T: Owned>(
   }
 }
 
-fn without_repeats<Item: Equal + Copy + Owned>(items: [Item]) -> List<Item> {
+fn without_repeats<T: Owned>(promises: [Promise<T>], values: [T]) -> List<Promise<T>> {
   claim every kept in result {
-    any item in items { identical(item, kept) }
+    any promise in promises { identical(promise, kept) }
   }
 
-  claim every item in items {
-    any kept in result { identical(item, kept) or kept == item }
+  claim every promise in promises {
+    any kept in result { identical(promise, kept) or kept == promise }
   }
 
-  var distinct = List<Item>()
-  for item in items { distinct.push_unique(item) }
+  var distinct = List<Promise<T>>()
+  for promise in promises {
+    if not distinct.any(earlier => is_repeat(earlier, promise, values)) { distinct.push(promise) }
+  }
+
   distinct
+}
+
+// Orders can be equal and still disagree, as when they store one Set's items in different orders.
+fn is_repeat<T: Owned>(earlier: Promise<T>, promise: Promise<T>, values: [T]) -> Bool {
+  if earlier != promise { return false }
+  :sorts_by(first) = earlier else return true
+  :sorts_by(second) = promise else return true
+  values.all(a => values.all(b => first(a, b) == second(a, b)))
 }
 
 spec fn blames_its_end<T>(broken: [Breach<T>], sample: Int) -> Bool {

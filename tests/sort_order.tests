@@ -1,4 +1,4 @@
-import roundtrip { ascending, check, descending }
+import roundtrip { Promise, ascending, check, descending }
 import ./formats {
   decode_big, decode_counted, decode_little, decode_raw, encode_big, encode_counted, encode_little,
   encode_raw, faults, payloads,
@@ -38,4 +38,24 @@ fn is_before_in_tens(a: u16, b: u16) -> Bool { a / 10 < b / 10 }
 test "values that tie need bytes that tie" {
   report = check([11, 12], encode_big, decode_big, [:sorts_by(is_before_in_tens)])
   expect faults(report) == [(0, :out_of_order(1))]
+}
+
+test "an order that's declared twice is checked once" {
+  report =
+    check([256, 1], encode_little, decode_little, [:sorts_by(ascending), :sorts_by(ascending)])
+  expect report.promises == [:sorts_by(ascending)] and report.broken.size == 2
+}
+
+fn is_listed_before(a: u16, b: u16, ranking: Set<u16>) -> Bool {
+  (ranking.keys().find(a) else 0) < (ranking.keys().find(b) else 0)
+}
+
+test "an order isn't skipped for being equal to one that it disagrees with" {
+  rising: Promise<u16> = :sorts_by(is_listed_before(_, _, Set.of([1, 2])))
+  falling: Promise<u16> = :sorts_by(is_listed_before(_, _, Set.of([2, 1])))
+  expect rising == falling
+
+  report = check([1, 2], encode_big, decode_big, [rising, falling])
+  expect faults(report) == [(0, :out_of_order(1)), (1, :out_of_order(0))]
+  expect "{report}".contains("kept: sorts like its values\nBROKEN: sorts like its values")
 }
