@@ -54,7 +54,7 @@ at 0         07 00 00 d7 28
 
 ## Options
 Both calls take two more arguments.
-- `damage:` lists what to try at each position, from `:flip(mask)`, `:increment`, `:decrement`, `:drop`, `:repeat` and `:insert(byte)`. The default is the 14 kinds in `roundtrip.usual_damage`. All 255 masks would try every other value of each byte.
+- `damage:` lists what to try at each position, from `:flip(mask)`, `:increment`, `:decrement`, `:drop`, `:repeat` and `:insert(byte)`. The default, `roundtrip.usual_damage`, has 14 kinds: flipping each bit alone, flipping all eight, adding or taking away one, dropping the byte, repeating it and inserting a zero. All 255 masks would try every other value of each byte.
 - `same:` compares values in place of `==`. For floats, `same: (a, b) => a.bits() == b.bits()` lets NaN round-trip, and tells 0.0 from -0.0.
 
 The values have to own their data, so use Text and not Str.

@@ -61,3 +61,22 @@ test "a stream's decoder ignores what's pushed past the end of the message" {
   expect map.verdict(1, :repeat) == :ignored
   expect map.verdict(1, :drop) == :rejected and map.verdict(0, :drop) == :changed
 }
+
+test "the usual damage flips each bit alone, and then makes the other common slips" {
+  single_bits = List.filled_by(8, bit => Damage.flip(u8(1 << bit)))
+  expect usual_damage
+    == single_bits + [:flip(0xff), :increment, :decrement, :drop, :repeat, :insert(0)]
+}
+
+test "both calls try the usual damage unless they're given other kinds" {
+  whole = first_map(check([5], encode_padded, decode_padded, []))
+  stream = first_map(check_stream([5], encode_varint, read_varint, []))
+  expect whole.rows.map(row => row.damage) == usual_damage
+  expect stream.rows.map(row => row.damage) == usual_damage
+}
+
+test "by default, any one bit that a decoder doesn't read shows in the map" {
+  bit = u8(1 << each(0..8))
+  map = first_map(check([u8(0)], value => [value], bytes => (try bytes.first()) & ~bit, []))
+  expect map.verdict(0, :flip(bit)) == :ignored
+}
