@@ -1,7 +1,7 @@
 // Compares the package with a plain reading of each promise, on formats that are generated. Each
 // is a sound format with a few quirks, so that promises are both kept and broken.
 
-import roundtrip { Damage, Promise, Verdict, ascending, check, check_stream }
+import roundtrip { Damage, Promise, Verdict, ascending, check, check_stream, descending }
 import ./formats { Refused }
 
 // With so few values, samples often repeat and damage often turns one into another.
@@ -18,7 +18,13 @@ data Format {
   // Other bytes for some values, where none makes the encoder refuse the value.
   exceptions: List<(Value, Short?)>,
   quirks: List<Quirk>,
+  // Whether the decoder rejects by failing, and not by returning none.
+  is_failing: Bool,
+  sameness: Sameness,
 } where exceptions.size <= 2 and quirks.size <= 3
+
+// The caller's `same` may be coarser than `==`, or may find a value unlike itself, as NaN is.
+type Sameness = exact | in_pairs | except_one
 
 type Short = List<Value> where it.size <= 3
 type Samples = List<Value> where it.size <= 5
@@ -45,6 +51,14 @@ fn Format.read(self, input: [u8]) -> (u8, Int)? {
   (input[0], size)
 }
 
+fn Format.same(self, a: u8, b: u8) -> Bool {
+  match @sameness {
+    :exact => a == b
+    :in_pairs => a / 2 == b / 2
+    :except_one => a == b and a != 1
+  }
+}
+
 const kinds: List<Damage> = [:flip(3), :increment, :decrement, :drop, :repeat, :insert(1)]
 
 // The bytes after each of `kinds`, in the same order.
@@ -57,7 +71,7 @@ fn alterations(bytes: [u8], at: Int) -> List<List<u8>> {
 fn Format.verdict(self, sample: u8, bytes: [u8], damaged: [u8]) -> Verdict {
   (value, _) = @read(damaged) else return :rejected
   (intact, _) = @read(bytes) else (sample, 0)
-  if value == intact { :ignored } else { :changed }
+  if @same(value, intact) { :ignored } else { :changed }
 }
 
 fn Format.keeps(self, promise: Promise<u8>, sample: u8, samples: [u8]) -> Bool {
@@ -65,24 +79,26 @@ fn Format.keeps(self, promise: Promise<u8>, sample: u8, samples: [u8]) -> Bool {
   (intact, taken) = @read(bytes) else (sample, -1)
   prefixes = List.filled_by(bytes.size, size => copy bytes[..size])
   joins = samples.filter_map(other => bytes + try @encode(other))
-  damaged = List.filled_by(bytes.size, at => alterations(bytes, at)).flat_map(inputs => inputs)
+  damaged = List.filled_by(bytes.size, at => alterations(bytes, at)).flat_map(altered => altered)
+  inputs = [bytes] + prefixes + joins + damaged
+  twins = samples.filter(other => @same(sample, other)).filter_map(other => @encode(other))
 
   match promise {
-    :round_trips => @read(bytes) == (sample, bytes.size)
+    :round_trips => taken == bytes.size and @same(intact, sample)
     :marks_its_end => taken == bytes.size
       and prefixes.all(prefix => @read(prefix) is none)
       and joins.all(join => match @read(join) {
         none => not @is_stream
-        some((value, size)) => value == intact and (size == bytes.size or not @is_stream)
+        some((value, size)) => @same(value, intact) and (size == bytes.size or not @is_stream)
       })
-    :canonical => ([bytes] + prefixes + joins + damaged).all(input => {
+    :canonical => twins.all(twin => twin == bytes) and inputs.all(input => {
       (value, size) = @read(input) else return true
       if size < 0 or size > input.size { return false }
-      @encode(value) == copy input[..size] and (value != intact or input[..size] == bytes)
+      @encode(value) == copy input[..size] and (not @same(value, intact) or input[..size] == bytes)
     })
-    :sorts_by(_) => samples.all(other => {
+    :sorts_by(is_before) => samples.all(other => {
       other_bytes = @encode(other) else return true
-      (sample < other) == (bytes < other_bytes)
+      is_before(sample, other) == (bytes < other_bytes)
     })
     :detects_damage => damaged.all(input => @verdict(sample, bytes, input) != :changed)
   }
@@ -93,16 +109,18 @@ fn Format.check(self, samples: [u8], promises: [Promise<u8>]) -> roundtrip.Repor
     check_stream(
       samples,
       value => @encode_or_fail(value),
-      input => @read(input),
+      input => @read_or_fail(input),
       promises,
+      (a, b) => @same(a, b),
       damage: kinds,
     )
   } else {
     check(
       samples,
       value => @encode_or_fail(value),
-      input => (try @read(input)).0,
+      input => (try @read_or_fail(input)).0,
       promises,
+      (a, b) => @same(a, b),
       damage: kinds,
     )
   }
@@ -110,21 +128,29 @@ fn Format.check(self, samples: [u8], promises: [Promise<u8>]) -> roundtrip.Repor
 
 fn Format.encode_or_fail(self, value: u8) -> List<u8> { @encode(value) else fail Refused {} }
 
+fn Format.read_or_fail(self, input: [u8]) -> (u8, Int)? {
+  answer = @read(input)
+  if answer is none and @is_failing { fail Refused {} }
+  answer
+}
+
+const all_promises: List<Promise<u8>> = [
+  :round_trips,
+  :marks_its_end,
+  :sorts_by(descending),
+  :canonical,
+  :sorts_by(ascending),
+  :detects_damage,
+]
+
 test "exactly the declared promises that the model breaks are reported" (
   format: Format,
   values: Samples,
-  is_declared: [Bool; 5],
+  is_declared: [Bool; 6],
 ) {
   samples = values.map(value => u8(value))
-  all: List<Promise<u8>> = [
-    :round_trips,
-    :marks_its_end,
-    :canonical,
-    :sorts_by(ascending),
-    :detects_damage,
-  ]
   var declared = List<Promise<u8>>(), expected = List<(Promise<u8>, Int)>()
-  for at, promise in all {
+  for at, promise in all_promises {
     if not is_declared[at] { continue }
     declared.push(promise)
     for index, sample in samples {
