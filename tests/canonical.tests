@@ -22,12 +22,27 @@ test "a second encoding of some other value counts too" {
 test "bytes after the message are a second encoding, unless they're the rest of a stream" {
   whole = check([1], encode_big, bytes => bytes.be16(0), [:canonical], damage: [])
   expect faults(whole) == [(0, :not_canonical(:joined(0)))]
+  expect whole.broken[0].input == [0, 1, 0, 1]
   expect check_stream([1], encode_big, bytes => (try bytes.be16(0), 2), [:canonical]).broken == []
 }
 
-test "so is a prefix that's filled out with zeros" {
+test "the evidence names the sample that was let in after the message" {
+  report = check(
+    [1, 2],
+    encode_big,
+    bytes => if bytes.size == 2 or bytes.last() == 2 { bytes.be16(0) } else { none },
+    [:canonical],
+    damage: [],
+  )
+
+  expect faults(report) == [(0, :not_canonical(:joined(1))), (1, :not_canonical(:joined(1)))]
+  expect report.broken[0].input == [0, 1, 0, 2]
+}
+
+test "a prefix that's filled out with zeros is a second encoding" {
   report = check([0x0100], encode_big, bytes => concat([bytes, [0, 0]]).be16(0), [:canonical])
   expect faults(report) == [(0, :not_canonical(:cut(0)))]
+  expect report.broken[0].input == []
 }
 
 test "the intact bytes have to be written the same way again" {
@@ -56,6 +71,7 @@ test "equal sets that were filled in different orders need the same bytes" {
   samples: List<Set<u8>> = [Set.of([1, 2]), Set.of([2, 1])]
   report = check(samples, set => set.keys(), bytes => Set.of(bytes), [:canonical])
   expect faults(report) == [(0, :encoded_differently(1)), (1, :encoded_differently(0))]
+  expect report.broken[0].input == [1, 2] and report.broken[1].input == [2, 1]
 }
 
 test "the two zeros are one value with two encodings, unless the caller tells them apart" {

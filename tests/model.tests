@@ -1,7 +1,9 @@
 // Compares the package with a plain reading of each promise, on formats that are generated. Each
 // is a sound format with a few quirks, so that promises are both kept and broken.
 
-import roundtrip { Damage, Promise, Verdict, ascending, check, check_stream, descending }
+import roundtrip {
+  Breach, Damage, Promise, Trial, Verdict, ascending, check, check_stream, descending,
+}
 import ./formats { Refused }
 
 // With so few values, samples often repeat and damage often turns one into another.
@@ -91,16 +93,61 @@ fn Format.keeps(self, promise: Promise<u8>, sample: u8, samples: [u8]) -> Bool {
         none => not @is_stream
         some((value, size)) => @same(value, intact) and (size == bytes.size or not @is_stream)
       })
-    :canonical => twins.all(twin => twin == bytes) and inputs.all(input => {
-      (value, size) = @read(input) else return true
-      if size < 0 or size > input.size { return false }
-      @encode(value) == copy input[..size] and (not @same(value, intact) or input[..size] == bytes)
-    })
+    :canonical =>
+      twins.all(twin => twin == bytes) and inputs.all(input => @is_canonical(input, bytes, intact))
     :sorts_by(is_before) => samples.all(other => {
       other_bytes = @encode(other) else return true
       is_before(sample, other) == (bytes < other_bytes)
     })
     :detects_damage => damaged.all(input => @verdict(sample, bytes, input) != :changed)
+  }
+}
+
+// Whether the input is rejected, or is its value's one encoding. `bytes` decode to `intact`.
+fn Format.is_canonical(self, input: [u8], bytes: [u8], intact: u8) -> Bool {
+  (value, size) = @read(input) else return true
+  if size < 0 or size > input.size { return false }
+  @encode(value) == copy input[..size] and (not @same(value, intact) or input[..size] == bytes)
+}
+
+// The input that a trial describes, or none if there's no such trial.
+fn Format.input_of(self, trial: Trial, bytes: [u8], samples: [u8]) -> List<u8>? {
+  match trial {
+    :intact => copy bytes
+    :cut(size) => if size < bytes.size { copy bytes[..size] } else { none }
+    :joined(next) => concat([bytes, try @encode(try samples.get(next))])
+    :damaged(at, damage) => alterations(bytes, at)[try kinds.find(damage)]
+  }
+}
+
+// Whether the breach has the input that its fault describes, and the format does that with it.
+fn Format.shows(self, breach: Breach<u8>, samples: [u8]) -> Bool {
+  sample = samples[breach.sample]
+  input = breach.input
+  bytes = @encode(sample) else return breach.fault == :not_encoded and input.is_empty()
+  (intact, _) = @read(bytes) else (sample, 0)
+  trial = match breach.fault {
+    :not_encoded => return false
+    :rejected(made) | :accepted(made) | :wrong_value(made) | :not_canonical(made) => made
+    :wrong_size(made, _) => made
+    :encoded_differently(_) | :out_of_order(_) => Trial.intact
+  }
+
+  answer = @read(input)
+  @input_of(trial, bytes, samples) == input and match breach.fault {
+    :not_encoded => false
+    :rejected(_) => answer is none
+    :accepted(_) => answer is not none
+    :wrong_value(_) => answer is some((value, _))
+      and not @same(value, if trial == :intact { sample } else { intact })
+    :wrong_size(_, size) => answer is some((_, taken)) and taken == size and size != bytes.size
+    :not_canonical(_) => not @is_canonical(input, bytes, intact)
+    :encoded_differently(other) => @same(sample, samples[other])
+      and @encode(samples[other]) is some(other_bytes)
+      and other_bytes != bytes
+    :out_of_order(other) => breach.promise is :sorts_by(is_before)
+      and @encode(samples[other]) is some(other_bytes)
+      and is_before(sample, samples[other]) != (bytes < other_bytes)
   }
 }
 
@@ -160,6 +207,11 @@ test "exactly the declared promises that the model breaks are reported" (
 
   report = format.check(samples, declared)
   expect report.broken.map(breach => (breach.promise, Int(breach.sample))) == expected
+}
+
+test "each breach's input shows its fault again" (format: Format, values: Samples) {
+  samples = values.map(value => u8(value))
+  for breach in format.check(samples, all_promises).broken { expect format.shows(breach, samples) }
 }
 
 test "each verdict is what the decoder did" (format: Format, sample: Value) {

@@ -21,6 +21,7 @@ test "any wrong size is reported, even one that's outside the input" {
   promise = each(roundtrip.Promise<u16>.round_trips, :marks_its_end)
   report = check_stream([1], encode_big, bytes => (try bytes.be16(0), size), [promise])
   expect faults(report) == [(0, :wrong_size(:intact, size))]
+  expect report.broken[0].input == [0, 1]
 }
 
 // Takes a 2 after the message for a part of it.
