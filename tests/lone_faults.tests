@@ -1,0 +1,113 @@
+// The model's formats are tiny. These have one fault, at each place in turn among many samples or
+// in a long one, so a search that stops early or skips a place would call a broken promise kept.
+
+import roundtrip { Damage, Promise, ascending, check, check_stream, usual_damage }
+import ./formats { decode_big, encode_big, encode_raw, faults }
+
+const sample_count = 40
+const sample_size = 40
+
+fn numbers() -> List<u16> { List.filled_by(sample_count, at => u16(at)) }
+fn long_sample() -> List<u8> { List.filled_by(sample_size, at => u8(at + 1)) }
+
+test "one sample that doesn't round-trip is found" {
+  bad = each(0..sample_count)
+  report = check(
+    numbers(),
+    encode_big,
+    bytes => if bytes == encode_big(u16(bad)) { none } else { decode_big(bytes) },
+    [:round_trips],
+    damage: [],
+  )
+
+  expect faults(report) == [(bad, :rejected(:intact))]
+}
+
+test "one pair that's out of order is found" {
+  low = each(0..sample_count - 1)
+  high = low + 1
+  report = check(
+    numbers(),
+    number => encode_big(
+      u16(if number == low { high } else if number == high { low } else { number })
+    ),
+    decode_big,
+    [:sorts_by(ascending)],
+    damage: [],
+  )
+
+  expect faults(report) == [(low, :out_of_order(high)), (high, :out_of_order(low))]
+}
+
+test "one pair that's the same value with different bytes is found" {
+  low = each(0..sample_count - 1)
+  high = low + 1
+  report = check(
+    numbers(),
+    encode_big,
+    decode_big,
+    [:canonical],
+    (a, b) => a == b or (min(a, b) == low and max(a, b) == high),
+    [],
+  )
+
+  expect faults(report) == [(low, :encoded_differently(high)), (high, :encoded_differently(low))]
+}
+
+test "one join that's misread is found" {
+  next = each(0..sample_count)
+  first = sample_count - 1 - next
+  join = encode_big(u16(first)) + encode_big(u16(next))
+  report = check_stream(
+    numbers(),
+    encode_big,
+    bytes => (try bytes.be16(0), if bytes == join { 4 } else { 2 }),
+    [:marks_its_end, :canonical],
+    damage: [],
+  )
+
+  expect faults(report)
+    == [(first, :wrong_size(:joined(next), 4)), (first, :not_canonical(:joined(next)))]
+  expect report.broken.all(breach => breach.input == join)
+}
+
+// Checks a decoder that accepts the long sample and one other input, which it reads as empty.
+fn check_accepting(other: [u8], promises: [Promise<List<u8>>]) -> roundtrip.Report<List<u8>> {
+  sample = long_sample()
+  check(
+    [sample],
+    payload => if payload.is_empty() { [0xff] } else { encode_raw(payload) },
+    bytes => if bytes == sample {
+      sample
+    } else if bytes == other {
+      some(List<u8>())
+    } else {
+      none
+    },
+    promises,
+  )
+}
+
+test "one prefix that's accepted is found" {
+  size = each(0..sample_size)
+  prefix = copy long_sample()[..size]
+  report = check_accepting(prefix, [:marks_its_end, :canonical])
+  expect faults(report) == [(0, :accepted(:cut(size))), (0, :not_canonical(:cut(size)))]
+  expect report.broken.all(breach => breach.input == prefix)
+}
+
+test "one alteration that's accepted is found" {
+  position = each(0..sample_size)
+  var damaged = long_sample()
+  damage = each(Damage.flip(0x80), :insert(0))
+  if damage is :flip(mask) { damaged[position] ^= mask } else { damaged.insert(position, 0) }
+
+  report = check_accepting(damaged, [:canonical, :detects_damage])
+  trial = roundtrip.Trial.damaged(position, damage)
+  expect faults(report) == [(0, :not_canonical(trial)), (0, :wrong_value(trial))]
+  expect report.broken.all(breach => breach.input == damaged)
+
+  map = report.maps[0] else panic("it was encoded")
+  expect map.positions(:changed) == [position]
+  expect map.count(:rejected) == sample_size * usual_damage.size - 1
+}
