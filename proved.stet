@@ -9,6 +9,9 @@ pub port AnyFormat {
   encode(value: Int) pure -> List<u8>?
   decode(bytes: [u8]) pure -> Int?
   read(bytes: [u8]) pure -> (Int, Int)?
+
+  // Whether the decoders reject these bytes by failing. They can also return none.
+  fails_on(bytes: [u8]) pure -> Bool
   same(a: Int, b: Int) pure -> Bool
 }
 
@@ -16,18 +19,28 @@ pub data Refused {}
 
 fn encode(value: Int) -> List<u8> { AnyFormat.encode(value) else fail Refused {} }
 
+fn decode(bytes: [u8]) -> Int? {
+  if AnyFormat.fails_on(bytes) { fail Refused {} }
+  AnyFormat.decode(bytes)
+}
+
+fn read_front(bytes: [u8]) -> (Int, Int)? {
+  if AnyFormat.fails_on(bytes) { fail Refused {} }
+  AnyFormat.read(bytes)
+}
+
 pub fn check_any_format(samples: [Int], promises: [Promise<Int>], kinds: [Damage]) -> Report<Int> {
   claim blames_only(result, promises)
   claim has_every_verdict(result, samples, kinds)
   claim every index, sample in samples {
     if promises.has(:marks_its_end) and AnyFormat.encode(sample) is some(bytes) {
       every size in 0..bytes.size {
-        if AnyFormat.decode(bytes[..size]) is not none { blames_the_end(result, index) }
+        if decode(bytes[..size]) returns some(_) { blames_the_end(result, index) }
       }
     }
   }
 
-  roundtrip.check(samples, encode, AnyFormat.decode, promises, AnyFormat.same, kinds)
+  roundtrip.check(samples, encode, decode, promises, AnyFormat.same, kinds)
 }
 
 pub fn check_any_stream(samples: [Int], promises: [Promise<Int>], kinds: [Damage]) -> Report<Int> {
@@ -36,12 +49,12 @@ pub fn check_any_stream(samples: [Int], promises: [Promise<Int>], kinds: [Damage
   claim every index, sample in samples {
     if promises.has(:marks_its_end) and AnyFormat.encode(sample) is some(bytes) {
       every size in 0..bytes.size {
-        if AnyFormat.read(bytes[..size]) is not none { blames_the_end(result, index) }
+        if read_front(bytes[..size]) returns some(_) { blames_the_end(result, index) }
       }
     }
   }
 
-  roundtrip.check_stream(samples, encode, AnyFormat.read, promises, AnyFormat.same, kinds)
+  roundtrip.check_stream(samples, encode, read_front, promises, AnyFormat.same, kinds)
 }
 
 spec fn blames_only(report: Report<Int>, declared: [Promise<Int>]) -> Bool {
