@@ -4,6 +4,8 @@
 // format about which nothing is known, except that the same input gets the same answer.
 
 import ./roundtrip { Damage, Promise, Report }
+import ./src/rules
+import ./src/samples { Message }
 
 pub port AnyFormat {
   encode(value: Int) pure -> List<u8>?
@@ -29,9 +31,18 @@ fn read_front(bytes: [u8]) -> (Int, Int)? {
   AnyFormat.read(bytes)
 }
 
+// What the two decoders do, with a failure counted as a rejection.
+spec fn whole_message(bytes: [u8]) -> Message<Int>? {
+  if decode(bytes) returns some(value) { Message { value, size: bytes.size } } else { none }
+}
+
+spec fn front_message(bytes: [u8]) -> Message<Int>? {
+  if read_front(bytes) returns some((value, size)) { Message { value, size } } else { none }
+}
+
 pub fn check_any_format(samples: [Int], promises: [Promise<Int>], kinds: [Damage]) -> Report<Int> {
   claim blames_only(result, promises)
-  claim has_every_verdict(result, samples, kinds)
+  claim has_true_maps(result, samples, kinds, whole_message)
   claim every index, sample in samples {
     if promises.has(:marks_its_end) and AnyFormat.encode(sample) is some(bytes) {
       every size in 0..bytes.size {
@@ -45,7 +56,7 @@ pub fn check_any_format(samples: [Int], promises: [Promise<Int>], kinds: [Damage
 
 pub fn check_any_stream(samples: [Int], promises: [Promise<Int>], kinds: [Damage]) -> Report<Int> {
   claim blames_only(result, promises)
-  claim has_every_verdict(result, samples, kinds)
+  claim has_true_maps(result, samples, kinds, front_message)
   claim every index, sample in samples {
     if promises.has(:marks_its_end) and AnyFormat.encode(sample) is some(bytes) {
       every size in 0..bytes.size {
@@ -68,12 +79,17 @@ spec fn blames_the_end(report: Report<Int>, sample: Int) -> Bool {
 }
 
 // ByteMap's own claims add that no position has two verdicts for one kind of damage.
-spec fn has_every_verdict(report: Report<Int>, samples: [Int], kinds: [Damage]) -> Bool {
+spec fn has_true_maps(
+  report: Report<Int>,
+  samples: [Int],
+  kinds: [Damage],
+  decoder: fn([u8]) -> Message<Int>?,
+) -> Bool {
   report.maps.size == samples.size and every index, sample in samples {
-    if AnyFormat.encode(sample) is some(bytes) {
-      report.maps[index] is some(map) and map.bytes == bytes and every damage in kinds {
-        any row in map.rows { row.damage == damage and row.verdicts.size == bytes.size }
-      }
+    match AnyFormat.encode(sample) {
+      some(bytes) => report.maps[index] is some(map)
+        and rules.is_true_map(map, sample, bytes, kinds, decoder, AnyFormat.same)
+      none => report.maps[index] is none
     }
   }
 }

@@ -26,17 +26,38 @@ pub type ByteMap { pub readonly bytes: List<u8>, pub readonly rows: List<Row> }
 // Tries each kind of damage at each position, and asks `judge` about the bytes that result.
 pub fn survey(bytes: [u8], kinds: [Damage], judge: fn([u8]) -> Verdict) -> ByteMap {
   claim result.covers(bytes, kinds)
+  claim every row in result.rows { is_judged(row.verdicts, bytes, row.damage, judge) }
 
   var rows = List<Row>()
   for damage in kinds {
+    invariant every row in rows { is_judged(row.verdicts, bytes, row.damage, judge) }
+
     if rows.any(row => row.damage == damage) { continue }
 
     var verdicts = List<Verdict>()
-    for position in 0..bytes.size { verdicts.push(judge(damage.apply(bytes, position))) }
+    for position in 0..bytes.size {
+      invariant verdicts.size == position and is_judged(verdicts, bytes, damage, judge)
+
+      verdicts.push(judge(damage.apply(bytes, position)))
+    }
+
     rows.push(Row { damage, verdicts })
   }
 
   ByteMap { bytes, rows }
+}
+
+// Whether these are the judge's verdicts on this damage, from the first position on.
+pub spec fn is_judged(
+  verdicts: [Verdict],
+  bytes: [u8],
+  damage: Damage,
+  judge: fn([u8]) -> Verdict,
+) -> Bool {
+  verdicts.size <= bytes.size and every position, verdict in verdicts {
+    input = damage.altered(bytes, position)
+    input.size <= Size.max_items() and verdict == judge(input)
+  }
 }
 
 pub spec fn ByteMap.has_tried(self, damage: Damage) -> Bool {

@@ -28,9 +28,29 @@ Damage is Shown {
   }
 }
 
+// What each kind of damage means.
+pub spec fn Damage.altered(self, bytes: [u8], position: Int) -> [u8] {
+  opaque
+
+  if not (0 <= position < bytes.size) { return bytes }
+  byte = bytes[position]
+  middle: [u8] = match self {
+    :flip(mask) => [byte ^ mask]
+    :increment => [byte +% 1]
+    :decrement => [byte -% 1]
+    :drop => []
+    :repeat => [byte, byte]
+    :insert(extra) => [extra, byte]
+  }
+
+  bytes[..position] + middle + bytes[position + 1..]
+}
+
 // Returns a copy of the bytes with this damage at one position.
 pub fn Damage.apply(self, bytes: [u8], position: Size) -> List<u8> {
   require position < bytes.size
+
+  claim result == @altered(bytes, position)
 
   // Something always changes, and only at that position.
   spec after = bytes.size - position - 1

@@ -2,6 +2,7 @@
 
 import ./byte_map { ByteMap }
 import ./damage { Damage }
+import ./rules
 
 // A value that a decoder returned, and how many bytes it says that it took.
 pub data Message<T> { value: T, size: Int }
@@ -28,7 +29,8 @@ pub fn examine<T: Owned>(
 ) -> Encoded<T>? {
   claim (result is none) == (encode(value) is none)
   claim if result is some(sample) {
-    encode(value) == sample.bytes and sample.map.covers(sample.bytes, kinds)
+    encode(value) == sample.bytes
+      and rules.is_true_map(sample.map, value, sample.bytes, kinds, decode, same)
   }
 
   bytes = try encode(value)

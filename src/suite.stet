@@ -4,6 +4,7 @@ import ./damage { Damage }
 import ./faults { Evidence, accepts_a_prefix }
 import ./promises { Breach, Promise, order_at }
 import ./report { Report }
+import ./rules
 import ./samples { Encoded, Framing, Message }
 
 // `encode` and `decode` return none for what they refuse.
@@ -30,7 +31,11 @@ pub fn run<T: Owned>(
 
   claim result.maps.size == values.size
   claim every index, value in values {
-    if encode(value) is some(bytes) { result.maps[index] is some(map) and map.covers(bytes, kinds) }
+    match encode(value) {
+      some(bytes) => result.maps[index] is some(map)
+        and rules.is_true_map(map, value, bytes, kinds, decode, same)
+      none => result.maps[index] is none
+    }
   }
 
   var encoded = List<Encoded<T>?>()
