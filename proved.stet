@@ -5,7 +5,7 @@
 
 import ./roundtrip { Damage, Promise, Report }
 import ./src/rules
-import ./src/samples { Message }
+import ./src/samples { Framing, Message }
 
 pub port AnyFormat {
   encode(value: Int) pure -> List<u8>?
@@ -43,6 +43,7 @@ spec fn front_message(bytes: [u8]) -> Message<Int>? {
 pub fn check_any_format(samples: [Int], promises: [Promise<Int>], kinds: [Damage]) -> Report<Int> {
   claim blames_only(result, promises)
   claim has_true_maps(result, samples, kinds, whole_message)
+  claim has_true_breaches(result, samples, promises, kinds, whole_message, :whole)
   claim every index, sample in samples {
     if promises.has(:marks_its_end) and AnyFormat.encode(sample) is some(bytes) {
       every size in 0..bytes.size {
@@ -57,6 +58,7 @@ pub fn check_any_format(samples: [Int], promises: [Promise<Int>], kinds: [Damage
 pub fn check_any_stream(samples: [Int], promises: [Promise<Int>], kinds: [Damage]) -> Report<Int> {
   claim blames_only(result, promises)
   claim has_true_maps(result, samples, kinds, front_message)
+  claim has_true_breaches(result, samples, promises, kinds, front_message, :stream)
   claim every index, sample in samples {
     if promises.has(:marks_its_end) and AnyFormat.encode(sample) is some(bytes) {
       every size in 0..bytes.size {
@@ -72,6 +74,23 @@ spec fn blames_only(report: Report<Int>, declared: [Promise<Int>]) -> Bool {
   every breach in report.broken {
     any promise in declared { identical(promise, breach.promise) }
   }
+}
+
+spec fn has_true_breaches(
+  report: Report<Int>,
+  samples: [Int],
+  promises: [Promise<Int>],
+  kinds: [Damage],
+  decoder: fn([u8]) -> Message<Int>?,
+  framing: Framing,
+) -> Bool {
+  rules.are_real(report.broken, samples, AnyFormat.encode, decoder, framing, AnyFormat.same, kinds)
+    and rules.lists_each(report.promises, promises, samples)
+    and every promise in report.promises {
+      rules.misses_none(
+        report.broken, promise, samples, AnyFormat.encode, decoder, framing, AnyFormat.same, kinds,
+      )
+    }
 }
 
 spec fn blames_the_end(report: Report<Int>, sample: Int) -> Bool {

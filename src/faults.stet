@@ -1,7 +1,9 @@
 // Looks for evidence that one sample breaks one promise.
 
-import ./byte_map { ByteMap }
+import ./byte_map { ByteMap, Row }
+import ./damage { Damage }
 import ./promises { Fault, Trial }
+import ./rules
 import ./samples { Encoded, Framing, Message }
 
 pub data Evidence { fault: Fault, input: List<u8> }
@@ -27,7 +29,16 @@ pub fn against_marked_end<T: Owned>(
   decode: fn([u8]) -> Message<T>?,
   same: fn(T, T) -> Bool,
 ) -> Evidence? {
-  claim if accepts_a_prefix(sample.bytes, decode) { result is not none }
+  spec bytes = sample.bytes
+  spec is_read = sample.decoded is some(message) and message.size == bytes.size
+  spec survives_joins = every other in others {
+    if other is some(next) {
+      rules.survives_join(bytes, next.bytes, sample.intact_value(), decode, framing, same)
+    }
+  }
+
+  claim (result is none)
+    == (is_read and survives_joins and not rules.accepts_a_prefix(bytes, decode))
 
   for size in 0..sample.bytes.size {
     prefix = sample.bytes[..size]
@@ -48,10 +59,6 @@ pub fn against_marked_end<T: Owned>(
   }
 
   none
-}
-
-pub spec fn accepts_a_prefix<T>(bytes: [u8], decode: fn([u8]) -> Message<T>?) -> Bool {
-  any size in 0..bytes.size { decode(bytes[..size]) is not none }
 }
 
 // A stream's decoder has to stop where the first message ends. One that expects a single message
@@ -78,7 +85,22 @@ pub fn against_canonical_form<T: Owned>(
   encode: fn(T) -> List<u8>?,
   decode: fn([u8]) -> Message<T>?,
   same: fn(T, T) -> Bool,
+  _kinds: [Damage],
 ) -> Evidence? {
+  spec bytes = sample.bytes
+  spec intact = sample.intact_value()
+  spec is_alone = rules.is_canonical_alone(bytes, intact, _kinds, encode, decode, same)
+  spec is_beside_others = every entry in others {
+    if entry is some(other) {
+      (other.bytes == bytes or not same(sample.value, other.value))
+        and rules.is_canonical(bytes + other.bytes, bytes, intact, encode, decode, same)
+    }
+  }
+
+  claim if rules.is_true_map(sample.map, sample.value, bytes, _kinds, decode, same) {
+    (result is none) == (is_alone and is_beside_others)
+  }
+
   for index in 0..others.size {
     other = others[index] else continue
     if other.bytes != sample.bytes and same(sample.value, other.value) {
@@ -103,14 +125,26 @@ fn first_not_canonical<T: Owned>(
   others: [Encoded<T>?],
   passes: fn([u8]) -> Bool,
 ) -> Evidence? {
+  claim (result is none) == every_trial(sample, others, passes)
+
   if not passes(sample.bytes) { return not_canonical(:intact, sample.bytes) }
 
   for size in 0..sample.bytes.size {
+    invariant every shorter in 0..size { passes(sample.bytes[..shorter]) }
+
     if not passes(sample.bytes[..size]) { return not_canonical(:cut(size), sample.bytes[..size]) }
   }
 
   for position in 0..sample.bytes.size {
-    for row in sample.map.rows {
+    invariant every earlier in 0..position {
+      every row in sample.map.rows { holds_if_accepted(sample.bytes, row, earlier, passes) }
+    }
+
+    for at, row in sample.map.rows {
+      invariant every done in sample.map.rows[..at] {
+        holds_if_accepted(sample.bytes, done, position, passes)
+      }
+
       if row.verdicts[position] == :rejected { continue }
       input = row.damage.apply(sample.bytes, position)
       if not passes(input) { return not_canonical(:damaged(position, row.damage), input) }
@@ -126,6 +160,32 @@ fn first_not_canonical<T: Owned>(
   none
 }
 
+// Whether this holds for the input of every trial, apart from damage that the map calls rejected.
+spec fn every_trial<T: Owned>(
+  sample: Encoded<T>,
+  others: [Encoded<T>?],
+  holds: fn([u8]) -> Bool,
+) -> Bool {
+  bytes = sample.bytes
+  holds(bytes)
+    and (every size in 0..bytes.size { holds(bytes[..size]) })
+    and (every position in 0..bytes.size {
+      every row in sample.map.rows { holds_if_accepted(bytes, row, position, holds) }
+    })
+    and every other in others {
+      if other is some(next) { holds_if_it_fits(bytes + next.bytes, holds) }
+    }
+}
+
+spec fn holds_if_accepted(bytes: [u8], row: Row, position: Int, holds: fn([u8]) -> Bool) -> Bool {
+  row.verdicts.get(position) == :rejected
+    or holds_if_it_fits(row.damage.altered(bytes, position), holds)
+}
+
+spec fn holds_if_it_fits(input: [u8], holds: fn([u8]) -> Bool) -> Bool {
+  input.size > Size.max_items() or holds(input)
+}
+
 fn not_canonical(trial: Trial, input: [u8]) -> Evidence {
   Evidence { fault: :not_canonical(trial), input }
 }
@@ -136,6 +196,12 @@ pub fn against_sort_order<T: Owned>(
   others: [Encoded<T>?],
   is_before: fn(T, T) -> Bool,
 ) -> Evidence? {
+  claim (result is none) == every entry in others {
+    if entry is some(other) {
+      is_before(sample.value, other.value) == (sample.bytes < other.bytes)
+    }
+  }
+
   for index in 0..others.size {
     other = others[index] else continue
     if is_before(sample.value, other.value) != (sample.bytes < other.bytes) {
@@ -147,6 +213,10 @@ pub fn against_sort_order<T: Owned>(
 }
 
 pub fn against_detecting_damage(map: ByteMap) -> Evidence? {
+  claim (result is none) == every position in 0..map.bytes.size {
+    every row in map.rows { row.verdicts[position] != :changed }
+  }
+
   for position in 0..map.bytes.size {
     row = map.rows.first_where(each_row => each_row.verdicts[position] == :changed) else continue
     input = row.damage.apply(map.bytes, position)

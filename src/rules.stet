@@ -5,7 +5,8 @@
 
 import ./byte_map { ByteMap, Verdict }
 import ./damage { Damage }
-import ./samples { Message }
+import ./promises { Breach, Promise }
+import ./samples { Framing, Message }
 
 // A proof's lists have no size limit, but no decoder can be given more than a real one holds.
 pub spec fn answer<T>(input: [u8], decode: fn([u8]) -> Message<T>?) -> Message<T>? {
@@ -41,6 +42,183 @@ pub spec fn is_true_map<T>(
     every position in 0..bytes.size {
       row.verdicts[position]
         == verdict_on(row.damage.altered(bytes, position), intact, decode, same)
+    }
+  }
+}
+
+// Whether one sample keeps one promise, as README.md's table has it.
+pub spec fn keeps<T>(
+  promise: Promise<T>,
+  sample: T,
+  samples: [T],
+  encode: fn(T) -> List<u8>?,
+  decode: fn([u8]) -> Message<T>?,
+  framing: Framing,
+  same: fn(T, T) -> Bool,
+  kinds: [Damage],
+) -> Bool {
+  opaque
+
+  bytes = encode(sample) else return false
+  intact = intact_value(sample, bytes, decode)
+  match promise {
+    :round_trips => is_read_in_full(bytes, decode) and same(intact, sample)
+    :marks_its_end => is_read_in_full(bytes, decode)
+      and not accepts_a_prefix(bytes, decode)
+      and every other in samples {
+        if encode(other) is some(next) { survives_join(bytes, next, intact, decode, framing, same) }
+      }
+    :canonical => is_canonical_alone(bytes, intact, kinds, encode, decode, same)
+      and every other in samples {
+        if encode(other) is some(next) {
+          (next == bytes or not same(sample, other))
+            and is_canonical(bytes + next, bytes, intact, encode, decode, same)
+        }
+      }
+    :sorts_by(is_before) => every other in samples {
+      if encode(other) is some(next) { is_before(sample, other) == (bytes < next) }
+    }
+    :detects_damage => detects_damage(bytes, intact, kinds, decode, same)
+  }
+}
+
+// No breach is of a promise that its sample keeps.
+pub spec fn are_real<T>(
+  broken: [Breach<T>],
+  samples: [T],
+  encode: fn(T) -> List<u8>?,
+  decode: fn([u8]) -> Message<T>?,
+  framing: Framing,
+  same: fn(T, T) -> Bool,
+  kinds: [Damage],
+) -> Bool {
+  every breach in broken {
+    breach.sample < samples.size
+      and not keeps(
+        breach.promise,
+        samples[breach.sample],
+        samples,
+        encode,
+        decode,
+        framing,
+        same,
+        kinds,
+      )
+  }
+}
+
+// Each sample that breaks this promise has a breach for it.
+pub spec fn misses_none<T>(
+  broken: [Breach<T>],
+  promise: Promise<T>,
+  samples: [T],
+  encode: fn(T) -> List<u8>?,
+  decode: fn([u8]) -> Message<T>?,
+  framing: Framing,
+  same: fn(T, T) -> Bool,
+  kinds: [Damage],
+) -> Bool {
+  every index, sample in samples {
+    keeps(promise, sample, samples, encode, decode, framing, same, kinds)
+      or blames(broken, promise, index)
+  }
+}
+
+pub spec fn blames<T>(broken: [Breach<T>], promise: Promise<T>, sample: Int) -> Bool {
+  any breach in broken {
+    identical(breach.promise, promise) and breach.sample == sample
+  }
+}
+
+// The list has nothing but what was declared, and leaves out nothing but repeats.
+pub spec fn lists_each<T>(listed: [Promise<T>], declared: [Promise<T>], samples: [T]) -> Bool {
+  (every promise in listed {
+    any given in declared { identical(given, promise) }
+  })
+    and every given in declared {
+      any promise in listed {
+        identical(promise, given) or is_alike(promise, given, samples)
+      }
+    }
+}
+
+// Two promises are equal, and if they're orders, they also agree about every pair of samples.
+pub spec fn is_alike<T>(one: Promise<T>, other: Promise<T>, samples: [T]) -> Bool {
+  one == other
+    and if one is :sorts_by(first) and other is :sorts_by(second) {
+      every a in samples {
+        every b in samples { first(a, b) == second(a, b) }
+      }
+    }
+}
+
+pub spec fn is_read_in_full<T>(bytes: [u8], decode: fn([u8]) -> Message<T>?) -> Bool {
+  answer(bytes, decode) is some(message) and message.size == bytes.size
+}
+
+pub spec fn accepts_a_prefix<T>(bytes: [u8], decode: fn([u8]) -> Message<T>?) -> Bool {
+  any size in 0..bytes.size { answer(bytes[..size], decode) is not none }
+}
+
+pub spec fn survives_join<T>(
+  bytes: [u8],
+  next: [u8],
+  intact: T,
+  decode: fn([u8]) -> Message<T>?,
+  framing: Framing,
+  same: fn(T, T) -> Bool,
+) -> Bool {
+  message = answer(bytes + next, decode) else return framing == :whole
+  same(message.value, intact) and (framing == :whole or message.size == bytes.size)
+}
+
+// The input is rejected, or what's taken from it is just what the encoder writes for its value. If
+// that's the same value as the sample's, it's the sample's bytes too.
+pub spec fn is_canonical<T>(
+  input: [u8],
+  bytes: [u8],
+  intact: T,
+  encode: fn(T) -> List<u8>?,
+  decode: fn([u8]) -> Message<T>?,
+  same: fn(T, T) -> Bool,
+) -> Bool {
+  opaque
+
+  message = answer(input, decode) else return true
+  0 <= message.size <= input.size
+    and encode(message.value) is some(written)
+    and written == input[..message.size]
+    and (written == bytes or not same(message.value, intact))
+}
+
+// That holds for the intact bytes, each prefix and each alteration.
+pub spec fn is_canonical_alone<T>(
+  bytes: [u8],
+  intact: T,
+  kinds: [Damage],
+  encode: fn(T) -> List<u8>?,
+  decode: fn([u8]) -> Message<T>?,
+  same: fn(T, T) -> Bool,
+) -> Bool {
+  opaque
+
+  is_canonical(bytes, bytes, intact, encode, decode, same) and every at in 0..bytes.size {
+    is_canonical(bytes[..at], bytes, intact, encode, decode, same) and every damage in kinds {
+      is_canonical(damage.altered(bytes, at), bytes, intact, encode, decode, same)
+    }
+  }
+}
+
+pub spec fn detects_damage<T>(
+  bytes: [u8],
+  intact: T,
+  kinds: [Damage],
+  decode: fn([u8]) -> Message<T>?,
+  same: fn(T, T) -> Bool,
+) -> Bool {
+  every position in 0..bytes.size {
+    every damage in kinds {
+      verdict_on(damage.altered(bytes, position), intact, decode, same) != :changed
     }
   }
 }

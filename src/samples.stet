@@ -27,11 +27,7 @@ pub fn examine<T: Owned>(
   same: fn(T, T) -> Bool,
   kinds: [Damage],
 ) -> Encoded<T>? {
-  claim (result is none) == (encode(value) is none)
-  claim if result is some(sample) {
-    encode(value) == sample.bytes
-      and rules.is_true_map(sample.map, value, sample.bytes, kinds, decode, same)
-  }
+  claim is_examined(result, value, encode, decode, same, kinds)
 
   bytes = try encode(value)
   decoded = decode(bytes)
@@ -41,6 +37,26 @@ pub fn examine<T: Owned>(
   })
 
   Encoded { value, bytes, decoded, map }
+}
+
+// Whether all that's recorded about a value is true.
+pub spec fn is_examined<T: Owned>(
+  entry: Encoded<T>?,
+  value: T,
+  encode: fn(T) -> List<u8>?,
+  decode: fn([u8]) -> Message<T>?,
+  same: fn(T, T) -> Bool,
+  kinds: [Damage],
+) -> Bool {
+  sample = entry else return encode(value) is none
+  identical(sample.value, value)
+    and encode(value) == sample.bytes
+    and identical(sample.decoded, rules.answer(sample.bytes, decode))
+    and rules.is_true_map(sample.map, value, sample.bytes, kinds, decode, same)
+}
+
+pub spec fn Encoded.intact_value<T: Owned>(self) -> T {
+  if @decoded is some(message) { message.value } else { @value }
 }
 
 // Whether a value is the one that the intact bytes stand for.

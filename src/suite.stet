@@ -1,7 +1,7 @@
 // Runs each declared promise's check on each sample.
 
 import ./damage { Damage }
-import ./faults { Evidence, accepts_a_prefix }
+import ./faults { Evidence }
 import ./promises { Breach, Promise, order_at }
 import ./report { Report }
 import ./rules
@@ -21,12 +21,10 @@ pub fn run<T: Owned>(
     any promise in promises { identical(promise, breach.promise) }
   }
 
-  claim if promises.has(:marks_its_end) {
-    every index, value in values {
-      if encode(value) is some(bytes) and accepts_a_prefix(bytes, decode) {
-        blames_its_end(result.broken, index)
-      }
-    }
+  claim rules.lists_each(result.promises, promises, values)
+  claim rules.are_real(result.broken, values, encode, decode, framing, same, kinds)
+  claim every promise in result.promises {
+    rules.misses_none(result.broken, promise, values, encode, decode, framing, same, kinds)
   }
 
   claim result.maps.size == values.size
@@ -43,17 +41,29 @@ pub fn run<T: Owned>(
     encoded.push(samples.examine(value, encode, decode, same, kinds))
   }
 
+  prove are_examined(encoded, values, encode, decode, same, kinds)
+
   declared = without_repeats(promises, values)
   var broken = List<Breach<T>>()
   for at, promise in declared {
-    invariant if declared[..at].has(:marks_its_end) { blames_cuts(broken, encoded, decode) }
+    invariant rules.are_real(broken, values, encode, decode, framing, same, kinds)
+    invariant every done in declared[..at] {
+      rules.misses_none(broken, done, values, encode, decode, framing, same, kinds)
+    }
 
+    spec earlier = broken
     order = order_at(declared, at)
     for index in 0..encoded.size {
-      invariant if declared[..at].has(:marks_its_end) { blames_cuts(broken, encoded, decode) }
-      invariant if promise is :marks_its_end { blames_cuts(broken, encoded[..index], decode) }
+      invariant earlier.is_prefix_of(broken)
+      invariant rules.are_real(broken, values, encode, decode, framing, same, kinds)
+      invariant every done in 0..index {
+        rules.keeps(promise, values[done], values, encode, decode, framing, same, kinds)
+          or rules.blames(broken, promise, done)
+      }
 
-      evidence = find_evidence(promise, index, encoded, framing, encode, decode, same) else continue
+      evidence = find_evidence(
+        promise, index, encoded, framing, encode, decode, same, values, kinds,
+      ) else continue
       broken.push(Breach {
         promise,
         order,
@@ -75,31 +85,37 @@ fn find_evidence<T: Owned>(
   encode: fn(T) -> List<u8>?,
   decode: fn([u8]) -> Message<T>?,
   same: fn(T, T) -> Bool,
+  _values: [T],
+  kinds: [Damage],
 ) -> Evidence? {
-  claim if promise is :marks_its_end and encoded[index] is some(sample) {
-    if accepts_a_prefix(sample.bytes, decode) { result is not none }
+  claim if are_examined(encoded, _values, encode, decode, same, kinds) and index < _values.size {
+    (result is none)
+      == rules.keeps(promise, _values[index], _values, encode, decode, framing, same, kinds)
   }
 
   // Skipping a refused sample would let an encoder that refuses everything keep every promise.
   sample = encoded[index] else return Evidence { fault: :not_encoded, input: [] }
 
+  prove if are_examined(encoded, _values, encode, decode, same, kinds)
+      and promise is :sorts_by(is_before) {
+    every at, entry in encoded {
+      if entry is some(other) {
+        is_before(sample.value, other.value) == is_before(_values[index], _values[at])
+      }
+    }
+  }
+
   match promise {
     :round_trips => faults.against_round_trip(sample, same)
     :marks_its_end => faults.against_marked_end(sample, encoded, framing, decode, same)
-    :canonical => faults.against_canonical_form(sample, encoded, encode, decode, same)
+    :canonical => faults.against_canonical_form(sample, encoded, encode, decode, same, kinds)
     :sorts_by(is_before) => faults.against_sort_order(sample, encoded, is_before)
     :detects_damage => faults.against_detecting_damage(sample.map)
   }
 }
 
 fn without_repeats<T: Owned>(promises: [Promise<T>], values: [T]) -> List<Promise<T>> {
-  claim every kept in result {
-    any promise in promises { identical(promise, kept) }
-  }
-
-  claim every promise in promises {
-    any kept in result { identical(promise, kept) or kept == promise }
-  }
+  claim rules.lists_each(result, promises, values)
 
   var distinct = List<Promise<T>>()
   for promise in promises {
@@ -111,25 +127,23 @@ fn without_repeats<T: Owned>(promises: [Promise<T>], values: [T]) -> List<Promis
 
 // Orders can be equal and still disagree, as when they store one Set's items in different orders.
 fn is_repeat<T: Owned>(earlier: Promise<T>, promise: Promise<T>, values: [T]) -> Bool {
+  claim result == rules.is_alike(earlier, promise, values)
+
   if earlier != promise { return false }
   :sorts_by(first) = earlier else return true
   :sorts_by(second) = promise else return true
   values.all(a => values.all(b => first(a, b) == second(a, b)))
 }
 
-spec fn blames_its_end<T>(broken: [Breach<T>], sample: Int) -> Bool {
-  any breach in broken { breach.promise is :marks_its_end and breach.sample == sample }
-}
-
-// Whether there's a breach for each of these samples that has a prefix which the decoder accepts.
-spec fn blames_cuts<T>(
-  broken: [Breach<T>],
+spec fn are_examined<T: Owned>(
   encoded: [Encoded<T>?],
+  values: [T],
+  encode: fn(T) -> List<u8>?,
   decode: fn([u8]) -> Message<T>?,
+  same: fn(T, T) -> Bool,
+  kinds: [Damage],
 ) -> Bool {
-  every index, entry in encoded {
-    if entry is some(sample) and accepts_a_prefix(sample.bytes, decode) {
-      blames_its_end(broken, index)
-    }
+  encoded.size == values.size and every index, entry in encoded {
+    samples.is_examined(entry, values[index], encode, decode, same, kinds)
   }
 }
