@@ -8,6 +8,19 @@ import ./samples { Encoded, Framing, Message }
 
 pub data Evidence { fault: Fault, input: List<u8> }
 
+// Whether the input is the one that the fault's trial describes.
+spec fn Evidence.has_its_input<T: Owned>(self, sample: Encoded<T>, others: [Encoded<T>?]) -> Bool {
+  bytes = sample.bytes
+  match rules.trial_in(@fault) {
+    :intact => @input == bytes
+    :cut(size) => size < bytes.size and @input == bytes[..size]
+    :joined(at) => at < others.size and others[at] is some(next) and @input == bytes + next.bytes
+    :damaged(position, damage) => position < bytes.size
+      and sample.map.has_tried(damage)
+      and @input == damage.altered(bytes, position)
+  }
+}
+
 pub fn against_round_trip<T: Owned>(sample: Encoded<T>, same: fn(T, T) -> Bool) -> Evidence? {
   if sample.decoded is some(message) and not same(message.value, sample.value) {
     return Evidence { fault: :wrong_value(:intact), input: sample.bytes }
@@ -39,6 +52,10 @@ pub fn against_marked_end<T: Owned>(
 
   claim (result is none)
     == (is_read and survives_joins and not rules.accepts_a_prefix(bytes, decode))
+  claim if result is some(found) and identical(sample.decoded, decode(bytes)) {
+    found.has_its_input(sample, others)
+      and rules.is_misread(found.fault, found.input, sample.value, bytes, decode, same)
+  }
 
   for size in 0..sample.bytes.size {
     prefix = sample.bytes[..size]
@@ -101,6 +118,17 @@ pub fn against_canonical_form<T: Owned>(
     (result is none) == (is_alone and is_beside_others)
   }
 
+  claim if result is some(found) {
+    found.has_its_input(sample, others) and match found.fault {
+      :encoded_differently(at) => at < others.size
+        and others[at] is some(other)
+        and other.bytes != bytes
+        and same(sample.value, other.value)
+      :not_canonical(_) => not rules.is_canonical(found.input, bytes, intact, encode, decode, same)
+      else => false
+    }
+  }
+
   for index in 0..others.size {
     other = others[index] else continue
     if other.bytes != sample.bytes and same(sample.value, other.value) {
@@ -126,6 +154,11 @@ fn first_not_canonical<T: Owned>(
   passes: fn([u8]) -> Bool,
 ) -> Evidence? {
   claim (result is none) == every_trial(sample, others, passes)
+  claim if result is some(found) {
+    found.fault is :not_canonical(_)
+      and found.has_its_input(sample, others)
+      and not passes(found.input)
+  }
 
   if not passes(sample.bytes) { return not_canonical(:intact, sample.bytes) }
 

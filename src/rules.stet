@@ -5,7 +5,7 @@
 
 import ./byte_map { ByteMap, Verdict }
 import ./damage { Damage }
-import ./promises { Breach, Promise }
+import ./promises { Breach, Fault, Promise, Trial }
 import ./samples { Framing, Message }
 
 // A proof's lists have no size limit, but no decoder can be given more than a real one holds.
@@ -82,7 +82,7 @@ pub spec fn keeps<T>(
   }
 }
 
-// No breach is of a promise that its sample keeps.
+// No breach is of a promise that its sample keeps, and each has true evidence.
 pub spec fn are_real<T>(
   broken: [Breach<T>],
   samples: [T],
@@ -93,16 +93,10 @@ pub spec fn are_real<T>(
   kinds: [Damage],
 ) -> Bool {
   every breach in broken {
-    breach.sample < samples.size
-      and not keeps(
-        breach.promise,
-        samples[breach.sample],
-        samples,
-        encode,
-        decode,
-        framing,
-        same,
-        kinds,
+    samples.get(breach.sample) is some(sample)
+      and not keeps(breach.promise, sample, samples, encode, decode, framing, same, kinds)
+      and shows(
+        breach.fault, breach.input, breach.promise, sample, samples, encode, decode, same, kinds,
       )
   }
 }
@@ -220,5 +214,81 @@ pub spec fn detects_damage<T>(
     every damage in kinds {
       verdict_on(damage.altered(bytes, position), intact, decode, same) != :changed
     }
+  }
+}
+
+// Whether the input is the one that the fault describes, and the format really does that with it.
+pub spec fn shows<T>(
+  fault: Fault,
+  input: [u8],
+  promise: Promise<T>,
+  sample: T,
+  samples: [T],
+  encode: fn(T) -> List<u8>?,
+  decode: fn([u8]) -> Message<T>?,
+  same: fn(T, T) -> Bool,
+  kinds: [Damage],
+) -> Bool {
+  opaque
+
+  bytes = encode(sample) else return fault is :not_encoded and input.size == 0
+  intact = intact_value(sample, bytes, decode)
+  is_input_of(trial_in(fault), input, bytes, samples, encode, kinds) and match fault {
+    :not_encoded => false
+    :rejected(_) | :accepted(_) | :wrong_value(_) | :wrong_size(_, _) =>
+      is_misread(fault, input, sample, bytes, decode, same)
+    :not_canonical(_) => not is_canonical(input, bytes, intact, encode, decode, same)
+    :encoded_differently(at) => at < samples.size
+      and encode(samples[at]) is some(other)
+      and same(sample, samples[at])
+      and other != bytes
+    :out_of_order(at) => at < samples.size
+      and encode(samples[at]) is some(other)
+      and promise is :sorts_by(is_before)
+      and is_before(sample, samples[at]) != (bytes < other)
+  }
+}
+
+// The faults that are only about the decoder's answer to one input.
+pub spec fn is_misread<T>(
+  fault: Fault,
+  input: [u8],
+  sample: T,
+  bytes: [u8],
+  decode: fn([u8]) -> Message<T>?,
+  same: fn(T, T) -> Bool,
+) -> Bool {
+  message = answer(input, decode) else return fault is :rejected(_)
+  match fault {
+    :accepted(_) => true
+    :wrong_value(:intact) => not same(message.value, sample)
+    :wrong_value(_) => not same(message.value, intact_value(sample, bytes, decode))
+    :wrong_size(_, size) => message.size == size and size != bytes.size
+    else => false
+  }
+}
+
+pub spec fn trial_in(fault: Fault) -> Trial {
+  match fault {
+    :rejected(trial) | :accepted(trial) | :wrong_value(trial) | :not_canonical(trial) => trial
+    :wrong_size(trial, _) => trial
+    :not_encoded | :encoded_differently(_) | :out_of_order(_) => :intact
+  }
+}
+
+spec fn is_input_of<T>(
+  trial: Trial,
+  input: [u8],
+  bytes: [u8],
+  samples: [T],
+  encode: fn(T) -> List<u8>?,
+  kinds: [Damage],
+) -> Bool {
+  match trial {
+    :intact => input == bytes
+    :cut(size) => size < bytes.size and input == bytes[..size]
+    :joined(at) => at < samples.size and encode(samples[at]) is some(next) and input == bytes + next
+    :damaged(position, damage) =>
+      position < bytes.size and kinds.has(damage) and input == damage.altered(bytes, position)
   }
 }

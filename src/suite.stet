@@ -93,6 +93,22 @@ fn find_evidence<T: Owned>(
       == rules.keeps(promise, _values[index], _values, encode, decode, framing, same, kinds)
   }
 
+  claim if are_examined(encoded, _values, encode, decode, same, kinds) and index < _values.size {
+    if result is some(found) {
+      rules.shows(
+        found.fault,
+        found.input,
+        promise,
+        _values[index],
+        _values,
+        encode,
+        decode,
+        same,
+        kinds,
+      )
+    }
+  }
+
   // Skipping a refused sample would let an encoder that refuses everything keep every promise.
   sample = encoded[index] else return Evidence { fault: :not_encoded, input: [] }
 
