@@ -71,6 +71,9 @@ pub spec fn ByteMap.covers(self, bytes: [u8], kinds: [Damage]) -> Bool {
 // Returns none if there's no such position, or if that damage wasn't tried.
 pub fn ByteMap.verdict(self, position: Int, damage: Damage) -> Verdict? {
   claim (result is not none) == (0 <= position < @bytes.size and @has_tried(damage))
+  claim every row in @rows {
+    if row.damage == damage { result == row.verdicts.get(position) }
+  }
 
   row = try @rows.first_where(each_row => each_row.damage == damage)
   try row.verdicts.get(position)
@@ -78,6 +81,13 @@ pub fn ByteMap.verdict(self, position: Int, damage: Damage) -> Verdict? {
 
 // The positions where some kind of damage got this verdict, in order.
 pub fn ByteMap.positions(self, verdict: Verdict) -> List<Int> {
+  claim every position: Int {
+    result.has(position)
+      == (0 <= position < @bytes.size and any row in @rows { row.verdicts[position] == verdict })
+  }
+
+  claim every at in 1..result.size { result[at - 1] < result[at] }
+
   var found = List<Int>()
   for position in 0..@bytes.size {
     if @rows.any(row => row.verdicts[position] == verdict) { found.push(position) }
