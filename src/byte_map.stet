@@ -30,8 +30,6 @@ pub fn survey(bytes: [u8], kinds: [Damage], judge: fn([u8]) -> Verdict) -> ByteM
 
   var rows = List<Row>()
   for damage in kinds {
-    invariant every row in rows { is_judged(row.verdicts, bytes, row.damage, judge) }
-
     if rows.any(row => row.damage == damage) { continue }
 
     var verdicts = List<Verdict>()

@@ -136,15 +136,28 @@ pub fn against_canonical_form<T: Owned>(
     }
   }
 
-  first_not_canonical(sample, others, input => {
-    message = decode(input) else return true
-    taken = input.slice(0, message.size) else return false
-    encoding = encode(message.value) else return false
+  first_not_canonical(sample, others, input => is_one_encoding(input, sample, encode, decode, same))
+}
 
-    // Encoding it again isn't enough, since equal values can differ in a way that the encoder sees,
-    // as 0.0 and -0.0 do.
-    taken == encoding and (taken == sample.bytes or not sample.means(message.value, same))
-  })
+// Whether the decoder either rejects the input or takes the one encoding of the value that it
+// returns.
+fn is_one_encoding<T: Owned>(
+  input: [u8],
+  sample: Encoded<T>,
+  encode: fn(T) -> List<u8>?,
+  decode: fn([u8]) -> Message<T>?,
+  same: fn(T, T) -> Bool,
+) -> Bool {
+  claim result
+    == rules.is_canonical(input, sample.bytes, sample.intact_value(), encode, decode, same)
+
+  message = decode(input) else return true
+  taken = input.slice(0, message.size) else return false
+  encoding = encode(message.value) else return false
+
+  // Encoding it again isn't enough, since equal values can differ in a way that the encoder sees,
+  // as 0.0 and -0.0 do.
+  taken == encoding and (taken == sample.bytes or not sample.means(message.value, same))
 }
 
 // Any bytes that the decoder accepts could be a second encoding, so this makes every trial.
