@@ -10,12 +10,14 @@
 3. Every byte of every encoding has exactly one verdict for each kind of damage, and it's what my decoder really did.
 4. Damage always alters the bytes, so "ignored" never means that nothing was done.
 5. A promise that a sample breaks is never reported as kept, and one that the format keeps is never reported as broken.
+6. A breach's fault is true, and its input shows it again.
 
 ## Other rules
 - Damaged and joined bytes are compared with what the intact bytes decode to, so a bad round trip isn't counted again as damage. If the intact bytes are rejected, they're compared with the sample.
 - A verdict looks only at the value. If a stream's decoder returns the same value and takes a different number of bytes, the damage was ignored.
 - A sample is joined to itself as well as to the others.
 - For `check`, a decoder may refuse bytes after the message or leave them unread, and still mark its end. Leaving them unread isn't canonical.
+- Accepted bytes aren't canonical if the encoder writes other bytes for their value, or if that's the sample's own value and they aren't its bytes. Their value isn't compared with the other samples.
 - Bytes sort as unsigned numbers from the first, and a prefix comes before what it begins. Values that tie in the order need equal bytes.
 - A promise or a kind of damage that's listed twice is tried once. Two orders are one promise only if they're `==` and agree about the samples, so one that stores a NaN is tried each time that it's listed.
 - Breaches are listed by promise, in the order declared, and then by sample. Positions and samples count from 0.

@@ -64,10 +64,23 @@ If your decoder panics on some bytes, so does the check, at the decoder's line. 
 Time grows with the square of a sample's size, and of the number of samples. In an optimized build with a trivial format, a 64 KB sample and then 10,000 small ones took 14 seconds in all, and 18 MB.
 
 ## What's proved
-The first three are proved for `check` and `check_stream` with Int values, and any encoder and decoder that always give the same answer for the same input (proved.stet).
-- No breach is reported for a promise that you didn't declare.
-- If you declare `:marks_its_end` and any proper prefix of a sample's bytes decodes, that sample is reported as breaking it.
-- Each sample that encodes has a map of its bytes, with exactly one verdict at each position for each kind of damage that you asked for.
-- Every kind of damage alters the bytes, and leaves those before and after its position as they were.
+These are proved for `check` and `check_stream`, with any number of samples of any size, and any promises and damage (proved.stet). The encoder, the decoder, `same` and the orders can be any that always give the same answer for the same input, and the decoder may reject by failing or by returning none.
+- No breach is reported for a promise that you didn't declare, and no declared promise is left out unless it's a repeat.
+- A sample is reported for a promise exactly when it breaks it. src/rules.stet states the table of promises precisely, apart from the code.
+- In particular, if you declare `:marks_its_end` and any proper prefix of a sample's bytes decodes, that sample is reported as breaking it.
+- Each breach's `input` is the bytes that its `fault` describes, and your functions really do what the fault says.
+- Each sample that encodes has a map of its bytes, with exactly one verdict at each position for each kind of damage that you asked for. That verdict is what your decoder does with the damaged bytes, and a map's `verdict` and `positions` report it faithfully.
+- Every kind of damage makes just the change that it names. It always alters the bytes, and leaves those before and after its position as they were.
 
-The rest is only tested: which verdict a position gets, the other ways to break a promise, that a kept promise isn't reported, and the printed text. Verdicts and breaches are compared with a plain model on generated formats (tests/model.tests).
+### Where the proofs stop
+- They're for Int values. The same generic code runs for other types, and the tests try several.
+- They're about calls that return. That the package never panics isn't proved: its indexes are checked at run time.
+- A promise is judged on your samples, their prefixes, their pairs and damage at one position. Nothing is proved about your format on other input.
+
+### What's only tested
+- That breaches come in order, with just one for each promise and sample, and that a repeated promise is listed once.
+- Which evidence a breach gives when there's a choice, and that it's a kind of fault that bears on its promise.
+- A breach's `order`, a map's `count`, and all of the printed text, including which promises it calls kept.
+- The defaults and helpers: `usual_damage`, `equal`, `ascending` and `descending`.
+
+The tests also check what's proved, without using src/rules.stet. tests/model.tests compares verdicts, breaches and evidence with a plain model on small generated formats, and tests/lone_faults.tests hides one fault at each place among 40 samples or 40 bytes.

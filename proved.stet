@@ -2,6 +2,7 @@
 //
 // A generic function is proved for the functions that it's given. These callers give the package a
 // format about which nothing is known, except that the same input gets the same answer.
+// src/rules.stet says what a true map and a true breach are.
 
 import ./roundtrip { Damage, Promise, Report }
 import ./src/rules

@@ -96,6 +96,7 @@ fn fault_in_join<T: Owned>(
   none
 }
 
+// Only the claims use `_kinds`, which is the damage that the sample's map was made with.
 pub fn against_canonical_form<T: Owned>(
   sample: Encoded<T>,
   others: [Encoded<T>?],

@@ -77,6 +77,7 @@ pub fn run<T: Owned>(
   Report { promises: declared, broken, maps: encoded.map(sample => sample?.map) }
 }
 
+// Only the claims use `_values`, which are the values that `encoded` was made from.
 fn find_evidence<T: Owned>(
   promise: Promise<T>,
   index: Size,
@@ -112,6 +113,7 @@ fn find_evidence<T: Owned>(
   // Skipping a refused sample would let an encoder that refuses everything keep every promise.
   sample = encoded[index] else return Evidence { fault: :not_encoded, input: [] }
 
+  // The prover needs telling that a stored order treats a value and its record alike.
   prove if are_examined(encoded, _values, encode, decode, same, kinds)
       and promise is :sorts_by(is_before) {
     every at, entry in encoded {
