@@ -81,3 +81,24 @@ test "the two zeros are one value with two encodings, unless the caller tells th
   by_bits = check([0.0], encode_float, decode_float, [:canonical], (a, b) => a.bits() == b.bits())
   expect by_bits.broken == []
 }
+
+// A number and a power of ten, so that 10 can be written as (10, 0) or as (1, 1).
+data Scaled { digits: u8, zeros: u8 }
+
+fn Scaled.amount(self) -> Int { Int(@digits) * 10.pow(@zeros) }
+
+fn check_scaled(numbers: [u8]) -> roundtrip.Report<Scaled> {
+  check(
+    numbers.map(digits => Scaled { digits, zeros: 0 }),
+    number => [number.digits, number.zeros],
+    bytes => if bytes is [digits, zeros] and zeros <= 9 { Scaled { digits, zeros } } else { none },
+    [:canonical],
+    (a, b) => a.amount() == b.amount(),
+  )
+}
+
+test "damage to one sample mustn't give a second encoding of another" {
+  report = check_scaled([1, 10])
+  expect faults(report) == [(0, :not_canonical(:damaged(1, :flip(0x01))))]
+  expect report.broken[0].input == [1, 1]
+}
