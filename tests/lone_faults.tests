@@ -1,8 +1,8 @@
 // The model's formats are tiny. These have one fault, at each place in turn among many samples or
 // in a long one, so a search that stops early or skips a place would call a broken promise kept.
 
-import roundtrip { Damage, Promise, ascending, check, check_stream, usual_damage }
-import ./formats { decode_big, encode_big, encode_raw, faults }
+import roundtrip { Damage, Promise, Trial, ascending, check, check_stream, usual_damage }
+import ./formats { decode_big, decode_little, encode_big, encode_little, encode_raw, faults }
 
 const sample_count = 40
 const sample_size = 40
@@ -52,6 +52,33 @@ test "one pair that's the same value with different bytes is found" {
   )
 
   expect faults(report) == [(low, :encoded_differently(high)), (high, :encoded_differently(low))]
+}
+
+test "one sample's second encoding is found in a trial of any other" {
+  respelled = each(0..sample_count)
+  tried = sample_count - 1 - respelled
+  byte = u8(tried)
+  trials: List<(Trial, List<u8>)> = [
+    (:intact, [byte, 0]),
+    (:cut(1), [byte]),
+    (:damaged(0, :flip(0x80)), [byte ^ 0x80, 0]),
+    (:damaged(1, :flip(0x80)), [byte, 0x80]),
+  ]
+
+  // The twin is the same value as that sample, and the encoder writes it back as it was read.
+  twin = u16(0xffff)
+  (trial, input) = trials[each(0..4)]
+  report = check(
+    numbers(),
+    number => if number == twin { input } else { encode_little(number) },
+    bytes => if bytes == input { twin } else { decode_little(bytes) },
+    [:canonical],
+    (a, b) => a == b or (min(a, b) == respelled and max(a, b) == twin),
+    [:flip(0x80)],
+  )
+
+  expect faults(report) == [(tried, :not_canonical(trial))]
+  expect report.broken[0].input == input
 }
 
 test "one join that's misread is found" {

@@ -26,7 +26,8 @@ data Format {
 } where exceptions.size <= 2 and quirks.size <= 3
 
 // The caller's `same` may be coarser than `==`, or may find a value unlike itself, as NaN is.
-type Sameness = exact | in_pairs | except_one
+// With `zero_is_two`, no damage turns a sample into its twin, but damage to another sample can.
+type Sameness = exact | in_pairs | zero_is_two | except_one
 
 type Short = List<Value> where it.size <= 3
 type Samples = List<Value> where it.size <= 5
@@ -57,6 +58,7 @@ fn Format.same(self, a: u8, b: u8) -> Bool {
   match @sameness {
     :exact => a == b
     :in_pairs => a / 2 == b / 2
+    :zero_is_two => a == b or (a, b) is (0, 2) | (2, 0)
     :except_one => a == b and a != 1
   }
 }
@@ -82,7 +84,7 @@ fn Format.keeps(self, promise: Promise<u8>, sample: u8, samples: [u8]) -> Bool {
   prefixes = List.filled_by(bytes.size, size => copy bytes[..size])
   joins = samples.filter_map(other => bytes + try @encode(other))
   damaged = List.filled_by(bytes.size, at => alterations(bytes, at)).flat_map(altered => altered)
-  inputs = [bytes] + prefixes + joins + damaged
+  unjoined = [bytes] + prefixes + damaged
   twins = samples.filter(other => @same(sample, other)).filter_map(other => @encode(other))
 
   match promise {
@@ -93,8 +95,9 @@ fn Format.keeps(self, promise: Promise<u8>, sample: u8, samples: [u8]) -> Bool {
         none => not @is_stream
         some((value, size)) => @same(value, intact) and (size == bytes.size or not @is_stream)
       })
-    :canonical =>
-      twins.all(twin => twin == bytes) and inputs.all(input => @is_canonical(input, bytes, intact))
+    :canonical => twins.all(twin => twin == bytes)
+      and (unjoined + joins).all(input => @is_canonical(input, bytes, intact))
+      and not unjoined.any(input => @respells_a_sample(input, samples))
     :sorts_by(is_before) => samples.all(other => {
       other_bytes = @encode(other) else return true
       is_before(sample, other) == (bytes < other_bytes)
@@ -108,6 +111,15 @@ fn Format.is_canonical(self, input: [u8], bytes: [u8], intact: u8) -> Bool {
   (value, size) = @read(input) else return true
   if size < 0 or size > input.size { return false }
   @encode(value) == copy input[..size] and (not @same(value, intact) or input[..size] == bytes)
+}
+
+// Whether the decoder gets some sample's value from bytes that aren't that sample's.
+fn Format.respells_a_sample(self, input: [u8], samples: [u8]) -> Bool {
+  (value, size) = @read(input) else return false
+  samples.any(sample => {
+    bytes = @encode(sample) else return false
+    @same(value, sample) and not (size == bytes.size and input.starts_with(bytes))
+  })
 }
 
 // The input that a trial describes, or none if there's no such trial.
@@ -141,7 +153,8 @@ fn Format.shows(self, breach: Breach<u8>, samples: [u8]) -> Bool {
     :wrong_value(_) => answer is some((value, _))
       and not @same(value, if trial == :intact { sample } else { intact })
     :wrong_size(_, size) => answer is some((_, taken)) and taken == size and size != bytes.size
-    :not_canonical(_) => not @is_canonical(input, bytes, intact)
+    :not_canonical(_) =>
+      not @is_canonical(input, bytes, intact) or @respells_a_sample(input, samples)
     :encoded_differently(other) => @same(sample, samples[other])
       and @encode(samples[other]) is some(other_bytes)
       and other_bytes != bytes
