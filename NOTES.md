@@ -3,6 +3,7 @@
 ## Open questions
 - **Should a decoder's panic be a fourth verdict?** SPEC.md names three. For now a panic ends the check and names the decoder's own line. Calling it "rejected" would hide a bug, and containing it would make every user grant this package tasks.
 - **Is the round trip a promise too?** SPEC.md says that only declared promises can fail, so it has to be declared like the others. That lets a lossy format be checked.
+- **Should `:canonical` compare a joined pair's value with every sample?** It doesn't, so sets that are written in the order they were filled pass with the samples {1}, {2} and {1, 2}, though 02 01 is accepted. Doing so takes cubic time for a format that accepts its joins.
 
 ## Rules that must always hold
 1. I'm never failed for a promise that I didn't declare.
@@ -17,7 +18,6 @@
 - A verdict looks only at the value. If a stream's decoder returns the same value and takes a different number of bytes, the damage was ignored.
 - A sample is joined to itself as well as to the others.
 - For `check`, a decoder may refuse bytes after the message or leave them unread, and still mark its end. Leaving them unread isn't canonical.
-- Accepted bytes aren't canonical if the encoder writes other bytes for their value, or if that's the sample's own value and they aren't its bytes. Their value isn't compared with the other samples.
 - Bytes sort as unsigned numbers from the first, and a prefix comes before what it begins. Values that tie in the order need equal bytes.
 - A promise or a kind of damage that's listed twice is tried once. Two orders are one promise only if they're `==` and agree about the samples, so one that stores a NaN is tried each time that it's listed.
 - Breaches are listed by promise, in the order declared, and then by sample. Positions and samples count from 0.

@@ -32,9 +32,11 @@ Only the ones that you declare can be broken.
 |-|-|
 | `:round_trips` | A sample's bytes don't decode, in full, to the sample. |
 | `:marks_its_end` | Any proper prefix decodes, even the empty one, or the whole message doesn't, or another sample's bytes after it change its value. A stream's decoder also has to accept such a pair, and take just the first message. |
-| `:canonical` | Two equal samples have different bytes, or the decoder accepts anything (intact, cut, joined or damaged) that isn't the one encoding of the value that it returns. |
+| `:canonical` | Two equal samples have different bytes, or the decoder accepts anything (intact, cut, joined or damaged) that's seen to be a second encoding, as below. |
 | `:sorts_by(is_before)` | For any two samples, comparing their bytes disagrees with `is_before`. That's `roundtrip.ascending`, `roundtrip.descending` or a named function of yours. |
 | `:detects_damage` | Any damage silently changes the value. |
+
+Accepted bytes are seen to be a second encoding if the encoder writes other bytes for their value, or if they differ from the bytes that they were made from and decode to the same value. Intact, cut and damaged bytes also count if their value is that of any sample with other bytes. For a stream, only the bytes that the decoder took are compared.
 
 A sample that the encoder refuses breaks every declared promise. A promise that's kept was kept for these samples and this damage, so choose samples at the format's edges, or let a test generate them.
 
@@ -61,7 +63,7 @@ The values have to own their data, so use Text and not Str.
 
 If your decoder panics on some bytes, so does the check, at the decoder's line. To carry on and count that as a rejection, pass `bytes => tasks.isolated(() => decode(bytes))`, and in a test call `sim.allow_panics` first.
 
-Time grows with the square of a sample's size, and of the number of samples. In an optimized build with a trivial format, a 64 KB sample and then 10,000 small ones took 14 seconds in all, and 18 MB.
+Time grows with the square of a sample's size, and of the number of samples. In an optimized build with a trivial format, a 64 KB sample and then 10,000 small ones took 27 seconds in all, and 18 MB. `:canonical` compares each alteration that's accepted with every sample, so it took 5 to 9 seconds for 1,000 samples of 100 bytes with no checksum.
 
 ## What's proved
 These are proved for `check` and `check_stream`, with any number of samples of any size, and any promises and damage (proved.stet). The encoder, the decoder, `same` and the orders can be any that always give the same answer for the same input, and the decoder may reject by failing or by returning none.

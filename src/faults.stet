@@ -112,6 +112,7 @@ pub fn against_canonical_form<T: Owned>(
     if entry is some(other) {
       (other.bytes == bytes or not same(sample.value, other.value))
         and rules.is_canonical(bytes + other.bytes, bytes, intact, encode, decode, same)
+        and rules.never_respells(bytes, _kinds, other.value, other.bytes, decode, same)
     }
   }
 
@@ -126,6 +127,7 @@ pub fn against_canonical_form<T: Owned>(
         and other.bytes != bytes
         and same(sample.value, other.value)
       :not_canonical(_) => not rules.is_canonical(found.input, bytes, intact, encode, decode, same)
+        or respells_any(found.input, others, decode, same)
       else => false
     }
   }
@@ -137,20 +139,38 @@ pub fn against_canonical_form<T: Owned>(
     }
   }
 
-  first_not_canonical(sample, others, input => is_one_encoding(input, sample, encode, decode, same))
+  unjoined = first_not_canonical(
+    sample,
+    input => is_one_encoding(input, sample, others, encode, decode, same),
+  )
+  if unjoined is not none { return unjoined }
+
+  for index in 0..others.size {
+    next = others[index] else continue
+    input = concat([sample.bytes, next.bytes])
+
+    // Comparing every pair's value with every sample would take cubic time.
+    if not is_one_encoding(input, sample, [], encode, decode, same) {
+      return not_canonical(:joined(index), input)
+    }
+  }
+
+  none
 }
 
 // Whether the decoder either rejects the input or takes the one encoding of the value that it
-// returns.
+// returns, as far as the encoder, this sample and the `others` show.
 fn is_one_encoding<T: Owned>(
   input: [u8],
   sample: Encoded<T>,
+  others: [Encoded<T>?],
   encode: fn(T) -> List<u8>?,
   decode: fn([u8]) -> Message<T>?,
   same: fn(T, T) -> Bool,
 ) -> Bool {
   claim result
-    == rules.is_canonical(input, sample.bytes, sample.intact_value(), encode, decode, same)
+    == (rules.is_canonical(input, sample.bytes, sample.intact_value(), encode, decode, same)
+      and not respells_any(input, others, decode, same))
 
   message = decode(input) else return true
   taken = input.slice(0, message.size) else return false
@@ -158,20 +178,30 @@ fn is_one_encoding<T: Owned>(
 
   // Encoding it again isn't enough, since equal values can differ in a way that the encoder sees,
   // as 0.0 and -0.0 do.
-  taken == encoding and (taken == sample.bytes or not sample.means(message.value, same))
+  taken == encoding
+    and (taken == sample.bytes or not sample.means(message.value, same))
+    and not others.any(
+      entry => entry is some(other) and same(message.value, other.value) and taken != other.bytes
+    )
 }
 
-// Any bytes that the decoder accepts could be a second encoding, so this makes every trial.
-fn first_not_canonical<T: Owned>(
-  sample: Encoded<T>,
+spec fn respells_any<T: Owned>(
+  input: [u8],
   others: [Encoded<T>?],
-  passes: fn([u8]) -> Bool,
-) -> Evidence? {
-  claim (result is none) == every_trial(sample, others, passes)
+  decode: fn([u8]) -> Message<T>?,
+  same: fn(T, T) -> Bool,
+) -> Bool {
+  any entry in others {
+    entry is some(other) and rules.respells(input, other.value, other.bytes, decode, same)
+  }
+}
+
+// Any bytes that the decoder accepts could be a second encoding, so this makes every trial that
+// needs just one sample.
+fn first_not_canonical<T: Owned>(sample: Encoded<T>, passes: fn([u8]) -> Bool) -> Evidence? {
+  claim (result is none) == every_unjoined_trial(sample, passes)
   claim if result is some(found) {
-    found.fault is :not_canonical(_)
-      and found.has_its_input(sample, others)
-      and not passes(found.input)
+    found.fault is :not_canonical(_) and found.has_its_input(sample, []) and not passes(found.input)
   }
 
   if not passes(sample.bytes) { return not_canonical(:intact, sample.bytes) }
@@ -198,30 +228,18 @@ fn first_not_canonical<T: Owned>(
     }
   }
 
-  for index in 0..others.size {
-    next = others[index] else continue
-    input = concat([sample.bytes, next.bytes])
-    if not passes(input) { return not_canonical(:joined(index), input) }
-  }
-
   none
 }
 
-// Whether this holds for the input of every trial, apart from damage that the map calls rejected.
-spec fn every_trial<T: Owned>(
-  sample: Encoded<T>,
-  others: [Encoded<T>?],
-  holds: fn([u8]) -> Bool,
-) -> Bool {
+// Whether this holds for each trial's input, apart from joins and damage that the map calls
+// rejected.
+spec fn every_unjoined_trial<T: Owned>(sample: Encoded<T>, holds: fn([u8]) -> Bool) -> Bool {
   bytes = sample.bytes
   holds(bytes)
     and (every size in 0..bytes.size { holds(bytes[..size]) })
     and (every position in 0..bytes.size {
       every row in sample.map.rows { holds_if_accepted(bytes, row, position, holds) }
     })
-    and every other in others {
-      if other is some(next) { holds_if_it_fits(bytes + next.bytes, holds) }
-    }
 }
 
 spec fn holds_if_accepted(bytes: [u8], row: Row, position: Int, holds: fn([u8]) -> Bool) -> Bool {

@@ -73,6 +73,7 @@ pub spec fn keeps<T>(
         if encode(other) is some(next) {
           (next == bytes or not same(sample, other))
             and is_canonical(bytes + next, bytes, intact, encode, decode, same)
+            and never_respells(bytes, kinds, other, next, decode, same)
         }
       }
     :sorts_by(is_before) => every other in samples {
@@ -203,6 +204,39 @@ pub spec fn is_canonical_alone<T>(
   }
 }
 
+// The decoder gets this value from the input, and what it takes isn't the value's `encoding`.
+pub spec fn respells<T>(
+  input: [u8],
+  value: T,
+  encoding: [u8],
+  decode: fn([u8]) -> Message<T>?,
+  same: fn(T, T) -> Bool,
+) -> Bool {
+  opaque
+
+  message = answer(input, decode) else return false
+  same(message.value, value)
+    and not (0 <= message.size <= input.size and input[..message.size] == encoding)
+}
+
+// That doesn't happen with the intact bytes, any prefix or any alteration.
+pub spec fn never_respells<T>(
+  bytes: [u8],
+  kinds: [Damage],
+  value: T,
+  encoding: [u8],
+  decode: fn([u8]) -> Message<T>?,
+  same: fn(T, T) -> Bool,
+) -> Bool {
+  opaque
+
+  not respells(bytes, value, encoding, decode, same) and every at in 0..bytes.size {
+    not respells(bytes[..at], value, encoding, decode, same) and every damage in kinds {
+      not respells(damage.altered(bytes, at), value, encoding, decode, same)
+    }
+  }
+}
+
 pub spec fn detects_damage<T>(
   bytes: [u8],
   intact: T,
@@ -238,6 +272,9 @@ pub spec fn shows<T>(
     :rejected(_) | :accepted(_) | :wrong_value(_) | :wrong_size(_, _) =>
       is_misread(fault, input, sample, bytes, decode, same)
     :not_canonical(_) => not is_canonical(input, bytes, intact, encode, decode, same)
+      or any other in samples {
+        encode(other) is some(encoding) and respells(input, other, encoding, decode, same)
+      }
     :encoded_differently(at) => at < samples.size
       and encode(samples[at]) is some(other)
       and same(sample, samples[at])

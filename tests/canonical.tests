@@ -1,7 +1,7 @@
 import roundtrip { check, check_stream }
 import ./formats {
-  Refused, decode_big, decode_float, decode_little, decode_padded, encode_big, encode_float,
-  encode_padded, encode_varint, faults, read_varint,
+  Refused, decode_big, decode_float, decode_little, decode_padded, decode_raw, encode_big,
+  encode_float, encode_padded, encode_raw, encode_varint, faults, read_varint,
 }
 
 test "a fixed-width number is canonical" (samples: List<u16>) {
@@ -101,4 +101,20 @@ test "damage to one sample mustn't give a second encoding of another" {
   report = check_scaled([1, 10])
   expect faults(report) == [(0, :not_canonical(:damaged(1, :flip(0x01))))]
   expect report.broken[0].input == [1, 1]
+}
+
+fn count_comparisons(sample_count: Size) -> Int {
+  var count = 0
+  samples: List<List<u8>> = List.filled_by(sample_count, at => [u8(at)])
+  report = check(samples, encode_raw, decode_raw, [:canonical], (a, b) => {
+    count += 1
+    a == b
+  })
+
+  expect report.broken == []
+  count
+}
+
+test "twice the samples take at most four times the comparisons, even if every join is accepted" {
+  expect count_comparisons(40) <= 4 * count_comparisons(20)
 }
