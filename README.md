@@ -41,7 +41,7 @@ Accepted bytes are seen to be a second encoding if the encoder writes other byte
 A sample that the encoder refuses breaks every declared promise. A promise that's kept was kept for these samples and this damage, so choose samples at the format's edges, or let a test generate them.
 
 ## The report
-- `report.broken` has the first evidence for each promise and sample: the `promise`, the `sample`'s position, the `fault`, and the `input` bytes that show it. If you declare several orders, `order` says which one it broke. `"{report}"` puts it in words.
+- `report.broken` has the first evidence for each promise and sample: the `promise`, the `sample`'s position, the `fault`, and the `input` bytes that show it. If you declare several orders, `order` says which one it broke, counting from 0 among the orders in `report.promises`, which leaves out repeats. `"{report}"` puts it in words.
 - `report.maps[i]` is sample i's byte map, or none if the encoder refused it. It has `verdict(position, damage)`, `positions(verdict)` and `count(verdict)`, and `"{map}"` draws it.
 
 These lines are from the demo's map. Its first byte is missing from the checksum, and its second is never read.

@@ -59,3 +59,10 @@ test "an order isn't skipped for being equal to one that it disagrees with" {
   expect faults(report) == [(0, :out_of_order(1)), (1, :out_of_order(0))]
   expect "{report}".contains("kept: sorts like its values\nBROKEN: sorts like its values")
 }
+
+test "a breach's order counts the report's orders, which leave out repeats" {
+  promises: List<Promise<u16>> = [:sorts_by(ascending), :sorts_by(ascending), :sorts_by(descending)]
+  report = check([1, 2], encode_big, decode_big, promises)
+  expect report.promises == [:sorts_by(ascending), :sorts_by(descending)]
+  expect report.broken.map(breach => breach.order) == [1, 1]
+}
