@@ -38,7 +38,7 @@ Only the ones that you declare can be broken.
 
 Accepted bytes are seen to be a second encoding if the encoder writes other bytes for their value, or if they differ from the bytes that they were made from and decode to the same value. Intact, cut and damaged bytes also count if their value is that of any sample with other bytes. For a stream, only the bytes that the decoder took are compared.
 
-A sample that the encoder refuses breaks every declared promise. A promise that's kept was kept for these samples and this damage, so choose samples at the format's edges, or let a test generate them.
+A sample that the encoder refuses breaks every declared promise. A decoder that rejects everything can keep `:canonical` and `:detects_damage`, so declare `:round_trips` or `:marks_its_end` with them. A promise that's kept was kept for these samples and this damage, so choose samples at the format's edges, or let a test generate them.
 
 ## The report
 - `report.broken` has the first evidence for each promise and sample: the `promise`, the `sample`'s position, the `fault`, and the `input` bytes that show it. If you declare several orders, `order` says which one it broke, counting from 0 among the orders in `report.promises`, which leaves out repeats. `"{report}"` puts it in words.
@@ -57,7 +57,7 @@ at 0         07 00 00 d7 28
 ## Options
 Both calls take two more arguments.
 - `damage:` lists what to try at each position, from `:flip(mask)`, `:increment`, `:decrement`, `:drop`, `:repeat` and `:insert(byte)`. The default, `roundtrip.usual_damage`, has 14 kinds: flipping each bit alone, flipping all eight, adding or taking away one, dropping the byte, repeating it and inserting a zero. All 255 masks would try every other value of each byte.
-- `same:` compares values in place of `==`. For floats, `same: (a, b) => a.bits() == b.bits()` lets NaN round-trip, and tells 0.0 from -0.0.
+- `same:` compares values in place of `==`. For floats, `same: (a, b) => a.bits() == b.bits()` lets NaN round-trip, and tells 0.0 from -0.0. Without it, a sample that holds a NaN is never the same as itself, so damage that was ignored is called changed, and promises other than the round trip can be broken too.
 
 The values have to own their data, so use Text and not Str.
 
@@ -77,7 +77,7 @@ These are proved for `check` and `check_stream`, with any number of samples of a
 ### Where the proofs stop
 - They're for Int values. The same generic code runs for other types, and the tests try several.
 - They're about calls that return. That the package never panics isn't proved: its indexes are checked at run time.
-- A promise is judged on your samples, their prefixes, their pairs and damage at one position. Nothing is proved about your format on other input.
+- A promise is judged on your samples, their prefixes, their pairs and damage at one position. A damaged message is tried with nothing after it, even for a stream. Nothing is proved about your format on other input.
 
 ### What's only tested
 - That breaches come in order, with just one for each promise and sample, and that a repeated promise is listed once.
