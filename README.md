@@ -32,11 +32,13 @@ Only the ones that you declare can be broken.
 |-|-|
 | `:round_trips` | A sample's bytes don't decode, in full, to the sample. |
 | `:marks_its_end` | Any proper prefix decodes, even the empty one, or the whole message doesn't, or another sample's bytes after it change its value. A stream's decoder also has to accept such a pair, and take just the first message. |
-| `:canonical` | Two equal samples have different bytes, or the decoder accepts anything (intact, cut, joined or damaged) that's seen to be a second encoding, as below. |
+| `:canonical` | Two equal samples have different bytes, or the decoder accepts anything (intact, cut, joined, damaged or with a stray byte after it) that's seen to be a second encoding, as below. |
 | `:sorts_by(is_before)` | For any two samples, comparing their bytes disagrees with `is_before`. That's `roundtrip.ascending`, `roundtrip.descending` or a named function of yours. |
 | `:detects_damage` | Any damage silently changes the value. |
 
 Accepted bytes are seen to be a second encoding if the encoder writes other bytes for their value, or if they differ from the bytes that they were made from and decode to the same value. Intact, cut and damaged bytes also count if their value is that of any sample with other bytes. For a stream, only the bytes that the decoder took are compared.
+
+Each of the 256 stray bytes is tried after each sample, and is judged as a joined pair is. These trials are only for `:canonical`, and aren't in the map. The value of a joined pair, or of bytes with a stray one, isn't compared with every sample. So sets that are written in the order they were filled can pass with the samples {1}, {2} and {1, 2}, though 02 01 is accepted.
 
 A sample that the encoder refuses breaks every declared promise. A decoder that rejects everything can keep `:canonical` and `:detects_damage`, so declare `:round_trips` or `:marks_its_end` with them. A promise that's kept was kept for these samples and this damage, so choose samples at the format's edges, or let a test generate them.
 

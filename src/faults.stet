@@ -18,6 +18,7 @@ spec fn Evidence.has_its_input<T: Owned>(self, sample: Encoded<T>, others: [Enco
     :damaged(position, damage) => position < bytes.size
       and sample.map.has_tried(damage)
       and @input == damage.altered(bytes, position)
+    :stray_byte(byte) => @input == bytes + [byte]
   }
 }
 
@@ -108,6 +109,7 @@ pub fn against_canonical_form<T: Owned>(
   spec bytes = sample.bytes
   spec intact = sample.intact_value()
   spec is_alone = rules.is_canonical_alone(bytes, intact, _kinds, encode, decode, same)
+  spec takes_no_stray = rules.is_canonical_before_any_byte(bytes, intact, encode, decode, same)
   spec is_beside_others = every entry in others {
     if entry is some(other) {
       (other.bytes == bytes or not same(sample.value, other.value))
@@ -117,7 +119,7 @@ pub fn against_canonical_form<T: Owned>(
   }
 
   claim if rules.is_true_map(sample.map, sample.value, bytes, _kinds, decode, same) {
-    (result is none) == (is_alone and is_beside_others)
+    (result is none) == (is_alone and is_beside_others and takes_no_stray)
   }
 
   claim if result is some(found) {
@@ -153,6 +155,17 @@ pub fn against_canonical_form<T: Owned>(
     if not is_one_encoding(input, sample, [], encode, decode, same) {
       return not_canonical(:joined(index), input)
     }
+  }
+
+  first_stray_byte(sample.bytes, input => is_one_encoding(input, sample, [], encode, decode, same))
+}
+
+// A decoder that allows a final newline or zero is only found by trying that very byte.
+fn first_stray_byte(bytes: [u8], passes: fn([u8]) -> Bool) -> Evidence? {
+  for number in 0..256 {
+    byte = u8(number)
+    input = concat([bytes, [byte]])
+    if not passes(input) { return not_canonical(:stray_byte(byte), input) }
   }
 
   none
@@ -196,8 +209,8 @@ spec fn respells_any<T: Owned>(
   }
 }
 
-// Any bytes that the decoder accepts could be a second encoding, so this makes every trial that
-// needs just one sample.
+// Any bytes that the decoder accepts could be a second encoding, so this tries one sample's bytes
+// intact, cut and damaged.
 fn first_not_canonical<T: Owned>(sample: Encoded<T>, passes: fn([u8]) -> Bool) -> Evidence? {
   claim (result is none) == every_unjoined_trial(sample, passes)
   claim if result is some(found) {
@@ -231,7 +244,7 @@ fn first_not_canonical<T: Owned>(sample: Encoded<T>, passes: fn([u8]) -> Bool) -
   none
 }
 
-// Whether this holds for each trial's input, apart from joins and damage that the map calls
+// Whether this holds for the intact, cut and damaged bytes, apart from damage that the map calls
 // rejected.
 spec fn every_unjoined_trial<T: Owned>(sample: Encoded<T>, holds: fn([u8]) -> Bool) -> Bool {
   bytes = sample.bytes

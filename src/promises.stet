@@ -36,6 +36,8 @@ pub type Trial =
   | joined(Size)
   // The byte at this position was altered.
   | damaged(Size, Damage)
+  // This one byte was added after them.
+  | stray_byte(u8)
 
 pub type Fault =
   // The encoder refused the sample, so no promise could be checked for it.
@@ -85,6 +87,7 @@ Trial is Shown {
       :cut(size) => "cut to {size.with_noun("byte", "bytes")}"
       :joined(next) => "followed by sample {next}"
       :damaged(position, damage) => "with {damage} at byte {position}"
+      :stray_byte(byte) => "followed by the byte {byte.hex(2)}"
     }
   }
 }

@@ -69,6 +69,7 @@ pub spec fn keeps<T>(
         if encode(other) is some(next) { survives_join(bytes, next, intact, decode, framing, same) }
       }
     :canonical => is_canonical_alone(bytes, intact, kinds, encode, decode, same)
+      and is_canonical_before_any_byte(bytes, intact, encode, decode, same)
       and every other in samples {
         if encode(other) is some(next) {
           (next == bytes or not same(sample, other))
@@ -204,6 +205,21 @@ pub spec fn is_canonical_alone<T>(
   }
 }
 
+// It also holds for the intact bytes with any one byte after them.
+pub spec fn is_canonical_before_any_byte<T>(
+  bytes: [u8],
+  intact: T,
+  encode: fn(T) -> List<u8>?,
+  decode: fn([u8]) -> Message<T>?,
+  same: fn(T, T) -> Bool,
+) -> Bool {
+  opaque
+
+  every byte: u8 {
+    is_canonical(bytes + [byte], bytes, intact, encode, decode, same)
+  }
+}
+
 // The decoder gets this value from the input, and what it takes isn't the value's `encoding`.
 pub spec fn respells<T>(
   input: [u8],
@@ -327,5 +343,6 @@ spec fn is_input_of<T>(
     :joined(at) => at < samples.size and encode(samples[at]) is some(next) and input == bytes + next
     :damaged(position, damage) =>
       position < bytes.size and kinds.has(damage) and input == damage.altered(bytes, position)
+    :stray_byte(byte) => input == bytes + [byte]
   }
 }

@@ -1,7 +1,7 @@
 import roundtrip { check, check_stream }
 import ./formats {
   Refused, decode_big, decode_float, decode_little, decode_padded, decode_raw, encode_big,
-  encode_float, encode_padded, encode_raw, encode_varint, faults, read_varint,
+  encode_float, encode_padded, encode_raw, encode_varint, faults, payloads, read_varint,
 }
 
 test "a fixed-width number is canonical" (samples: List<u16>) {
@@ -37,6 +37,60 @@ test "the evidence names the sample that was let in after the message" {
 
   expect faults(report) == [(0, :not_canonical(:joined(1))), (1, :not_canonical(:joined(1)))]
   expect report.broken[0].input == [0, 1, 0, 2]
+}
+
+fn encode_netstring(payload: List<u8>) -> List<u8> { concat(["{payload.size}:", payload, ","]) }
+
+// Accepts only what the encoder writes.
+fn decode_netstring(bytes: [u8]) -> List<u8>? {
+  (_, rest) = bytes.cut(':')
+  payload = copy try (try rest).strip_suffix(",")
+  if encode_netstring(payload) == bytes { payload } else { none }
+}
+
+test "a strict netstring is canonical" {
+  expect check(payloads(["a"]), encode_netstring, decode_netstring, [:canonical]).broken == []
+}
+
+test "a newline that's allowed after a netstring is a second encoding, and isn't in the map" {
+  report = check(
+    payloads(["a"]),
+    encode_netstring,
+    bytes => decode_netstring(bytes.strip_suffix("\n") else bytes),
+    [:marks_its_end, :canonical, :round_trips],
+  )
+
+  expect faults(report) == [(0, :not_canonical(:stray_byte(0x0a)))]
+  expect report.broken[0].promise == :canonical
+  expect report.broken[0].input == [0x31, 0x3a, 0x61, 0x2c, 0x0a]
+
+  map = report.maps[0] else panic("it was encoded")
+  expect map.count(:rejected) == 45 and map.count(:ignored) == 0 and map.count(:changed) == 11
+}
+
+test "a stream's decoder mustn't take a stray byte for a part of the message" {
+  report = check_stream(
+    [1],
+    encode_big,
+    bytes => (try bytes.be16(0), if bytes.get(2) == 0xff { 3 } else { 2 }),
+    [:marks_its_end, :canonical],
+  )
+
+  expect faults(report) == [(0, :not_canonical(:stray_byte(0xff)))]
+  expect report.broken[0].input == [0, 1, 0xff]
+}
+
+test "a stray byte's value, like a joined pair's, is compared only with its own sample" {
+  samples: List<Set<u8>> = [Set.of([1, 2]), Set.of([2])]
+  report = check(
+    samples,
+    set => set.keys(),
+    bytes => if Set.of(bytes).size == bytes.size { Set.of(bytes) } else { none },
+    [:canonical],
+    damage: [],
+  )
+
+  expect report.broken == []  // This is a limit that README.md gives, since 02 01 is accepted.
 }
 
 test "a prefix that's filled out with zeros is a second encoding" {

@@ -123,6 +123,22 @@ test "one prefix that's accepted is found" {
   expect report.broken.all(breach => breach.input == prefix)
 }
 
+test "one stray byte that's accepted is found, and counts against no other promise" {
+  byte = u8(each(0..256))
+  input = long_sample() + [byte]
+  report = check_accepting(input, [:round_trips, :marks_its_end, :canonical])
+  expect report.broken.map(breach => (breach.promise, breach.input)) == [(:canonical, input)]
+
+  // Repeating the last byte gives the same input, and damage is tried first.
+  trial: Trial = if byte == sample_size {
+    :damaged(sample_size - 1, :repeat)
+  } else {
+    :stray_byte(byte)
+  }
+
+  expect faults(report) == [(0, :not_canonical(trial))]
+}
+
 test "one alteration that's accepted is found" {
   position = each(0..sample_size)
   var damaged = long_sample()

@@ -84,6 +84,7 @@ fn Format.keeps(self, promise: Promise<u8>, sample: u8, samples: [u8]) -> Bool {
   prefixes = List.filled_by(bytes.size, size => copy bytes[..size])
   joins = samples.filter_map(other => bytes + try @encode(other))
   damaged = List.filled_by(bytes.size, at => alterations(bytes, at)).flat_map(altered => altered)
+  strays = List.filled_by(256, byte => bytes + [u8(byte)])
   unjoined = [bytes] + prefixes + damaged
   twins = samples.filter(other => @same(sample, other)).filter_map(other => @encode(other))
 
@@ -96,7 +97,7 @@ fn Format.keeps(self, promise: Promise<u8>, sample: u8, samples: [u8]) -> Bool {
         some((value, size)) => @same(value, intact) and (size == bytes.size or not @is_stream)
       })
     :canonical => twins.all(twin => twin == bytes)
-      and (unjoined + joins).all(input => @is_canonical(input, bytes, intact))
+      and (unjoined + joins + strays).all(input => @is_canonical(input, bytes, intact))
       and not unjoined.any(input => @respells_a_sample(input, samples))
     :sorts_by(is_before) => samples.all(other => {
       other_bytes = @encode(other) else return true
@@ -129,6 +130,7 @@ fn Format.input_of(self, trial: Trial, bytes: [u8], samples: [u8]) -> List<u8>? 
     :cut(size) => if size < bytes.size { copy bytes[..size] } else { none }
     :joined(next) => concat([bytes, try @encode(try samples.get(next))])
     :damaged(at, damage) => alterations(bytes, at)[try kinds.find(damage)]
+    :stray_byte(byte) => concat([bytes, [byte]])
   }
 }
 

@@ -34,6 +34,7 @@ test described {
   :wrong_value(:damaged(3, :insert(0))) => "with insert 00 at byte 3 decoded to another value"
   :wrong_size(:joined(2), 5)            => "followed by sample 2 was wrongly read as 5 bytes long"
   :not_canonical(:intact)               => "left intact was accepted, but isn't its value's one encoding"
+  :accepted(:stray_byte(0x0a))          => "followed by the byte 0a was accepted"
   :encoded_differently(4)               => "is the same value as sample 4, but has other bytes"
 }
 
