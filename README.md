@@ -34,7 +34,7 @@ Only the ones that you declare can be broken.
 | `:marks_its_end` | Any proper prefix decodes, even the empty one, or the whole message doesn't, or another sample's bytes after it change its value. A stream's decoder also has to accept such a pair, and take just the first message. |
 | `:canonical` | Two equal samples have different bytes, or the decoder accepts anything (intact, cut, joined, damaged or with a stray byte after it) that's seen to be a second encoding, as below. |
 | `:sorts_by(is_before)` | For any two samples, comparing their bytes disagrees with `is_before`. That's `roundtrip.ascending`, `roundtrip.descending` or a named function of yours. |
-| `:detects_damage` | Any damage silently changes the value. |
+| `:detects_damage` | Any damage silently changes the value, or makes a stream's decoder lose its place. That's a changed verdict in the map. |
 
 Accepted bytes are seen to be a second encoding if the encoder writes other bytes for their value, or if they differ from the bytes that they were made from and decode to the same value. Intact, cut and damaged bytes also count if their value is that of any sample with other bytes. For a stream, only the bytes that the decoder took are compared.
 
@@ -55,6 +55,16 @@ at 0         07 00 00 d7 28
   repeat      .  .  .  .  o
 . 47 rejected   o 12 ignored   X 11 changed
 ```
+
+### Damage in a stream
+`check` judges damage by the value alone. `check_stream` tries each damaged message twice: alone, and followed by the same sample's intact bytes. Each try is:
+- rejected if the decoder refuses it;
+- ignored if the value is the same, and the bytes taken are exactly the damaged message or exactly the intact one, as when the last byte is repeated;
+- changed otherwise.
+
+The map says changed if either try was, else ignored if either was, else rejected. A breach's `input` is all that the decoder was given. Its fault is `:wrong_value` or `:wrong_size`, and its trial is `:damaged_and_followed` if a message followed.
+
+Only the sample's own bytes are put after its damage, so a misreading that needs some other message to follow isn't found. And this is only done for a sample whose intact bytes are read in full and with one value, both alone and followed by themselves. Any other sample's damage is tried alone and judged by its value, so declare `:marks_its_end` too.
 
 ## Options
 Both calls take two more arguments.
@@ -79,7 +89,7 @@ These are proved for `check` and `check_stream`, with any number of samples of a
 ### Where the proofs stop
 - They're for Int values. The same generic code runs for other types, and the tests try several.
 - They're about calls that return. That the package never panics isn't proved: its indexes are checked at run time.
-- A promise is judged on your samples, their prefixes, their pairs and damage at one position. A damaged message is tried with nothing after it, even for a stream. Nothing is proved about your format on other input.
+- A promise is judged on your samples, their prefixes, their pairs, one stray byte after each, and damage at one position. A damaged message is followed by nothing or, in a stream, by its own sample's bytes. Nothing is proved about your format on other input.
 
 ### What's only tested
 - That breaches come in order, with just one for each promise and sample, and that a repeated promise is listed once.

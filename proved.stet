@@ -43,7 +43,7 @@ spec fn front_message(bytes: [u8]) -> Message<Int>? {
 
 pub fn check_any_format(samples: [Int], promises: [Promise<Int>], kinds: [Damage]) -> Report<Int> {
   claim blames_only(result, promises)
-  claim has_true_maps(result, samples, kinds, whole_message)
+  claim has_true_maps(result, samples, kinds, whole_message, :whole)
   claim has_true_breaches(result, samples, promises, kinds, whole_message, :whole)
   claim every index, sample in samples {
     if promises.has(:marks_its_end) and AnyFormat.encode(sample) is some(bytes) {
@@ -58,7 +58,7 @@ pub fn check_any_format(samples: [Int], promises: [Promise<Int>], kinds: [Damage
 
 pub fn check_any_stream(samples: [Int], promises: [Promise<Int>], kinds: [Damage]) -> Report<Int> {
   claim blames_only(result, promises)
-  claim has_true_maps(result, samples, kinds, front_message)
+  claim has_true_maps(result, samples, kinds, front_message, :stream)
   claim has_true_breaches(result, samples, promises, kinds, front_message, :stream)
   claim every index, sample in samples {
     if promises.has(:marks_its_end) and AnyFormat.encode(sample) is some(bytes) {
@@ -104,11 +104,12 @@ spec fn has_true_maps(
   samples: [Int],
   kinds: [Damage],
   decoder: fn([u8]) -> Message<Int>?,
+  framing: Framing,
 ) -> Bool {
   report.maps.size == samples.size and every index, sample in samples {
     match AnyFormat.encode(sample) {
       some(bytes) => report.maps[index] is some(map)
-        and rules.is_true_map(map, sample, bytes, kinds, decoder, AnyFormat.same)
+        and rules.is_true_map(map, sample, bytes, kinds, decoder, framing, AnyFormat.same)
       none => report.maps[index] is none
     }
   }

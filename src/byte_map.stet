@@ -10,7 +10,7 @@ pub type Verdict =
   | rejected
   // It returned the same value as for the intact bytes.
   | ignored
-  // It returned another value, with no sign that anything was wrong.
+  // It returned another value or lost its place in a stream, with no sign that anything was wrong.
   | changed
 
 // One kind of damage, with a verdict for each position.

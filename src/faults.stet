@@ -1,6 +1,6 @@
 // Looks for evidence that one sample breaks one promise.
 
-import ./byte_map { ByteMap, Row }
+import ./byte_map { Row }
 import ./damage { Damage }
 import ./promises { Fault, Trial }
 import ./rules
@@ -19,6 +19,9 @@ spec fn Evidence.has_its_input<T: Owned>(self, sample: Encoded<T>, others: [Enco
       and sample.map.has_tried(damage)
       and @input == damage.altered(bytes, position)
     :stray_byte(byte) => @input == bytes + [byte]
+    :damaged_and_followed(position, damage) => position < bytes.size
+      and sample.map.has_tried(damage)
+      and @input == damage.altered(bytes, position) + bytes
   }
 }
 
@@ -97,12 +100,13 @@ fn fault_in_join<T: Owned>(
   none
 }
 
-// Only the claims use `_kinds`, which is the damage that the sample's map was made with.
+// Only the claims use `_framing` and `_kinds`, which the sample's map was made with.
 pub fn against_canonical_form<T: Owned>(
   sample: Encoded<T>,
   others: [Encoded<T>?],
   encode: fn(T) -> List<u8>?,
   decode: fn([u8]) -> Message<T>?,
+  _framing: Framing,
   same: fn(T, T) -> Bool,
   _kinds: [Damage],
 ) -> Evidence? {
@@ -118,7 +122,7 @@ pub fn against_canonical_form<T: Owned>(
     }
   }
 
-  claim if rules.is_true_map(sample.map, sample.value, bytes, _kinds, decode, same) {
+  claim if rules.is_true_map(sample.map, sample.value, bytes, _kinds, decode, _framing, same) {
     (result is none) == (is_alone and is_beside_others and takes_no_stray)
   }
 
@@ -290,16 +294,48 @@ pub fn against_sort_order<T: Owned>(
   none
 }
 
-pub fn against_detecting_damage(map: ByteMap) -> Evidence? {
-  claim (result is none) == every position in 0..map.bytes.size {
-    every row in map.rows { row.verdicts[position] != :changed }
+pub fn against_detecting_damage<T: Owned>(
+  sample: Encoded<T>,
+  decode: fn([u8]) -> Message<T>?,
+  same: fn(T, T) -> Bool,
+) -> Evidence? {
+  claim (result is none) == every position in 0..sample.map.bytes.size {
+    every row in sample.map.rows { row.verdicts[position] != :changed }
   }
 
+  map = sample.map
   for position in 0..map.bytes.size {
     row = map.rows.first_where(each_row => each_row.verdicts[position] == :changed) else continue
-    input = row.damage.apply(map.bytes, position)
-    return Evidence { fault: :wrong_value(:damaged(position, row.damage)), input }
+    return silent_change(sample, position, row.damage, decode, same)
   }
 
   none
+}
+
+// Works out which try earned a changed verdict, and what was wrong, since the map doesn't say.
+fn silent_change<T: Owned>(
+  sample: Encoded<T>,
+  position: Size,
+  damage: Damage,
+  decode: fn([u8]) -> Message<T>?,
+  same: fn(T, T) -> Bool,
+) -> Evidence {
+  damaged = damage.apply(sample.bytes, position)
+  if not sample.is_delimited {
+    return Evidence { fault: :wrong_value(:damaged(position, damage)), input: damaged }
+  }
+
+  intact = samples.meaning(sample.value, sample.decoded)
+  (trial, input) = if samples.judge_try(damaged, damaged, sample.bytes, intact, decode, same)
+      == :changed {
+    (Trial.damaged(position, damage), damaged)
+  } else {
+    (Trial.damaged_and_followed(position, damage), concat([damaged, sample.bytes]))
+  }
+
+  if decode(input) is some(message) and same(message.value, intact) {
+    return Evidence { fault: :wrong_size(trial, message.size), input }
+  }
+
+  Evidence { fault: :wrong_value(trial), input }
 }

@@ -16,7 +16,7 @@ pub type Promise<T> =
   | canonical
   // One value's bytes sort before another's exactly when this says that the value comes first.
   | sorts_by(fn(T, T) -> Bool)
-  // Damage never changes the value silently. It's either rejected or ignored.
+  // Damage never silently changes the value or loses a stream's place. It's rejected or ignored.
   | detects_damage
 
 // The `order` of the breaches of the promise at this position.
@@ -38,6 +38,8 @@ pub type Trial =
   | damaged(Size, Damage)
   // This one byte was added after them.
   | stray_byte(u8)
+  // The byte at this position was altered, and the sample's intact bytes were added after them.
+  | damaged_and_followed(Size, Damage)
 
 pub type Fault =
   // The encoder refused the sample, so no promise could be checked for it.
@@ -88,6 +90,8 @@ Trial is Shown {
       :joined(next) => "followed by sample {next}"
       :damaged(position, damage) => "with {damage} at byte {position}"
       :stray_byte(byte) => "followed by the byte {byte.hex(2)}"
+      :damaged_and_followed(position, damage) =>
+        "with {damage} at byte {position} and a message after it"
     }
   }
 }

@@ -18,14 +18,58 @@ pub spec fn intact_value<T>(sample: T, bytes: [u8], decode: fn([u8]) -> Message<
   if answer(bytes, decode) is some(message) { message.value } else { sample }
 }
 
-pub spec fn verdict_on<T>(
+// A stream's intact bytes are read in full and with one value, alone and followed by themselves.
+pub spec fn is_delimited<T>(
+  bytes: [u8],
+  decode: fn([u8]) -> Message<T>?,
+  framing: Framing,
+  same: fn(T, T) -> Bool,
+) -> Bool {
+  framing == :stream
+    and answer(bytes, decode) is some(alone)
+    and answer(bytes + bytes, decode) is some(followed)
+    and alone.size == bytes.size
+    and followed.size == bytes.size
+    and same(followed.value, alone.value)
+}
+
+// Whether the first `size` bytes of the input are exactly this message.
+pub spec fn takes(input: [u8], size: Int, message: [u8]) -> Bool {
+  0 <= size <= input.size and input[..size] == message
+}
+
+// One try of a stream's damaged message, with or without another after it.
+pub spec fn verdict_on_try<T>(
   input: [u8],
+  damaged: [u8],
+  bytes: [u8],
   intact: T,
   decode: fn([u8]) -> Message<T>?,
   same: fn(T, T) -> Bool,
 ) -> Verdict {
   message = answer(input, decode) else return :rejected
-  if same(message.value, intact) { :ignored } else { :changed }
+  keeps_its_place = takes(input, message.size, damaged) or takes(input, message.size, bytes)
+  if same(message.value, intact) and keeps_its_place { :ignored } else { :changed }
+}
+
+// The map's one verdict on a damaged message that was made from `bytes`.
+pub spec fn verdict_on<T>(
+  damaged: [u8],
+  bytes: [u8],
+  intact: T,
+  decode: fn([u8]) -> Message<T>?,
+  framing: Framing,
+  same: fn(T, T) -> Bool,
+) -> Verdict {
+  if not is_delimited(bytes, decode, framing, same) {
+    message = answer(damaged, decode) else return :rejected
+    return if same(message.value, intact) { :ignored } else { :changed }
+  }
+
+  alone = verdict_on_try(damaged, damaged, bytes, intact, decode, same)
+  followed = verdict_on_try(damaged + bytes, damaged, bytes, intact, decode, same)
+  if alone == :changed or followed == :changed { return :changed }
+  if alone == :ignored or followed == :ignored { :ignored } else { :rejected }
 }
 
 // The map is of these bytes and kinds of damage, and each verdict is what the decoder does.
@@ -35,13 +79,14 @@ pub spec fn is_true_map<T>(
   bytes: [u8],
   kinds: [Damage],
   decode: fn([u8]) -> Message<T>?,
+  framing: Framing,
   same: fn(T, T) -> Bool,
 ) -> Bool {
   intact = intact_value(sample, bytes, decode)
   map.covers(bytes, kinds) and every row in map.rows {
     every position in 0..bytes.size {
       row.verdicts[position]
-        == verdict_on(row.damage.altered(bytes, position), intact, decode, same)
+        == verdict_on(row.damage.altered(bytes, position), bytes, intact, decode, framing, same)
     }
   }
 }
@@ -80,7 +125,7 @@ pub spec fn keeps<T>(
     :sorts_by(is_before) => every other in samples {
       if encode(other) is some(next) { is_before(sample, other) == (bytes < next) }
     }
-    :detects_damage => detects_damage(bytes, intact, kinds, decode, same)
+    :detects_damage => detects_damage(bytes, intact, kinds, decode, framing, same)
   }
 }
 
@@ -258,11 +303,12 @@ pub spec fn detects_damage<T>(
   intact: T,
   kinds: [Damage],
   decode: fn([u8]) -> Message<T>?,
+  framing: Framing,
   same: fn(T, T) -> Bool,
 ) -> Bool {
   every position in 0..bytes.size {
     every damage in kinds {
-      verdict_on(damage.altered(bytes, position), intact, decode, same) != :changed
+      verdict_on(damage.altered(bytes, position), bytes, intact, decode, framing, same) != :changed
     }
   }
 }
@@ -316,6 +362,11 @@ pub spec fn is_misread<T>(
     :accepted(_) => true
     :wrong_value(:intact) => not same(message.value, sample)
     :wrong_value(_) => not same(message.value, intact_value(sample, bytes, decode))
+    :wrong_size(:damaged(position, damage), size)
+      | :wrong_size(:damaged_and_followed(position, damage), size) => message.size == size
+        and same(message.value, intact_value(sample, bytes, decode))
+        and not takes(input, size, damage.altered(bytes, position))
+        and not takes(input, size, bytes)
     :wrong_size(_, size) => message.size == size and size != bytes.size
     else => false
   }
@@ -344,5 +395,8 @@ spec fn is_input_of<T>(
     :damaged(position, damage) =>
       position < bytes.size and kinds.has(damage) and input == damage.altered(bytes, position)
     :stray_byte(byte) => input == bytes + [byte]
+    :damaged_and_followed(position, damage) => position < bytes.size
+      and kinds.has(damage)
+      and input == damage.altered(bytes, position) + bytes
   }
 }

@@ -1,6 +1,6 @@
 // What's learned about a sample whatever the format promises.
 
-import ./byte_map { ByteMap }
+import ./byte_map { ByteMap, Verdict }
 import ./damage { Damage }
 import ./rules
 
@@ -16,6 +16,9 @@ pub data Encoded<T> {
   bytes: List<u8>,
   // What the decoder made of those bytes, or none if it rejected them.
   decoded: Message<T>?,
+  // Whether it's in a stream whose decoder finds its end, both alone and followed by itself. Only
+  // then can damage be blamed for the decoder losing its place.
+  is_delimited: Bool,
   map: ByteMap,
 }
 
@@ -24,19 +27,72 @@ pub fn examine<T: Owned>(
   value: T,
   encode: fn(T) -> List<u8>?,
   decode: fn([u8]) -> Message<T>?,
+  framing: Framing,
   same: fn(T, T) -> Bool,
   kinds: [Damage],
 ) -> Encoded<T>? {
-  claim is_examined(result, value, encode, decode, same, kinds)
+  claim is_examined(result, value, encode, decode, framing, same, kinds)
 
   bytes = try encode(value)
   decoded = decode(bytes)
+  is_delimited = framing == :stream and finds_the_end(bytes, decoded, decode, same)
   map = byte_map.survey(bytes, kinds, damaged => {
+    if is_delimited {
+      return judge_in_stream(damaged, bytes, meaning(value, decoded), decode, same)
+    }
+
     message = decode(damaged) else return :rejected
     if same(message.value, meaning(value, decoded)) { :ignored } else { :changed }
   })
 
-  Encoded { value, bytes, decoded, map }
+  Encoded { value, bytes, decoded, is_delimited, map }
+}
+
+// Whether the bytes are read in full and with one value, both alone and followed by themselves.
+fn finds_the_end<T: Owned>(
+  bytes: [u8],
+  decoded: Message<T>?,
+  decode: fn([u8]) -> Message<T>?,
+  same: fn(T, T) -> Bool,
+) -> Bool {
+  alone = decoded else return false
+  if alone.size != bytes.size { return false }
+  followed = decode(concat([bytes, bytes])) else return false
+  followed.size == bytes.size and same(followed.value, alone.value)
+}
+
+// Tries a damaged message alone and with the intact one after it, and returns the worse verdict.
+fn judge_in_stream<T: Owned>(
+  damaged: [u8],
+  bytes: [u8],
+  intact: T,
+  decode: fn([u8]) -> Message<T>?,
+  same: fn(T, T) -> Bool,
+) -> Verdict {
+  alone = judge_try(damaged, damaged, bytes, intact, decode, same)
+  if alone == :changed { return :changed }
+  followed = judge_try(concat([damaged, bytes]), damaged, bytes, intact, decode, same)
+  if followed == :rejected { alone } else { followed }
+}
+
+// The input begins with the `damaged` message, which was made from `bytes`.
+pub fn judge_try<T: Owned>(
+  input: [u8],
+  damaged: [u8],
+  bytes: [u8],
+  intact: T,
+  decode: fn([u8]) -> Message<T>?,
+  same: fn(T, T) -> Bool,
+) -> Verdict {
+  message = decode(input) else return :rejected
+  taken = input.slice(0, message.size) else return :changed
+
+  // No decoder could object to the intact message, as when its last byte is repeated.
+  if same(message.value, intact) and (taken == damaged or taken == bytes) {
+    :ignored
+  } else {
+    :changed
+  }
 }
 
 // Whether all that's recorded about a value is true.
@@ -45,6 +101,7 @@ pub spec fn is_examined<T: Owned>(
   value: T,
   encode: fn(T) -> List<u8>?,
   decode: fn([u8]) -> Message<T>?,
+  framing: Framing,
   same: fn(T, T) -> Bool,
   kinds: [Damage],
 ) -> Bool {
@@ -52,7 +109,8 @@ pub spec fn is_examined<T: Owned>(
   identical(sample.value, value)
     and encode(value) == sample.bytes
     and identical(sample.decoded, rules.answer(sample.bytes, decode))
-    and rules.is_true_map(sample.map, value, sample.bytes, kinds, decode, same)
+    and sample.is_delimited == rules.is_delimited(sample.bytes, decode, framing, same)
+    and rules.is_true_map(sample.map, value, sample.bytes, kinds, decode, framing, same)
 }
 
 pub spec fn Encoded.intact_value<T: Owned>(self) -> T {
@@ -66,6 +124,6 @@ pub fn Encoded.means<T: Owned>(self, value: T, same: fn(T, T) -> Bool) -> Bool {
 
 // The intact bytes stand for what they decode to, and not for the sample, so that a lossy format is
 // only blamed for its loss if it promises round trips.
-fn meaning<T: Owned>(sample: T, decoded: Message<T>?) -> read T {
+pub fn meaning<T: Owned>(sample: T, decoded: Message<T>?) -> read T {
   if decoded is some(intact) { intact.value } else { sample }
 }

@@ -31,17 +31,17 @@ pub fn run<T: Owned>(
   claim every index, value in values {
     match encode(value) {
       some(bytes) => result.maps[index] is some(map)
-        and rules.is_true_map(map, value, bytes, kinds, decode, same)
+        and rules.is_true_map(map, value, bytes, kinds, decode, framing, same)
       none => result.maps[index] is none
     }
   }
 
   var encoded = List<Encoded<T>?>()
   for value in values {
-    encoded.push(samples.examine(value, encode, decode, same, kinds))
+    encoded.push(samples.examine(value, encode, decode, framing, same, kinds))
   }
 
-  prove are_examined(encoded, values, encode, decode, same, kinds)
+  prove are_examined(encoded, values, encode, decode, framing, same, kinds)
 
   declared = without_repeats(promises, values)
   var broken = List<Breach<T>>()
@@ -89,12 +89,14 @@ fn find_evidence<T: Owned>(
   _values: [T],
   kinds: [Damage],
 ) -> Evidence? {
-  claim if are_examined(encoded, _values, encode, decode, same, kinds) and index < _values.size {
+  claim if are_examined(encoded, _values, encode, decode, framing, same, kinds)
+      and index < _values.size {
     (result is none)
       == rules.keeps(promise, _values[index], _values, encode, decode, framing, same, kinds)
   }
 
-  claim if are_examined(encoded, _values, encode, decode, same, kinds) and index < _values.size {
+  claim if are_examined(encoded, _values, encode, decode, framing, same, kinds)
+      and index < _values.size {
     if result is some(found) {
       rules.shows(
         found.fault,
@@ -114,7 +116,7 @@ fn find_evidence<T: Owned>(
   sample = encoded[index] else return Evidence { fault: :not_encoded, input: [] }
 
   // The prover needs telling that a stored order treats a value and its record alike.
-  prove if are_examined(encoded, _values, encode, decode, same, kinds)
+  prove if are_examined(encoded, _values, encode, decode, framing, same, kinds)
       and promise is :sorts_by(is_before) {
     every at, entry in encoded {
       if entry is some(other) {
@@ -126,9 +128,10 @@ fn find_evidence<T: Owned>(
   match promise {
     :round_trips => faults.against_round_trip(sample, same)
     :marks_its_end => faults.against_marked_end(sample, encoded, framing, decode, same)
-    :canonical => faults.against_canonical_form(sample, encoded, encode, decode, same, kinds)
+    :canonical =>
+      faults.against_canonical_form(sample, encoded, encode, decode, framing, same, kinds)
     :sorts_by(is_before) => faults.against_sort_order(sample, encoded, is_before)
-    :detects_damage => faults.against_detecting_damage(sample.map)
+    :detects_damage => faults.against_detecting_damage(sample, decode, same)
   }
 }
 
@@ -158,10 +161,11 @@ spec fn are_examined<T: Owned>(
   values: [T],
   encode: fn(T) -> List<u8>?,
   decode: fn([u8]) -> Message<T>?,
+  framing: Framing,
   same: fn(T, T) -> Bool,
   kinds: [Damage],
 ) -> Bool {
   encoded.size == values.size and every index, entry in encoded {
-    samples.is_examined(entry, values[index], encode, decode, same, kinds)
+    samples.is_examined(entry, values[index], encode, decode, framing, same, kinds)
   }
 }

@@ -1,10 +1,8 @@
-import roundtrip { ByteMap, Damage, Report, check, check_stream, usual_damage }
+import roundtrip { Damage, check, check_stream, usual_damage }
 import ./formats {
   decode_big, decode_padded, decode_raw, encode_big, encode_padded, encode_raw, encode_varint,
-  payloads, read_varint, Refused,
+  first_map, payloads, read_varint, Refused,
 }
-
-fn first_map<T>(report: Report<T>) -> ByteMap { report.maps[0] else panic("it was encoded") }
 
 test "the map tells padding from data and from bytes that are checked" {
   map = first_map(check([5], encode_padded, decode_padded, []))
@@ -59,7 +57,10 @@ test "a lossy format's damage is judged against what its intact bytes decode to"
 test "a stream's decoder ignores what's pushed past the end of the message" {
   map = first_map(check_stream([300], encode_varint, read_varint, []))
   expect map.verdict(1, :repeat) == :ignored
-  expect map.verdict(1, :drop) == :rejected and map.verdict(0, :drop) == :changed
+  expect map.verdict(0, :drop) == :changed
+
+  // What's left is rejected alone, but the next message's bytes complete it.
+  expect map.verdict(1, :drop) == :changed
 }
 
 test "the usual damage flips each bit alone, and then makes the other common slips" {

@@ -1,13 +1,7 @@
 import roundtrip { check }
-import ./formats { decode_big, decode_padded, encode_big, encode_padded, faults }
-
-fn encode_with_parity(number: u16) -> List<u8> {
-  bytes = encode_big(number)
-  bytes + [bytes[0] ^ bytes[1]]
-}
-
-fn decode_with_parity(bytes: [u8]) -> u16? {
-  if bytes is [high, low, parity] and (high ^ low) == parity { bytes.be16(0) } else { none }
+import ./formats {
+  decode_big, decode_padded, decode_with_parity, encode_big, encode_padded, encode_with_parity,
+  faults,
 }
 
 test "a parity byte detects damage to any one byte" (samples: List<u16>) {

@@ -1,7 +1,7 @@
 // Small formats for the tests to check. Some are wrong on purpose.
 
 import leb128
-import roundtrip { Fault, Report }
+import roundtrip { ByteMap, Fault, Report }
 
 pub data Refused {}
 
@@ -9,6 +9,8 @@ pub data Refused {}
 pub fn faults<T>(report: Report<T>) -> List<(Int, Fault)> {
   report.broken.map(breach => (Int(breach.sample), breach.fault))
 }
+
+pub fn first_map<T>(report: Report<T>) -> ByteMap { report.maps[0] else panic("it was encoded") }
 
 pub fn encode_big(number: u16) -> List<u8> { copy number.be_bytes()[..] }
 
@@ -61,4 +63,13 @@ pub fn encode_float(number: F64) -> List<u8> { copy number.bits().be_bytes()[..]
 
 pub fn decode_float(bytes: [u8]) -> F64? {
   if bytes.size == 8 { F64.from_bits(try bytes.be64(0)) } else { none }
+}
+
+pub fn encode_with_parity(number: u16) -> List<u8> {
+  bytes = encode_big(number)
+  bytes + [bytes[0] ^ bytes[1]]
+}
+
+pub fn decode_with_parity(bytes: [u8]) -> u16? {
+  if bytes is [high, low, parity] and (high ^ low) == parity { bytes.be16(0) } else { none }
 }

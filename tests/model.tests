@@ -73,9 +73,36 @@ fn alterations(bytes: [u8], at: Int) -> List<List<u8>> {
 }
 
 fn Format.verdict(self, sample: u8, bytes: [u8], damaged: [u8]) -> Verdict {
-  (value, _) = @read(damaged) else return :rejected
   (intact, _) = @read(bytes) else (sample, 0)
-  if @same(value, intact) { :ignored } else { :changed }
+  is_delimited = @is_stream and [copy bytes, concat([bytes, bytes])].all(input => {
+    @read(input) is some((value, size))
+      and size == bytes.size
+      and (input == bytes or @same(value, intact))
+  })
+
+  inputs: List<List<u8>> = if is_delimited {
+    [damaged, concat([damaged, bytes])]
+  } else {
+    [damaged]
+  }
+
+  verdicts = inputs.map(input => {
+    (value, size) = @read(input) else return Verdict.rejected
+    if not @same(value, intact) { return :changed }
+    if is_delimited and loses_its_place(input, size, damaged, bytes) { :changed } else { :ignored }
+  })
+
+  if verdicts.has(:changed) {
+    :changed
+  } else if verdicts.has(:ignored) {
+    :ignored
+  } else {
+    :rejected
+  }
+}
+
+fn loses_its_place(input: [u8], size: Int, damaged: [u8], bytes: [u8]) -> Bool {
+  not [damaged, bytes].any(message => size == message.size and input.starts_with(message))
 }
 
 fn Format.keeps(self, promise: Promise<u8>, sample: u8, samples: [u8]) -> Bool {
@@ -131,6 +158,8 @@ fn Format.input_of(self, trial: Trial, bytes: [u8], samples: [u8]) -> List<u8>? 
     :joined(next) => concat([bytes, try @encode(try samples.get(next))])
     :damaged(at, damage) => alterations(bytes, at)[try kinds.find(damage)]
     :stray_byte(byte) => concat([bytes, [byte]])
+    :damaged_and_followed(at, damage) =>
+      concat([alterations(bytes, at)[try kinds.find(damage)], bytes])
   }
 }
 
@@ -154,6 +183,12 @@ fn Format.shows(self, breach: Breach<u8>, samples: [u8]) -> Bool {
     :accepted(_) => answer is not none
     :wrong_value(_) => answer is some((value, _))
       and not @same(value, if trial == :intact { sample } else { intact })
+    :wrong_size(:damaged(at, damage), size)
+      | :wrong_size(:damaged_and_followed(at, damage), size) => answer is some((value, taken))
+        and taken == size
+        and @same(value, intact)
+        and @input_of(:damaged(at, damage), bytes, samples) is some(damaged)
+        and loses_its_place(input, size, damaged, bytes)
     :wrong_size(_, size) => answer is some((_, taken)) and taken == size and size != bytes.size
     :not_canonical(_) =>
       not @is_canonical(input, bytes, intact) or @respells_a_sample(input, samples)

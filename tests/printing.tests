@@ -38,6 +38,11 @@ test described {
   :encoded_differently(4)               => "is the same value as sample 4, but has other bytes"
 }
 
+test "a fault says if a message followed the damage" {
+  expect described(:wrong_size(:damaged_and_followed(2, :flip(4)), 8))
+    == "with flip 04 at byte 2 and a message after it was wrongly read as 8 bytes long"
+}
+
 test "a map has a column for each byte and a line for each kind of damage" {
   report = check([5], encode_padded, decode_padded, [], damage: [:flip(0x80), :drop])
   map = report.maps[0] else panic("it was encoded")
