@@ -18,6 +18,7 @@ test "the format keeps its promises" {
   )
 
   expect report.broken == []
+  expect report.untried == []
 }
 ```
 
@@ -26,7 +27,7 @@ Use `check` if the decoder is given exactly one message. Use `check_stream` if i
 demo/main.stet checks a format that has three mistakes, and prints the report and a map. Build it with `stet build demo/main.stet -o tmp/demo`, and run `tmp/demo`.
 
 ## Promises
-Only the ones that you declare can be broken.
+Only the ones that you declare can be broken. Even the round trip has to be declared.
 
 | Promise | It's broken if |
 |-|-|
@@ -40,10 +41,19 @@ Accepted bytes are seen to be a second encoding if the encoder writes other byte
 
 Each of the 256 stray bytes is tried after each sample, and is judged as a joined pair is. These trials are only for `:canonical`, and aren't in the map. The value of a joined pair, or of bytes with a stray one, isn't compared with every sample. So sets that are written in the order they were filled can pass with the samples {1}, {2} and {1, 2}, though 02 01 is accepted.
 
-A sample that the encoder refuses breaks every declared promise. A decoder that rejects everything can keep `:canonical` and `:detects_damage`, so declare `:round_trips` or `:marks_its_end` with them. A promise that's kept was kept for these samples and this damage, so choose samples at the format's edges, or let a test generate them.
+A sample that the encoder refuses breaks every declared promise. A promise that's kept was kept for these samples and this damage, so choose samples at the format's edges, or let a test generate them.
+
+A promise with no breach is untried, and not kept, if:
+- there are no samples;
+- it's an order, and there are fewer than two samples;
+- it's `:canonical`, and the decoder accepts no sample's intact bytes;
+- it's `:detects_damage`, and no damage was tried on any sample whose intact bytes are accepted.
+
+Untried isn't a failure, and adds no breach, so check `report.untried` as the example does. One accepted sample is enough to try `:canonical` and `:detects_damage`, so declare `:round_trips` or `:marks_its_end` to hear of any that are rejected.
 
 ## The report
 - `report.broken` has the first evidence for each promise and sample: the `promise`, the `sample`'s position, the `fault`, and the `input` bytes that show it. If you declare several orders, `order` says which one it broke, counting from 0 among the orders in `report.promises`, which leaves out repeats. `"{report}"` puts it in words.
+- `report.untried` lists the promises that are untried, in the order declared.
 - `report.maps[i]` is sample i's byte map, or none if the encoder refused it. It has `verdict(position, damage)`, `positions(verdict)` and `count(verdict)`, and `"{map}"` draws it.
 
 These lines are from the demo's map. Its first byte is missing from the checksum, and its second is never read.

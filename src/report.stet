@@ -8,6 +8,8 @@ pub data Report<T> {
   promises: List<Promise<T>>,
   // At most one for each promise and sample, in the order of the promises and then the samples.
   broken: List<Breach<T>>,
+  // The promises that have no breach, but that nothing put to the test, in the same order.
+  untried: List<Promise<T>>,
   // One for each sample, which is none if the encoder refused it.
   maps: List<ByteMap?>,
 }
@@ -19,12 +21,12 @@ Report<T> is Shown {
     for at, promise in @promises {
       order = order_at(@promises, at)
       breaches = @broken.filter(breach => is_breach_of(breach, promise, order))
-      status = if @maps.is_empty() {
-        "untried"
-      } else if breaches.is_empty() {
-        "kept"
-      } else {
+      status = if not breaches.is_empty() {
         "BROKEN"
+      } else if @untried.any(untried => is_same_kind(untried, promise)) {
+        "untried"
+      } else {
+        "kept"
       }
 
       lines.push("{status}: {promise}")
@@ -33,6 +35,12 @@ Report<T> is Shown {
 
     lines.join("\n")
   }
+}
+
+// `==` can't always tell which order is which. That's not needed here, since if one order is
+// untried, so is every other that has no breach.
+fn is_same_kind<T>(one: Promise<T>, other: Promise<T>) -> Bool {
+  if one is :sorts_by(_) { other is :sorts_by(_) } else { one == other }
 }
 
 fn is_breach_of<T>(breach: Breach<T>, promise: Promise<T>, order: Size) -> Bool {

@@ -171,6 +171,64 @@ pub spec fn blames<T>(broken: [Breach<T>], promise: Promise<T>, sample: Int) -> 
   }
 }
 
+// Nothing put the promise to the test, for one of the reasons that README.md lists.
+pub spec fn has_no_test<T>(
+  promise: Promise<T>,
+  samples: [T],
+  encode: fn(T) -> List<u8>?,
+  decode: fn([u8]) -> Message<T>?,
+  kinds: [Damage],
+) -> Bool {
+  samples.size == 0 or match promise {
+    :round_trips | :marks_its_end => false
+    :sorts_by(_) => samples.size < 2
+    :canonical => every sample in samples {
+      if encode(sample) is some(bytes) { answer(bytes, decode) is none }
+    }
+    :detects_damage => every sample in samples {
+      if encode(sample) is some(bytes) and answer(bytes, decode) is not none {
+        bytes.size == 0 or kinds.size == 0
+      }
+    }
+  }
+}
+
+pub spec fn is_untried<T>(
+  promise: Promise<T>,
+  samples: [T],
+  encode: fn(T) -> List<u8>?,
+  decode: fn([u8]) -> Message<T>?,
+  framing: Framing,
+  same: fn(T, T) -> Bool,
+  kinds: [Damage],
+) -> Bool {
+  has_no_test(promise, samples, encode, decode, kinds) and every sample in samples {
+    keeps(promise, sample, samples, encode, decode, framing, same, kinds)
+  }
+}
+
+// `untried` has each of these promises that's untried, and nothing else.
+pub spec fn lists_the_untried<T>(
+  untried: [Promise<T>],
+  promises: [Promise<T>],
+  samples: [T],
+  encode: fn(T) -> List<u8>?,
+  decode: fn([u8]) -> Message<T>?,
+  framing: Framing,
+  same: fn(T, T) -> Bool,
+  kinds: [Damage],
+) -> Bool {
+  (every listed in untried {
+    is_untried(listed, samples, encode, decode, framing, same, kinds)
+      and any promise in promises { identical(promise, listed) }
+  })
+    and every promise in promises {
+      if is_untried(promise, samples, encode, decode, framing, same, kinds) {
+        any listed in untried { identical(listed, promise) }
+      }
+    }
+}
+
 // The list has nothing but what was declared, and leaves out nothing but repeats.
 pub spec fn lists_each<T>(listed: [Promise<T>], declared: [Promise<T>], samples: [T]) -> Bool {
   (every promise in listed {

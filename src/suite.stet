@@ -27,6 +27,10 @@ pub fn run<T: Owned>(
     rules.misses_none(result.broken, promise, values, encode, decode, framing, same, kinds)
   }
 
+  claim rules.lists_the_untried(
+    result.untried, result.promises, values, encode, decode, framing, same, kinds,
+  )
+
   claim result.maps.size == values.size
   claim every index, value in values {
     match encode(value) {
@@ -44,7 +48,7 @@ pub fn run<T: Owned>(
   prove are_examined(encoded, values, encode, decode, framing, same, kinds)
 
   declared = without_repeats(promises, values)
-  var broken = List<Breach<T>>()
+  var broken = List<Breach<T>>(), untried = List<Promise<T>>()
   for at, promise in declared {
     invariant rules.are_real(broken, values, encode, decode, framing, same, kinds)
     invariant every done in declared[..at] {
@@ -53,6 +57,7 @@ pub fn run<T: Owned>(
 
     spec earlier = broken
     order = order_at(declared, at)
+    earlier_count = broken.size
     for index in 0..encoded.size {
       invariant earlier.is_prefix_of(broken)
       invariant rules.are_real(broken, values, encode, decode, framing, same, kinds)
@@ -72,9 +77,28 @@ pub fn run<T: Owned>(
         input: evidence.input,
       })
     }
+
+    if broken.size == earlier_count and not is_tried(promise, encoded, kinds) {
+      untried.push(promise)
+    }
   }
 
-  Report { promises: declared, broken, maps: encoded.map(sample => sample?.map) }
+  Report { promises: declared, broken, untried, maps: encoded.map(sample => sample?.map) }
+}
+
+// Whether these samples put a promise to the test, so that having no breach means something.
+fn is_tried<T: Owned>(promise: Promise<T>, encoded: [Encoded<T>?], kinds: [Damage]) -> Bool {
+  match promise {
+    :round_trips | :marks_its_end => not encoded.is_empty()
+    :sorts_by(_) => encoded.size >= 2
+    :canonical => encoded.any(entry => entry is some(sample) and sample.decoded is not none)
+    :detects_damage => not kinds.is_empty()
+      and encoded.any(
+        entry => entry is some(sample)
+          and sample.decoded is not none
+          and not sample.bytes.is_empty()
+      )
+  }
 }
 
 // Only the claims use `_values`, which are the values that `encoded` was made from.

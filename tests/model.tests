@@ -259,6 +259,29 @@ test "exactly the declared promises that the model breaks are reported" (
   expect report.broken.map(breach => (breach.promise, Int(breach.sample))) == expected
 }
 
+fn Format.status(self, promise: Promise<u8>, samples: [u8]) -> Str {
+  if samples.any(sample => not @keeps(promise, sample, samples)) { return "BROKEN" }
+
+  accepted = samples.filter_map(sample => @encode(sample)).filter(bytes => @read(bytes) is not none)
+  is_untried = samples.is_empty()
+    or (promise is :sorts_by(_) and samples.size < 2)
+    or (promise == :canonical and accepted.is_empty())
+    or (promise == :detects_damage and accepted.sum(bytes => bytes.size * kinds.size) == 0)
+  if is_untried { "untried" } else { "kept" }
+}
+
+test "each promise is called broken, untried or kept, as the model has it" (
+  format: Format,
+  values: Samples,
+) {
+  samples = values.map(value => u8(value))
+  report = format.check(samples, all_promises)
+  expect report.untried
+    == all_promises.filter(promise => format.status(promise, samples) == "untried")
+  expect "{report}".lines()[1..].filter(line => not line.starts_with(" ")).map(line => copy line)
+    == all_promises.map(promise => "{format.status(promise, samples)}: {promise}")
+}
+
 test "each breach's input shows its fault again" (format: Format, values: Samples) {
   samples = values.map(value => u8(value))
   for breach in format.check(samples, all_promises).broken { expect format.shows(breach, samples) }

@@ -89,7 +89,7 @@ test "each order is printed with its own breaches, even if == can't tell which t
   expect report.broken.map(breach => breach.order) == [1, 1, 0, 0]
   expect "{report}" == """
     checked 2 samples
-    kept: is canonical
+    untried: is canonical
     kept: sorts like its values
     BROKEN: sorts like its values
       sample 0 and sample 1 don't sort as their bytes do: 0100
