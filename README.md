@@ -92,8 +92,10 @@ These are proved for `check` and `check_stream`, with any number of samples of a
 - No breach is reported for a promise that you didn't declare, and no declared promise is left out unless it's a repeat.
 - A sample is reported for a promise exactly when it breaks it. src/rules.stet states the table of promises precisely, apart from the code.
 - In particular, if you declare `:marks_its_end` and any proper prefix of a sample's bytes decodes, that sample is reported as breaking it.
+- `report.untried` has exactly the promises that are untried by the list above, so it never has one that's broken.
 - Each breach's `input` is the bytes that its `fault` describes, and your functions really do what the fault says.
-- Each sample that encodes has a map of its bytes, with exactly one verdict at each position for each kind of damage that you asked for. That verdict is what your decoder does with the damaged bytes, and a map's `verdict` and `positions` report it faithfully.
+- Each sample that encodes has a map of its bytes, with exactly one verdict at each position for each kind of damage that you asked for. That verdict is what your decoder does with the damaged bytes, in both tries if there are two, and a map's `verdict` and `positions` report it faithfully.
+- In particular, if either try makes a stream's decoder return another value or lose its place, by the rules above, the map says changed.
 - Every kind of damage makes just the change that it names. It always alters the bytes, and leaves those before and after its position as they were.
 
 ### Where the proofs stop
@@ -102,9 +104,9 @@ These are proved for `check` and `check_stream`, with any number of samples of a
 - A promise is judged on your samples, their prefixes, their pairs, one stray byte after each, and damage at one position. A damaged message is followed by nothing or, in a stream, by its own sample's bytes. Nothing is proved about your format on other input.
 
 ### What's only tested
-- That breaches come in order, with just one for each promise and sample, and that a repeated promise is listed once.
+- That breaches come in order, with just one for each promise and sample, that `untried` is in order, and that a repeated promise is listed once.
 - Which evidence a breach gives when there's a choice, and that it's a kind of fault that bears on its promise.
-- A breach's `order`, a map's `count`, and all of the printed text, including which promises it calls kept.
+- A breach's `order`, a map's `count`, and all of the printed text, including which promises it calls kept or untried.
 - The defaults and helpers: `usual_damage`, `equal`, `ascending` and `descending`.
 
-The tests also check what's proved, without using src/rules.stet. tests/model.tests compares verdicts, breaches and evidence with a plain model on small generated formats, and tests/lone_faults.tests hides one fault at each place among 40 samples or 40 bytes.
+The tests also check what's proved, without using src/rules.stet. tests/model.tests compares verdicts, breaches, evidence and untried promises with a plain model on small generated formats, and tests/lone_faults.tests hides one fault at each place among 40 samples or 40 bytes.

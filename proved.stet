@@ -4,7 +4,7 @@
 // format about which nothing is known, except that the same input gets the same answer.
 // src/rules.stet says what a true map and a true breach are.
 
-import ./roundtrip { Damage, Promise, Report }
+import ./roundtrip { ByteMap, Damage, Promise, Report }
 import ./src/rules
 import ./src/samples { Framing, Message }
 
@@ -45,6 +45,8 @@ pub fn check_any_format(samples: [Int], promises: [Promise<Int>], kinds: [Damage
   claim blames_only(result, promises)
   claim has_true_maps(result, samples, kinds, whole_message, :whole)
   claim has_true_breaches(result, samples, promises, kinds, whole_message, :whole)
+  claim has_true_untried(result, samples, kinds, whole_message, :whole)
+  claim never_excuses_a_breach(result)
   claim every index, sample in samples {
     if promises.has(:marks_its_end) and AnyFormat.encode(sample) is some(bytes) {
       every size in 0..bytes.size {
@@ -60,6 +62,8 @@ pub fn check_any_stream(samples: [Int], promises: [Promise<Int>], kinds: [Damage
   claim blames_only(result, promises)
   claim has_true_maps(result, samples, kinds, front_message, :stream)
   claim has_true_breaches(result, samples, promises, kinds, front_message, :stream)
+  claim has_true_untried(result, samples, kinds, front_message, :stream)
+  claim never_excuses_a_breach(result)
   claim every index, sample in samples {
     if promises.has(:marks_its_end) and AnyFormat.encode(sample) is some(bytes) {
       every size in 0..bytes.size {
@@ -68,7 +72,44 @@ pub fn check_any_stream(samples: [Int], promises: [Promise<Int>], kinds: [Damage
     }
   }
 
-  roundtrip.check_stream(samples, encode, read_front, promises, AnyFormat.same, kinds)
+  claim every map in result.maps {
+    if map is some(found) { hides_no_misreading(found) }
+  }
+
+  report = roundtrip.check_stream(samples, encode, read_front, promises, AnyFormat.same, kinds)
+
+  // The prover has to match front_message with check_stream's own decoder wherever a rule uses it,
+  // which is quicker one promise and one fault at a time.
+  prove every breach in report.broken {
+    samples.get(breach.sample) is some(sample)
+      and not rules.keeps(
+        breach.promise, sample, samples, AnyFormat.encode, front_message, :stream, AnyFormat.same,
+        kinds,
+      )
+  } by {
+    cases breach.promise
+  }
+
+  prove every breach in report.broken {
+    samples.get(breach.sample) is some(sample)
+      and rules.shows(
+        breach.fault, breach.input, breach.promise, sample, samples, AnyFormat.encode,
+        front_message, AnyFormat.same, kinds,
+      )
+  } by {
+    cases breach.fault
+  }
+
+  prove every promise in report.promises {
+    rules.misses_none(
+      report.broken, promise, samples, AnyFormat.encode, front_message, :stream, AnyFormat.same,
+      kinds,
+    )
+  } by {
+    cases promise
+  }
+
+  report
 }
 
 spec fn blames_only(report: Report<Int>, declared: [Promise<Int>]) -> Bool {
@@ -92,6 +133,51 @@ spec fn has_true_breaches(
         report.broken, promise, samples, AnyFormat.encode, decoder, framing, AnyFormat.same, kinds,
       )
     }
+}
+
+spec fn has_true_untried(
+  report: Report<Int>,
+  samples: [Int],
+  kinds: [Damage],
+  decoder: fn([u8]) -> Message<Int>?,
+  framing: Framing,
+) -> Bool {
+  rules.lists_the_untried(
+    report.untried, report.promises, samples, AnyFormat.encode, decoder, framing, AnyFormat.same,
+    kinds,
+  )
+}
+
+spec fn never_excuses_a_breach(report: Report<Int>) -> Bool {
+  every breach in report.broken {
+    every promise in report.untried { not identical(promise, breach.promise) }
+  }
+}
+
+// If the decoder can find its way along a stream of these messages, then damage that isn't called
+// changed never gives it another value, or leaves it anywhere but at the end of the message.
+spec fn hides_no_misreading(map: ByteMap) -> Bool {
+  bytes = map.bytes
+  first = rules.answer(bytes, front_message) else return true
+  again = rules.answer(bytes + bytes, front_message) else return true
+  if first.size == bytes.size
+      and again.size == bytes.size
+      and AnyFormat.same(again.value, first.value) {
+    every row in map.rows {
+      every position in 0..bytes.size {
+        damaged = row.damage.altered(bytes, position)
+        row.verdicts[position] == :changed
+          or (is_harmless(damaged, damaged, bytes, first.value)
+            and is_harmless(damaged + bytes, damaged, bytes, first.value))
+      }
+    }
+  }
+}
+
+spec fn is_harmless(input: [u8], damaged: [u8], bytes: [u8], value: Int) -> Bool {
+  message = rules.answer(input, front_message) else return true
+  AnyFormat.same(message.value, value)
+    and (message.size == damaged.size or (message.size == bytes.size and bytes.is_prefix_of(input)))
 }
 
 spec fn blames_the_end(report: Report<Int>, sample: Int) -> Bool {

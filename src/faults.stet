@@ -166,7 +166,16 @@ pub fn against_canonical_form<T: Owned>(
 
 // A decoder that allows a final newline or zero is only found by trying that very byte.
 fn first_stray_byte(bytes: [u8], passes: fn([u8]) -> Bool) -> Evidence? {
+  claim (result is none) == every byte: u8 { holds_if_it_fits(bytes + [byte], passes) }
+  claim if result is some(found) {
+    found.fault is :not_canonical(:stray_byte(byte))
+      and found.input == bytes + [byte]
+      and not passes(found.input)
+  }
+
   for number in 0..256 {
+    invariant every byte: u8 { byte >= number or holds_if_it_fits(bytes + [byte], passes) }
+
     byte = u8(number)
     input = concat([bytes, [byte]])
     if not passes(input) { return not_canonical(:stray_byte(byte), input) }
@@ -326,8 +335,8 @@ fn silent_change<T: Owned>(
   }
 
   intact = samples.meaning(sample.value, sample.decoded)
-  (trial, input) = if samples.judge_try(damaged, damaged, sample.bytes, intact, decode, same)
-      == :changed {
+  alone = samples.judge_in_stream(damaged, damaged, sample.bytes, intact, decode, same)
+  (trial, input) = if alone == :changed {
     (Trial.damaged(position, damage), damaged)
   } else {
     (Trial.damaged_and_followed(position, damage), concat([damaged, sample.bytes]))

@@ -52,6 +52,20 @@ pub spec fn verdict_on_try<T>(
   if same(message.value, intact) and keeps_its_place { :ignored } else { :changed }
 }
 
+// The worse of its two tries.
+pub spec fn verdict_on_both_tries<T>(
+  damaged: [u8],
+  bytes: [u8],
+  intact: T,
+  decode: fn([u8]) -> Message<T>?,
+  same: fn(T, T) -> Bool,
+) -> Verdict {
+  alone = verdict_on_try(damaged, damaged, bytes, intact, decode, same)
+  followed = verdict_on_try(damaged + bytes, damaged, bytes, intact, decode, same)
+  if alone == :changed or followed == :changed { return :changed }
+  if alone == :ignored or followed == :ignored { :ignored } else { :rejected }
+}
+
 // The map's one verdict on a damaged message that was made from `bytes`.
 pub spec fn verdict_on<T>(
   damaged: [u8],
@@ -61,15 +75,12 @@ pub spec fn verdict_on<T>(
   framing: Framing,
   same: fn(T, T) -> Bool,
 ) -> Verdict {
-  if not is_delimited(bytes, decode, framing, same) {
-    message = answer(damaged, decode) else return :rejected
-    return if same(message.value, intact) { :ignored } else { :changed }
+  if is_delimited(bytes, decode, framing, same) {
+    return verdict_on_both_tries(damaged, bytes, intact, decode, same)
   }
 
-  alone = verdict_on_try(damaged, damaged, bytes, intact, decode, same)
-  followed = verdict_on_try(damaged + bytes, damaged, bytes, intact, decode, same)
-  if alone == :changed or followed == :changed { return :changed }
-  if alone == :ignored or followed == :ignored { :ignored } else { :rejected }
+  message = answer(damaged, decode) else return :rejected
+  if same(message.value, intact) { :ignored } else { :changed }
 }
 
 // The map is of these bytes and kinds of damage, and each verdict is what the decoder does.

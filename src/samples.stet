@@ -36,13 +36,14 @@ pub fn examine<T: Owned>(
   bytes = try encode(value)
   decoded = decode(bytes)
   is_delimited = framing == :stream and finds_the_end(bytes, decoded, decode, same)
-  map = byte_map.survey(bytes, kinds, damaged => {
+  map = byte_map.survey(bytes, kinds, is_delimited, (input, damaged) => {
+    intact = meaning(value, decoded)
     if is_delimited {
-      return judge_in_stream(damaged, bytes, meaning(value, decoded), decode, same)
+      return judge_in_stream(input, damaged, bytes, intact, decode, same)
     }
 
-    message = decode(damaged) else return :rejected
-    if same(message.value, meaning(value, decoded)) { :ignored } else { :changed }
+    message = decode(input) else return :rejected
+    if same(message.value, intact) { :ignored } else { :changed }
   })
 
   Encoded { value, bytes, decoded, is_delimited, map }
@@ -55,28 +56,18 @@ fn finds_the_end<T: Owned>(
   decode: fn([u8]) -> Message<T>?,
   same: fn(T, T) -> Bool,
 ) -> Bool {
+  claim if identical(decoded, rules.answer(bytes, decode)) {
+    result == rules.is_delimited(bytes, decode, :stream, same)
+  }
+
   alone = decoded else return false
   if alone.size != bytes.size { return false }
   followed = decode(concat([bytes, bytes])) else return false
   followed.size == bytes.size and same(followed.value, alone.value)
 }
 
-// Tries a damaged message alone and with the intact one after it, and returns the worse verdict.
-fn judge_in_stream<T: Owned>(
-  damaged: [u8],
-  bytes: [u8],
-  intact: T,
-  decode: fn([u8]) -> Message<T>?,
-  same: fn(T, T) -> Bool,
-) -> Verdict {
-  alone = judge_try(damaged, damaged, bytes, intact, decode, same)
-  if alone == :changed { return :changed }
-  followed = judge_try(concat([damaged, bytes]), damaged, bytes, intact, decode, same)
-  if followed == :rejected { alone } else { followed }
-}
-
-// The input begins with the `damaged` message, which was made from `bytes`.
-pub fn judge_try<T: Owned>(
+// Judges one try. The input begins with the `damaged` message, which was made from `bytes`.
+pub fn judge_in_stream<T: Owned>(
   input: [u8],
   damaged: [u8],
   bytes: [u8],
@@ -84,6 +75,8 @@ pub fn judge_try<T: Owned>(
   decode: fn([u8]) -> Message<T>?,
   same: fn(T, T) -> Bool,
 ) -> Verdict {
+  claim result == rules.verdict_on_try(input, damaged, bytes, intact, decode, same)
+
   message = decode(input) else return :rejected
   taken = input.slice(0, message.size) else return :changed
 

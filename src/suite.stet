@@ -55,6 +55,17 @@ pub fn run<T: Owned>(
       rules.misses_none(broken, done, values, encode, decode, framing, same, kinds)
     }
 
+    invariant rules.lists_the_untried(
+      untried,
+      declared[..at],
+      values,
+      encode,
+      decode,
+      framing,
+      same,
+      kinds,
+    )
+
     spec earlier = broken
     order = order_at(declared, at)
     earlier_count = broken.size
@@ -64,6 +75,10 @@ pub fn run<T: Owned>(
       invariant every done in 0..index {
         rules.keeps(promise, values[done], values, encode, decode, framing, same, kinds)
           or rules.blames(broken, promise, done)
+      }
+
+      invariant (broken.size == earlier_count) == every done in 0..index {
+        rules.keeps(promise, values[done], values, encode, decode, framing, same, kinds)
       }
 
       evidence = find_evidence(
