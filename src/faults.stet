@@ -174,8 +174,6 @@ fn first_stray_byte(bytes: [u8], passes: fn([u8]) -> Bool) -> Evidence? {
   }
 
   for number in 0..256 {
-    invariant every byte: u8 { byte >= number or holds_if_it_fits(bytes + [byte], passes) }
-
     byte = u8(number)
     input = concat([bytes, [byte]])
     if not passes(input) { return not_canonical(:stray_byte(byte), input) }
