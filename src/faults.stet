@@ -1,6 +1,6 @@
 // Looks for evidence that one sample breaks one promise.
 
-import ./byte_map { Row }
+import ./byte_map { ByteMap, Row }
 import ./damage { Damage }
 import ./promises { Fault, Trial }
 import ./rules
@@ -100,13 +100,12 @@ fn fault_in_join<T: Owned>(
   none
 }
 
-// Only the claims use `_framing` and `_kinds`, which the sample's map was made with.
+// Only the claims use `_kinds`, which is the damage that the sample's map was made with.
 pub fn against_canonical_form<T: Owned>(
   sample: Encoded<T>,
   others: [Encoded<T>?],
   encode: fn(T) -> List<u8>?,
   decode: fn([u8]) -> Message<T>?,
-  _framing: Framing,
   same: fn(T, T) -> Bool,
   _kinds: [Damage],
 ) -> Evidence? {
@@ -122,7 +121,7 @@ pub fn against_canonical_form<T: Owned>(
     }
   }
 
-  claim if rules.is_true_map(sample.map, sample.value, bytes, _kinds, decode, _framing, same) {
+  claim if rejects_truly(sample.map, bytes, _kinds, decode) {
     (result is none) == (is_alone and is_beside_others and takes_no_stray)
   }
 
@@ -152,6 +151,13 @@ pub fn against_canonical_form<T: Owned>(
   if unjoined is not none { return unjoined }
 
   for index in 0..others.size {
+    // The prover can find this by itself, but only just.
+    invariant every done in 0..index {
+      if others[done] is some(other) {
+        rules.is_canonical(bytes + other.bytes, bytes, intact, encode, decode, same)
+      }
+    }
+
     next = others[index] else continue
     input = concat([sample.bytes, next.bytes])
 
@@ -162,6 +168,22 @@ pub fn against_canonical_form<T: Owned>(
   }
 
   first_stray_byte(sample.bytes, input => is_one_encoding(input, sample, [], encode, decode, same))
+}
+
+// All that `:canonical` needs of a map is that what it calls rejected is rejected when it's alone.
+pub spec fn rejects_truly<T: Owned>(
+  map: ByteMap,
+  bytes: [u8],
+  kinds: [Damage],
+  decode: fn([u8]) -> Message<T>?,
+) -> Bool {
+  map.covers(bytes, kinds) and every row in map.rows {
+    every position in 0..bytes.size {
+      if row.verdicts[position] == :rejected {
+        rules.answer(row.damage.altered(bytes, position), decode) is none
+      }
+    }
+  }
 }
 
 // A decoder that allows a final newline or zero is only found by trying that very byte.
@@ -301,13 +323,32 @@ pub fn against_sort_order<T: Owned>(
   none
 }
 
+// Only the claims use `_framing` and `_kinds`, which the sample's map was made with.
 pub fn against_detecting_damage<T: Owned>(
   sample: Encoded<T>,
   decode: fn([u8]) -> Message<T>?,
+  _framing: Framing,
   same: fn(T, T) -> Bool,
+  _kinds: [Damage],
 ) -> Evidence? {
   claim (result is none) == every position in 0..sample.map.bytes.size {
     every row in sample.map.rows { row.verdicts[position] != :changed }
+  }
+
+  spec bytes = sample.bytes
+  spec is_true = identical(sample.decoded, rules.answer(bytes, decode))
+    and sample.is_delimited == rules.is_delimited(bytes, decode, _framing, same)
+    and rules.is_true_map(sample.map, sample.value, bytes, _kinds, decode, _framing, same)
+
+  claim if is_true {
+    (result is none)
+      == rules.detects_damage(bytes, sample.intact_value(), _kinds, decode, _framing, same)
+  }
+
+  claim if is_true and result is some(found) {
+    found.has_its_input(sample, [])
+      and rules.is_misread(found.fault, found.input, sample.value, bytes, decode, same)
+      and rules.trial_in(found.fault) is :damaged(_, _) | :damaged_and_followed(_, _)
   }
 
   map = sample.map

@@ -375,6 +375,8 @@ pub spec fn detects_damage<T>(
   framing: Framing,
   same: fn(T, T) -> Bool,
 ) -> Bool {
+  opaque
+
   every position in 0..bytes.size {
     every damage in kinds {
       verdict_on(damage.altered(bytes, position), bytes, intact, decode, framing, same) != :changed

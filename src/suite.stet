@@ -132,6 +132,8 @@ fn find_evidence<T: Owned>(
       and index < _values.size {
     (result is none)
       == rules.keeps(promise, _values[index], _values, encode, decode, framing, same, kinds)
+  } by {
+    cases promise
   }
 
   claim if are_examined(encoded, _values, encode, decode, framing, same, kinds)
@@ -164,13 +166,17 @@ fn find_evidence<T: Owned>(
     }
   }
 
+  // A map's second try can't make it call damage rejected that's accepted alone.
+  prove if are_examined(encoded, _values, encode, decode, framing, same, kinds) {
+    faults.rejects_truly(sample.map, sample.bytes, kinds, decode)
+  }
+
   match promise {
     :round_trips => faults.against_round_trip(sample, same)
     :marks_its_end => faults.against_marked_end(sample, encoded, framing, decode, same)
-    :canonical =>
-      faults.against_canonical_form(sample, encoded, encode, decode, framing, same, kinds)
+    :canonical => faults.against_canonical_form(sample, encoded, encode, decode, same, kinds)
     :sorts_by(is_before) => faults.against_sort_order(sample, encoded, is_before)
-    :detects_damage => faults.against_detecting_damage(sample, decode, same)
+    :detects_damage => faults.against_detecting_damage(sample, decode, framing, same, kinds)
   }
 }
 
