@@ -1,6 +1,6 @@
-// Runs the suite at sizes where careless work would show: one long sample, and many short ones.
+// Runs the suite at sizes where careless work would show: long samples, and many short ones.
 
-import roundtrip { ascending, check }
+import roundtrip { ascending, check, check_stream }
 
 fn encode_block(payload: List<u8>) -> List<u8> {
   var bytes = List<u8>()
@@ -24,6 +24,24 @@ fn check_long_sample(size: Size) {
   if map.positions(:changed).size != size { panic("the map doesn't show the whole payload") }
 }
 
+fn read_block(bytes: [u8]) -> (List<u8>, Int)? {
+  end = 4 + Int(try bytes.be32(0))
+  (copy try bytes.slice(4, end), end)
+}
+
+fn check_long_stream(size: Size) {
+  payload = List.filled_by(size, at => u8.wrap(at))
+  report =
+    check_stream([payload], encode_block, read_block, [:marks_its_end, :canonical, :detects_damage])
+  if report.broken.map(breach => breach.promise) != [:detects_damage] { panic("wrong breaches") }
+
+  // Alone, a payload that has lost a byte is too short. The next message makes it up.
+  map = report.maps[0] else panic("the sample has no map")
+  for position in 4..size + 4 {
+    if map.verdict(position, :drop) != :changed { panic("a dropped byte was missed") }
+  }
+}
+
 fn check_many_samples(count: Size) {
   report = check(
     List.filled_by(count, at => u32(at) *% 2_654_435_761),
@@ -39,5 +57,6 @@ fn check_many_samples(count: Size) {
 
 fn main() {
   check_long_sample(32_768)
+  check_long_stream(16_384)
   check_many_samples(5_000)
 }
