@@ -132,8 +132,6 @@ fn find_evidence<T: Owned>(
       and index < _values.size {
     (result is none)
       == rules.keeps(promise, _values[index], _values, encode, decode, framing, same, kinds)
-  } by {
-    cases promise
   }
 
   claim if are_examined(encoded, _values, encode, decode, framing, same, kinds)
