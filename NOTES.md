@@ -12,6 +12,8 @@ None.
 6. A breach's fault is true, and its input shows it again.
 7. If tried damage makes my stream's decoder return another value or lose its place, by README.md's rules for a stream, the map says changed.
 8. A promise that's untried is never called kept, and one that's broken is never called untried.
+9. Every verdict in my maps is counted exactly once in the summary, under the name that its position has.
+10. A field promise is never called kept if a map has a verdict there that it rules out.
 
 ## Other rules
 - Damaged and joined bytes are compared with what the intact bytes decode to, so a bad round trip isn't counted again as damage. If the intact bytes are rejected, they're compared with the sample.
@@ -24,3 +26,9 @@ None.
 - A promise or a kind of damage that's listed twice is tried once. Two orders are one promise only if they're `==` and agree about the samples, so one that stores a NaN is tried each time that it's listed.
 - Breaches are listed by promise, in the order declared, and then by sample. Positions and samples count from 0.
 - A promise with no breach is untried if nothing put it to the test. Samples count as they're listed, so two equal ones try an order. Intact bytes count as accepted whatever value and size the decoder returns. An empty encoding has no byte to damage.
+- A layout is asked for once for each sample that encodes. It changes no map, and no promise but those about a field.
+- An empty field shares no byte with any other, so it may lie inside one. It's still bad if it's outside the bytes.
+- A bad layout breaks every declared field promise for its sample, and none of its names gets a line in the summary. The fault holds the whole of the first bad field, since its name may be listed more than once.
+- A field promise goes by the verdicts for damage in place, even in a sample whose intact bytes are rejected. Such a sample can break one, but can't make it tried.
+- The evidence against a field promise is the first verdict that it rules out, by position and then by kind, whatever order the layout lists its fields in. It's the try with nothing after it unless only the other earned the verdict.
+- The summary's table calls the unnamed bytes "(unnamed)", and shows a control character in a name as U+FFFD. A test that asks the summary gets the exact names, with the unnamed bytes apart from them.
