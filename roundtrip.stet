@@ -5,10 +5,12 @@ pub module
 
 import ./src/byte_map
 import ./src/damage as alterations
+import ./src/layout as naming
 import ./src/promises as vocabulary
 import ./src/report
 import ./src/samples { Message }
 import ./src/suite
+import ./src/summary
 
 pub type Promise<T> = vocabulary.Promise<T>
 pub type Trial = vocabulary.Trial
@@ -20,6 +22,10 @@ pub type Mask = alterations.Mask
 pub type ByteMap = byte_map.ByteMap
 pub type Row = byte_map.Row
 pub type Verdict = byte_map.Verdict
+pub type Field = naming.Field
+pub type Summary = summary.Summary
+pub type Tally = summary.Tally
+pub type Counts = summary.Counts
 
 // The default for `damage`.
 pub const usual_damage: List<Damage> = [
@@ -40,7 +46,8 @@ pub const usual_damage: List<Damage> = [
 ]
 
 // Checks a format whose decoder is given exactly one message. The decoder rejects its input by
-// failing or by returning none. Pass `same` if `==` isn't the way to compare the values.
+// failing or by returning none. Pass `same` if `==` isn't the way to compare the values. `layout`
+// is given a sample and its intact bytes, and lists their fields in any order.
 pub fn check<T: Owned, E>(
   samples: [T],
   encode: fn(T) -> List<u8> fails E,
@@ -48,6 +55,7 @@ pub fn check<T: Owned, E>(
   promises: [Promise<T>],
   same: fn(T, T) -> Bool = equal,
   damage: [Damage] = usual_damage,
+  layout: fn(T, [u8]) -> List<Field> = no_layout,
 ) -> Report<T> {
   suite.run(
     samples,
@@ -57,6 +65,7 @@ pub fn check<T: Owned, E>(
     promises,
     same,
     damage,
+    layout,
   )
 }
 
@@ -69,6 +78,7 @@ pub fn check_stream<T: Owned, E>(
   promises: [Promise<T>],
   same: fn(T, T) -> Bool = equal,
   damage: [Damage] = usual_damage,
+  layout: fn(T, [u8]) -> List<Field> = no_layout,
 ) -> Report<T> {
   suite.run(
     samples,
@@ -81,6 +91,7 @@ pub fn check_stream<T: Owned, E>(
     promises,
     same,
     damage,
+    layout,
   )
 }
 
@@ -90,3 +101,6 @@ pub fn descending<T: Ordered>(a: T, b: T) -> Bool { a > b }
 
 // The default for `same`.
 pub fn equal<T: Equal>(a: T, b: T) -> Bool { a == b }
+
+// The default for `layout`, which leaves every byte unnamed.
+pub fn no_layout<T>(_sample: T, _bytes: [u8]) -> List<Field> { [] }

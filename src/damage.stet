@@ -28,6 +28,14 @@ Damage is Shown {
   }
 }
 
+// Whether it keeps the message's size, and so leaves the later fields where they were.
+pub fn Damage.is_in_place(self) -> Bool {
+  match self {
+    :flip(_) | :increment | :decrement => true
+    :drop | :repeat | :insert(_) => false
+  }
+}
+
 // What each kind of damage means.
 pub spec fn Damage.altered(self, bytes: [u8], position: Int) -> [u8] {
   opaque

@@ -2,6 +2,7 @@
 
 import ./byte_map { ByteMap }
 import ./promises { Breach, Promise, order_at }
+import ./summary { Summary }
 
 pub data Report<T> {
   // What was declared, without repeats.
@@ -12,9 +13,12 @@ pub data Report<T> {
   untried: List<Promise<T>>,
   // One for each sample, which is none if the encoder refused it.
   maps: List<ByteMap?>,
+  // All of those maps together, by field.
+  summary: Summary,
 }
 
-// A line for each promise, with the breaches under it. The maps are printed separately.
+// A line for each promise, with the breaches under it. The maps and the summary are printed
+// separately.
 Report<T> is Shown {
   fn text(self) -> Text {
     var lines: List<Text> = ["checked {@maps.size.with_noun("sample", "samples")}"]

@@ -2,6 +2,7 @@
 
 import ./byte_map { ByteMap, Verdict }
 import ./damage { Damage }
+import ./layout { Field, Layout }
 import ./rules
 
 // A value that a decoder returned, and how many bytes it says that it took.
@@ -20,6 +21,7 @@ pub data Encoded<T> {
   // then can damage be blamed for the decoder losing its place.
   is_delimited: Bool,
   map: ByteMap,
+  layout: Layout,
 }
 
 // Returns none if the encoder refuses the value.
@@ -30,6 +32,7 @@ pub fn examine<T: Owned>(
   framing: Framing,
   same: fn(T, T) -> Bool,
   kinds: [Damage],
+  fields_of: fn(T, [u8]) -> List<Field>,
 ) -> Encoded<T>? {
   claim is_examined(result, value, encode, decode, framing, same, kinds)
 
@@ -46,7 +49,14 @@ pub fn examine<T: Owned>(
     if same(message.value, intact) { :ignored } else { :changed }
   })
 
-  Encoded { value, bytes, decoded, is_delimited, map }
+  Encoded {
+    value,
+    bytes,
+    decoded,
+    is_delimited,
+    map,
+    layout: Layout(fields_of(value, bytes), bytes.size),
+  }
 }
 
 // Whether the bytes are read in full and with one value, both alone and followed by themselves.

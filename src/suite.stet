@@ -2,10 +2,12 @@
 
 import ./damage { Damage }
 import ./faults { Evidence }
+import ./layout { Field }
 import ./promises { Breach, Promise, order_at }
 import ./report { Report }
 import ./rules
 import ./samples { Encoded, Framing, Message }
+import ./summary { summarize }
 
 // `encode` and `decode` return none for what they refuse.
 pub fn run<T: Owned>(
@@ -16,6 +18,7 @@ pub fn run<T: Owned>(
   promises: [Promise<T>],
   same: fn(T, T) -> Bool,
   kinds: [Damage],
+  fields_of: fn(T, [u8]) -> List<Field>,
 ) -> Report<T> {
   claim every breach in result.broken {
     any promise in promises { identical(promise, breach.promise) }
@@ -42,7 +45,7 @@ pub fn run<T: Owned>(
 
   var encoded = List<Encoded<T>?>()
   for value in values {
-    encoded.push(samples.examine(value, encode, decode, framing, same, kinds))
+    encoded.push(samples.examine(value, encode, decode, framing, same, kinds, fields_of))
   }
 
   prove are_examined(encoded, values, encode, decode, framing, same, kinds)
@@ -98,7 +101,8 @@ pub fn run<T: Owned>(
     }
   }
 
-  Report { promises: declared, broken, untried, maps: encoded.map(sample => sample?.map) }
+  maps = encoded.map(sample => sample?.map)
+  Report { promises: declared, broken, untried, maps, summary: summarize(encoded) }
 }
 
 // Whether these samples put a promise to the test, so that having no breach means something.

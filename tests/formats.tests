@@ -1,7 +1,7 @@
 // Small formats for the tests to check. Some are wrong on purpose.
 
 import leb128
-import roundtrip { ByteMap, Fault, Report }
+import roundtrip { ByteMap, Damage, Fault, Field, Promise, Report }
 
 pub data Refused {}
 
@@ -72,4 +72,70 @@ pub fn encode_with_parity(number: u16) -> List<u8> {
 
 pub fn decode_with_parity(bytes: [u8]) -> u16? {
   if bytes is [high, low, parity] and (high ^ low) == parity { bytes.be16(0) } else { none }
+}
+
+// A magic byte, one that's reserved, the payload's length, a check on that, and the payload.
+pub fn encode_frame(payload: List<u8>) -> List<u8> {
+  length = u8(payload.size)
+  concat([[0xa5, 0, length, 0xa5 ^ length], payload])
+}
+
+pub fn decode_frame(bytes: [u8]) -> List<u8>? {
+  [0xa5, _, length, check, ..] = bytes else return none
+  if check == (0xa5 ^ length) and bytes.size == 4 + Int(length) { bytes[4..] } else { none }
+}
+
+pub fn field(name: Str, start: Int, end: Int) -> Field { Field { name, start, end } }
+
+// This leaves the check on the length unnamed.
+pub fn frame_layout(_payload: List<u8>, bytes: [u8]) -> List<Field> {
+  [
+    field("magic", 0, 1),
+    field("reserved", 1, 2),
+    field("length", 2, 3),
+    field("payload", 4, bytes.size),
+  ]
+}
+
+// The mistake of a layout that was written with a payload of two bytes in mind.
+pub fn fixed_frame_layout(payload: List<u8>, bytes: [u8]) -> List<Field> {
+  frame_layout(payload, bytes)[..3] + [field("payload", 4, 6)]
+}
+
+pub fn overlapping_layout(_payload: List<u8>, _bytes: [u8]) -> List<Field> {
+  [field("header", 0, 4), field("length", 2, 3)]
+}
+
+// For a frame with a payload of two bytes.
+pub fn scattered_layout(_payload: List<u8>, _bytes: [u8]) -> List<Field> {
+  [field("loose", 4, 6), field("tight", 2, 4), field("loose", 1, 2), field("tight", 0, 1)]
+}
+
+pub fn check_frames(
+  texts: [Str],
+  promises: [Promise<List<u8>>],
+  layout: fn(List<u8>, [u8]) -> List<Field> = frame_layout,
+  damage: [Damage] = roundtrip.usual_damage,
+) -> Report<List<u8>> {
+  roundtrip.check(
+    payloads(texts),
+    encode_frame,
+    decode_frame,
+    promises,
+    damage: damage,
+    layout: layout,
+  )
+}
+
+// The byte, its complement, a count and that many bytes of padding.
+pub fn encode_with_padding(value: u8) -> List<u8> { [value, ~value, 1, 0] }
+
+pub fn read_with_padding(bytes: [u8]) -> (u8, Int)? {
+  [value, complement, count, ..] = bytes else return none
+  size = 3 + Int(count)
+  if complement == ~value and size <= bytes.size { (value, size) } else { none }
+}
+
+pub fn padding_layout(_value: u8, _bytes: [u8]) -> List<Field> {
+  [field("value", 0, 2), field("count", 2, 3), field("padding", 3, 4)]
 }

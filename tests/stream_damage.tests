@@ -2,7 +2,10 @@
 
 import crc
 import roundtrip { Verdict, check, check_stream }
-import ./formats { decode_with_parity, encode_big, encode_with_parity, faults, first_map, payloads }
+import ./formats {
+  decode_with_parity, encode_big, encode_with_padding, encode_with_parity, faults, first_map,
+  payloads, read_with_padding,
+}
 
 fn read_with_parity(bytes: [u8]) -> (u16, Int)? {
   (try decode_with_parity(bytes.first_items(3)), 3)
@@ -29,15 +32,6 @@ test "no message follows the damage if the decoder is given exactly one" {
   report = check([0x0102], encode_with_parity, decode_with_parity, [:detects_damage])
   expect first_map(report).count(:rejected) == 42
   expect "{report}".ends_with("kept: detects damage")
-}
-
-// The byte, its complement, a count and that many bytes of padding.
-fn encode_with_padding(value: u8) -> List<u8> { [value, ~value, 1, 0] }
-
-fn read_with_padding(bytes: [u8]) -> (u8, Int)? {
-  [value, complement, count, ..] = bytes else return none
-  size = 3 + Int(count)
-  if complement == ~value and size <= bytes.size { (value, size) } else { none }
 }
 
 fn check_padding(damage: [roundtrip.Damage]) -> roundtrip.Report<u8> {
