@@ -1,5 +1,6 @@
 // The verdicts of all of a report's maps, added up by the names of their positions.
 
+import unicode
 import ./byte_map { ByteMap, Verdict }
 import ./samples { Encoded }
 
@@ -53,4 +54,33 @@ fn Counts.add(edit self, verdict: Verdict) {
     :ignored => @ignored += 1
     :changed => @changed += 1
   }
+}
+
+// A table with a line for each name, and under it any samples whose layouts were bad.
+pub Summary is Shown {
+  fn text(self) -> Text {
+    var rows: List<List<Text>> = [
+      ["", "", "in place", "", "", "other"],
+      ["field", "bytes", "rejected", "ignored", "changed", "rejected", "ignored", "changed"],
+    ]
+
+    for name, tally in @named { rows.push(tally.cells(name)) }
+    if @unnamed is some(tally) { rows.push(tally.cells("(unnamed)")) }
+
+    grid =
+      unicode.format_table(rows, [:left, :right, :right, :right, :right, :right, :right, :right])
+
+    // The grid ends with a newline, which the report's and the maps' text don't.
+    if @bad_layouts.is_empty() { return grid.trim_end() }
+    "{grid}bad layout: {@bad_layouts.map(index => "sample {index}").join(", ")}"
+  }
+}
+
+fn Tally.cells(self, label: Str) -> List<Text> {
+  var cells: List<Text> = [label, "{@bytes}"]
+  for counts in [@in_place, @other] {
+    cells.extend(["{counts.rejected}", "{counts.ignored}", "{counts.changed}"])
+  }
+
+  cells
 }

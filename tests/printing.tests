@@ -1,6 +1,7 @@
 import roundtrip { Fault, Promise, ascending, check, descending }
 import ./formats {
-  decode_little, decode_padded, decode_raw, encode_little, encode_padded, encode_raw, payloads,
+  check_frames, decode_little, decode_padded, decode_raw, encode_little, encode_padded, encode_raw,
+  field, fixed_frame_layout, overlapping_layout, payloads,
 }
 
 test "a report lists each promise, and the evidence against it" {
@@ -105,5 +106,40 @@ test "each order is printed with its own breaches, even if == can't tell which t
       sample 0 and sample 1 don't sort as their bytes do: 0100
       sample 1 and sample 0 don't sort as their bytes do: 0200
     kept: sorts like its values
+    """
+}
+
+test "a summary is a table with a line for each name" {
+  expect "{check_frames(["hi", ""], [], fixed_frame_layout).summary}" == """
+                      in place                       other
+    field      bytes  rejected  ignored  changed  rejected  ignored  changed
+    magic          1        11        0        0         3        0        0
+    reserved       1         0       11        0         3        0        0
+    length         1        11        0        0         3        0        0
+    payload        2         0        0       22         6        0        0
+    (unnamed)      5        44       11        0        15        0        0
+    bad layout: sample 1
+    """
+}
+
+test "a summary lists every sample whose layout was bad" {
+  summary = check_frames(["hi", ""], [], overlapping_layout).summary
+  expect "{summary}".ends_with("0\nbad layout: sample 0, sample 1")
+}
+
+test "a summary of no maps is just its headings" {
+  expect "{check_frames([], []).summary}" == """
+                  in place                       other
+    field  bytes  rejected  ignored  changed  rejected  ignored  changed
+    """
+}
+
+test "a name can't put a summary's columns out of line" {
+  report = check_frames([""], [], (_, _) => [field("größe", 0, 2), field("a\nb", 2, 4)], [:drop])
+  expect "{report.summary}" == """
+                  in place                       other
+    field  bytes  rejected  ignored  changed  rejected  ignored  changed
+    größe      2         0        0        0         2        0        0
+    a\u{fffd}b        2         0        0        0         2        0        0
     """
 }
