@@ -4,7 +4,7 @@
 // format about which nothing is known, except that the same input gets the same answer.
 // src/rules.stet says what a true map and a true breach are.
 
-import ./roundtrip { ByteMap, Damage, Promise, Report }
+import ./roundtrip { ByteMap, Damage, Field, Promise, Report }
 import ./src/rules
 import ./src/samples { Framing, Message }
 
@@ -16,6 +16,7 @@ pub port AnyFormat {
   // Whether the decoders reject these bytes by failing. They can also return none.
   fails_on(bytes: [u8]) pure -> Bool
   same(a: Int, b: Int) pure -> Bool
+  layout(value: Int, bytes: [u8]) pure -> List<Field>
 }
 
 pub data Refused {}
@@ -55,7 +56,7 @@ pub fn check_any_format(samples: [Int], promises: [Promise<Int>], kinds: [Damage
     }
   }
 
-  roundtrip.check(samples, encode, decode, promises, AnyFormat.same, kinds)
+  roundtrip.check(samples, encode, decode, promises, AnyFormat.same, kinds, AnyFormat.layout)
 }
 
 pub fn check_any_stream(samples: [Int], promises: [Promise<Int>], kinds: [Damage]) -> Report<Int> {
@@ -76,7 +77,9 @@ pub fn check_any_stream(samples: [Int], promises: [Promise<Int>], kinds: [Damage
     if map is some(found) { hides_no_misreading(found) }
   }
 
-  report = roundtrip.check_stream(samples, encode, read_front, promises, AnyFormat.same, kinds)
+  report = roundtrip.check_stream(
+    samples, encode, read_front, promises, AnyFormat.same, kinds, AnyFormat.layout,
+  )
 
   // The prover has to match front_message with check_stream's own decoder wherever a rule uses it,
   // which is quicker one promise and one fault at a time.
@@ -84,7 +87,7 @@ pub fn check_any_stream(samples: [Int], promises: [Promise<Int>], kinds: [Damage
     samples.get(breach.sample) is some(sample)
       and not rules.keeps(
         breach.promise, sample, samples, AnyFormat.encode, front_message, :stream, AnyFormat.same,
-        kinds,
+        kinds, AnyFormat.layout,
       )
   } by {
     cases breach.promise
@@ -94,7 +97,7 @@ pub fn check_any_stream(samples: [Int], promises: [Promise<Int>], kinds: [Damage
     samples.get(breach.sample) is some(sample)
       and rules.shows(
         breach.fault, breach.input, breach.promise, sample, samples, AnyFormat.encode,
-        front_message, AnyFormat.same, kinds,
+        front_message, AnyFormat.same, kinds, AnyFormat.layout,
       )
   } by {
     cases breach.fault
@@ -103,7 +106,7 @@ pub fn check_any_stream(samples: [Int], promises: [Promise<Int>], kinds: [Damage
   prove every promise in report.promises {
     rules.misses_none(
       report.broken, promise, samples, AnyFormat.encode, front_message, :stream, AnyFormat.same,
-      kinds,
+      kinds, AnyFormat.layout,
     )
   } by {
     cases promise
@@ -126,11 +129,15 @@ spec fn has_true_breaches(
   decoder: fn([u8]) -> Message<Int>?,
   framing: Framing,
 ) -> Bool {
-  rules.are_real(report.broken, samples, AnyFormat.encode, decoder, framing, AnyFormat.same, kinds)
+  rules.are_real(
+    report.broken, samples, AnyFormat.encode, decoder, framing, AnyFormat.same, kinds,
+    AnyFormat.layout,
+  )
     and rules.lists_each(report.promises, promises, samples)
     and every promise in report.promises {
       rules.misses_none(
         report.broken, promise, samples, AnyFormat.encode, decoder, framing, AnyFormat.same, kinds,
+        AnyFormat.layout,
       )
     }
 }
@@ -144,7 +151,7 @@ spec fn has_true_untried(
 ) -> Bool {
   rules.lists_the_untried(
     report.untried, report.promises, samples, AnyFormat.encode, decoder, framing, AnyFormat.same,
-    kinds,
+    kinds, AnyFormat.layout,
   )
 }
 

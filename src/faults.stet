@@ -1,6 +1,6 @@
 // Looks for evidence that one sample breaks one promise.
 
-import ./byte_map { ByteMap, Row }
+import ./byte_map { ByteMap, Row, Verdict }
 import ./damage { Damage }
 import ./promises { Fault, Trial }
 import ./rules
@@ -358,6 +358,60 @@ pub fn against_detecting_damage<T: Owned>(
   }
 
   none
+}
+
+// Looks among the verdicts for damage in place at this name, for one that isn't `allowed`.
+pub fn against_field<T: Owned>(
+  sample: Encoded<T>,
+  name: Str,
+  allowed: [Verdict],
+  decode: fn([u8]) -> Message<T>?,
+  same: fn(T, T) -> Bool,
+) -> Evidence? {
+  if sample.layout.bad_field is some(field) {
+    return Evidence { fault: :bad_layout(field), input: sample.bytes }
+  }
+
+  for position in 0..sample.bytes.size {
+    if sample.layout.name_at(position) != name { continue }
+    row = sample.map.rows.first_where(
+      each_row => each_row.damage.is_in_place() and not allowed.has(each_row.verdicts[position])
+    ) else continue
+
+    return match row.verdicts[position] {
+      :rejected => rejection(sample, position, row.damage)
+      :ignored => acceptance(sample, position, row.damage, decode)
+      :changed => silent_change(sample, position, row.damage, decode, same)
+    }
+  }
+
+  none
+}
+
+// Every try earned a rejected verdict, so this gives the one with nothing after it.
+fn rejection<T: Owned>(sample: Encoded<T>, position: Size, damage: Damage) -> Evidence {
+  Evidence {
+    fault: :rejected(:damaged(position, damage)),
+    input: damage.apply(sample.bytes, position),
+  }
+}
+
+// Works out which try earned an ignored verdict. In a stream, the other may have been rejected.
+fn acceptance<T: Owned>(
+  sample: Encoded<T>,
+  position: Size,
+  damage: Damage,
+  decode: fn([u8]) -> Message<T>?,
+) -> Evidence {
+  damaged = damage.apply(sample.bytes, position)
+  if sample.is_delimited and decode(damaged) is none {
+    return Evidence {
+      fault: :accepted(:damaged_and_followed(position, damage)),
+      input: concat([damaged, sample.bytes]),
+    }
+  }
+
+  Evidence { fault: :accepted(:damaged(position, damage)), input: damaged }
 }
 
 // Works out which try earned a changed verdict, and what was wrong, since the map doesn't say.

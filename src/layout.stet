@@ -30,5 +30,10 @@ pub fn Layout.new(take fields: List<Field>, size: Size) -> Layout {
 
 fn unowned(size: Size) -> List<Size?> { List.filled(size, none) }
 
+// Whether any byte has this name.
+pub fn Layout.has_bytes_named(self, name: Str) -> Bool {
+  @fields.any(field => field.name == name and field.start < field.end)
+}
+
 // Returns none if the byte is unnamed.
 pub fn Layout.name_at(self, position: Size) -> Str? { @fields[try @owners[position]].name }

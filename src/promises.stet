@@ -2,6 +2,7 @@
 
 import codec
 import ./damage { Damage }
+import ./layout { Field }
 
 // A breach's text shows at most this much of its input.
 const max_bytes_shown = 32
@@ -18,6 +19,13 @@ pub type Promise<T> =
   | sorts_by(fn(T, T) -> Bool)
   // Damage never silently changes the value or loses a stream's place. It's rejected or ignored.
   | detects_damage
+  // The rest are about the bytes that a layout gives this name, and only about damage in place.
+  // Each verdict there is rejected.
+  | rejects_damage_to(Text)
+  // None is changed.
+  | detects_damage_to(Text)
+  // Each is ignored.
+  | ignores_damage_to(Text)
 
 // The `order` of the breaches of the promise at this position.
 pub fn order_at<T>(promises: [Promise<T>], at: Size) -> Size {
@@ -56,6 +64,9 @@ pub type Fault =
   | encoded_differently(Size)
   // The values and the bytes disagree on whether this sample is before the one at this position.
   | out_of_order(Size)
+  // This is the first field in the sample's layout that's backward, outside the bytes or on a byte
+  // of an earlier one.
+  | bad_layout(Field)
 
 // The first evidence that was found of one sample breaking one promise.
 pub data Breach<T> {
@@ -78,6 +89,9 @@ Promise<T> is Shown {
       :canonical => "is canonical"
       :sorts_by(_) => "sorts like its values"
       :detects_damage => "detects damage"
+      :rejects_damage_to(name) => "rejects damage to {name}"
+      :detects_damage_to(name) => "detects damage to {name}"
+      :ignores_damage_to(name) => "ignores damage to {name}"
     }
   }
 }
@@ -109,6 +123,8 @@ Fault is Shown {
       :not_canonical(trial) => "{trial} was accepted, but isn't its value's one encoding"
       :encoded_differently(other) => "is the same value as sample {other}, but has other bytes"
       :out_of_order(other) => "and sample {other} don't sort as their bytes do"
+      :bad_layout(field) =>
+        "has a bad layout at the field {field.name}, from {field.start} to {field.end}"
     }
   }
 }

@@ -5,6 +5,7 @@
 
 import ./byte_map { ByteMap, Verdict }
 import ./damage { Damage }
+import ./layout { Field }
 import ./promises { Breach, Fault, Promise, Trial }
 import ./samples { Framing, Message }
 
@@ -112,6 +113,7 @@ pub spec fn keeps<T>(
   framing: Framing,
   same: fn(T, T) -> Bool,
   kinds: [Damage],
+  fields_of: fn(T, [u8]) -> List<Field>,
 ) -> Bool {
   opaque
 
@@ -137,6 +139,8 @@ pub spec fn keeps<T>(
       if encode(other) is some(next) { is_before(sample, other) == (bytes < next) }
     }
     :detects_damage => detects_damage(bytes, intact, kinds, decode, framing, same)
+    :rejects_damage_to(name) | :detects_damage_to(name) | :ignores_damage_to(name) =>
+      protects(promise, name, fields_of(sample, bytes), bytes, intact, kinds, decode, framing, same)
   }
 }
 
@@ -149,12 +153,16 @@ pub spec fn are_real<T>(
   framing: Framing,
   same: fn(T, T) -> Bool,
   kinds: [Damage],
+  fields_of: fn(T, [u8]) -> List<Field>,
 ) -> Bool {
   every breach in broken {
     samples.get(breach.sample) is some(sample)
-      and not keeps(breach.promise, sample, samples, encode, decode, framing, same, kinds)
+      and not keeps(
+        breach.promise, sample, samples, encode, decode, framing, same, kinds, fields_of,
+      )
       and shows(
         breach.fault, breach.input, breach.promise, sample, samples, encode, decode, same, kinds,
+        fields_of,
       )
   }
 }
@@ -169,9 +177,10 @@ pub spec fn misses_none<T>(
   framing: Framing,
   same: fn(T, T) -> Bool,
   kinds: [Damage],
+  fields_of: fn(T, [u8]) -> List<Field>,
 ) -> Bool {
   every index, sample in samples {
-    keeps(promise, sample, samples, encode, decode, framing, same, kinds)
+    keeps(promise, sample, samples, encode, decode, framing, same, kinds, fields_of)
       or blames(broken, promise, index)
   }
 }
@@ -189,6 +198,7 @@ pub spec fn has_no_test<T>(
   encode: fn(T) -> List<u8>?,
   decode: fn([u8]) -> Message<T>?,
   kinds: [Damage],
+  fields_of: fn(T, [u8]) -> List<Field>,
 ) -> Bool {
   samples.size == 0 or match promise {
     :round_trips | :marks_its_end => false
@@ -201,6 +211,13 @@ pub spec fn has_no_test<T>(
         bytes.size == 0 or kinds.size == 0
       }
     }
+    :rejects_damage_to(name)
+      | :detects_damage_to(name)
+      | :ignores_damage_to(name) => every sample in samples {
+        if encode(sample) is some(bytes) and answer(bytes, decode) is not none {
+          not damages_in_place(name, fields_of(sample, bytes), bytes.size, kinds)
+        }
+      }
   }
 }
 
@@ -212,9 +229,10 @@ pub spec fn is_untried<T>(
   framing: Framing,
   same: fn(T, T) -> Bool,
   kinds: [Damage],
+  fields_of: fn(T, [u8]) -> List<Field>,
 ) -> Bool {
-  has_no_test(promise, samples, encode, decode, kinds) and every sample in samples {
-    keeps(promise, sample, samples, encode, decode, framing, same, kinds)
+  has_no_test(promise, samples, encode, decode, kinds, fields_of) and every sample in samples {
+    keeps(promise, sample, samples, encode, decode, framing, same, kinds, fields_of)
   }
 }
 
@@ -228,13 +246,14 @@ pub spec fn lists_the_untried<T>(
   framing: Framing,
   same: fn(T, T) -> Bool,
   kinds: [Damage],
+  fields_of: fn(T, [u8]) -> List<Field>,
 ) -> Bool {
   (every listed in untried {
-    is_untried(listed, samples, encode, decode, framing, same, kinds)
+    is_untried(listed, samples, encode, decode, framing, same, kinds, fields_of)
       and any promise in promises { identical(promise, listed) }
   })
     and every promise in promises {
-      if is_untried(promise, samples, encode, decode, framing, same, kinds) {
+      if is_untried(promise, samples, encode, decode, framing, same, kinds, fields_of) {
         any listed in untried { identical(listed, promise) }
       }
     }
@@ -384,6 +403,80 @@ pub spec fn detects_damage<T>(
   }
 }
 
+// Whether the field at this place in the list makes the layout of `size` bytes bad.
+pub spec fn is_bad_field(fields: [Field], at: Int, size: Int) -> Bool {
+  fields.get(at) is some(field)
+    and (field.start < 0
+      or field.end < field.start
+      or field.end > size
+      or any earlier in 0..at { share_a_byte(fields[earlier], field) })
+}
+
+spec fn share_a_byte(one: Field, other: Field) -> Bool {
+  max(one.start, other.start) < min(one.end, other.end)
+}
+
+pub spec fn is_good_layout(fields: [Field], size: Int) -> Bool {
+  every at in 0..fields.size { not is_bad_field(fields, at, size) }
+}
+
+pub spec fn is_first_bad_field(field: Field, fields: [Field], size: Int) -> Bool {
+  any at in 0..fields.size {
+    fields[at] == field
+      and is_bad_field(fields, at, size)
+      and every earlier in 0..at { not is_bad_field(fields, earlier, size) }
+  }
+}
+
+// A bad layout gives no byte a name.
+pub spec fn is_named(position: Int, name: Str, fields: [Field], size: Int) -> Bool {
+  is_good_layout(fields, size)
+    and any field in fields { field.name == name and field.start <= position < field.end }
+}
+
+pub spec fn keeps_the_size(damage: Damage) -> Bool { damage is :flip(_) | :increment | :decrement }
+
+pub spec fn damages_in_place(name: Str, fields: [Field], size: Int, kinds: [Damage]) -> Bool {
+  (any damage in kinds { keeps_the_size(damage) })
+    and any position in 0..size { is_named(position, name, fields, size) }
+}
+
+pub spec fn rules_out<T>(promise: Promise<T>, verdict: Verdict) -> Bool {
+  match promise {
+    :rejects_damage_to(_) => verdict != :rejected
+    :detects_damage_to(_) => verdict == :changed
+    :ignores_damage_to(_) => verdict != :ignored
+    else => false
+  }
+}
+
+// The layout is good, and no damage in place at this name gets a verdict that the promise rules
+// out.
+pub spec fn protects<T>(
+  promise: Promise<T>,
+  name: Str,
+  fields: [Field],
+  bytes: [u8],
+  intact: T,
+  kinds: [Damage],
+  decode: fn([u8]) -> Message<T>?,
+  framing: Framing,
+  same: fn(T, T) -> Bool,
+) -> Bool {
+  opaque
+
+  is_good_layout(fields, bytes.size) and every position in 0..bytes.size {
+    every damage in kinds {
+      if is_named(position, name, fields, bytes.size) and keeps_the_size(damage) {
+        not rules_out(
+          promise,
+          verdict_on(damage.altered(bytes, position), bytes, intact, decode, framing, same),
+        )
+      }
+    }
+  }
+}
+
 // Whether the input is the one that the fault describes, and the format really does that with it.
 pub spec fn shows<T>(
   fault: Fault,
@@ -395,6 +488,7 @@ pub spec fn shows<T>(
   decode: fn([u8]) -> Message<T>?,
   same: fn(T, T) -> Bool,
   kinds: [Damage],
+  fields_of: fn(T, [u8]) -> List<Field>,
 ) -> Bool {
   opaque
 
@@ -416,6 +510,7 @@ pub spec fn shows<T>(
       and encode(samples[at]) is some(other)
       and promise is :sorts_by(is_before)
       and is_before(sample, samples[at]) != (bytes < other)
+    :bad_layout(field) => is_first_bad_field(field, fields_of(sample, bytes), bytes.size)
   }
 }
 
@@ -447,7 +542,7 @@ pub spec fn trial_in(fault: Fault) -> Trial {
   match fault {
     :rejected(trial) | :accepted(trial) | :wrong_value(trial) | :not_canonical(trial) => trial
     :wrong_size(trial, _) => trial
-    :not_encoded | :encoded_differently(_) | :out_of_order(_) => :intact
+    :not_encoded | :encoded_differently(_) | :out_of_order(_) | :bad_layout(_) => :intact
   }
 }
 

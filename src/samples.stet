@@ -34,7 +34,7 @@ pub fn examine<T: Owned>(
   kinds: [Damage],
   fields_of: fn(T, [u8]) -> List<Field>,
 ) -> Encoded<T>? {
-  claim is_examined(result, value, encode, decode, framing, same, kinds)
+  claim is_examined(result, value, encode, decode, framing, same, kinds, fields_of)
 
   bytes = try encode(value)
   decoded = decode(bytes)
@@ -107,6 +107,7 @@ pub spec fn is_examined<T: Owned>(
   framing: Framing,
   same: fn(T, T) -> Bool,
   kinds: [Damage],
+  fields_of: fn(T, [u8]) -> List<Field>,
 ) -> Bool {
   sample = entry else return encode(value) is none
   identical(sample.value, value)

@@ -25,13 +25,15 @@ pub fn run<T: Owned>(
   }
 
   claim rules.lists_each(result.promises, promises, values)
-  claim rules.are_real(result.broken, values, encode, decode, framing, same, kinds)
+  claim rules.are_real(result.broken, values, encode, decode, framing, same, kinds, fields_of)
   claim every promise in result.promises {
-    rules.misses_none(result.broken, promise, values, encode, decode, framing, same, kinds)
+    rules.misses_none(
+      result.broken, promise, values, encode, decode, framing, same, kinds, fields_of,
+    )
   }
 
   claim rules.lists_the_untried(
-    result.untried, result.promises, values, encode, decode, framing, same, kinds,
+    result.untried, result.promises, values, encode, decode, framing, same, kinds, fields_of,
   )
 
   claim result.maps.size == values.size
@@ -48,14 +50,14 @@ pub fn run<T: Owned>(
     encoded.push(samples.examine(value, encode, decode, framing, same, kinds, fields_of))
   }
 
-  prove are_examined(encoded, values, encode, decode, framing, same, kinds)
+  prove are_examined(encoded, values, encode, decode, framing, same, kinds, fields_of)
 
   declared = without_repeats(promises, values)
   var broken = List<Breach<T>>(), untried = List<Promise<T>>()
   for at, promise in declared {
-    invariant rules.are_real(broken, values, encode, decode, framing, same, kinds)
+    invariant rules.are_real(broken, values, encode, decode, framing, same, kinds, fields_of)
     invariant every done in declared[..at] {
-      rules.misses_none(broken, done, values, encode, decode, framing, same, kinds)
+      rules.misses_none(broken, done, values, encode, decode, framing, same, kinds, fields_of)
     }
 
     invariant rules.lists_the_untried(
@@ -67,6 +69,7 @@ pub fn run<T: Owned>(
       framing,
       same,
       kinds,
+      fields_of,
     )
 
     spec earlier = broken
@@ -74,18 +77,18 @@ pub fn run<T: Owned>(
     earlier_count = broken.size
     for index in 0..encoded.size {
       invariant earlier.is_prefix_of(broken)
-      invariant rules.are_real(broken, values, encode, decode, framing, same, kinds)
+      invariant rules.are_real(broken, values, encode, decode, framing, same, kinds, fields_of)
       invariant every done in 0..index {
-        rules.keeps(promise, values[done], values, encode, decode, framing, same, kinds)
+        rules.keeps(promise, values[done], values, encode, decode, framing, same, kinds, fields_of)
           or rules.blames(broken, promise, done)
       }
 
       invariant (broken.size == earlier_count) == every done in 0..index {
-        rules.keeps(promise, values[done], values, encode, decode, framing, same, kinds)
+        rules.keeps(promise, values[done], values, encode, decode, framing, same, kinds, fields_of)
       }
 
       evidence = find_evidence(
-        promise, index, encoded, framing, encode, decode, same, values, kinds,
+        promise, index, encoded, framing, encode, decode, same, values, kinds, fields_of,
       ) else continue
       broken.push(Breach {
         promise,
@@ -117,6 +120,14 @@ fn is_tried<T: Owned>(promise: Promise<T>, encoded: [Encoded<T>?], kinds: [Damag
           and sample.decoded is not none
           and not sample.bytes.is_empty()
       )
+    :rejects_damage_to(name) | :detects_damage_to(name) | :ignores_damage_to(name) => kinds.any(
+      damage => damage.is_in_place()
+    )
+      and encoded.any(
+        entry => entry is some(sample)
+          and sample.decoded is not none
+          and sample.layout.has_bytes_named(name)
+      )
   }
 }
 
@@ -131,14 +142,24 @@ fn find_evidence<T: Owned>(
   same: fn(T, T) -> Bool,
   _values: [T],
   kinds: [Damage],
+  fields_of: fn(T, [u8]) -> List<Field>,
 ) -> Evidence? {
-  claim if are_examined(encoded, _values, encode, decode, framing, same, kinds)
+  claim if are_examined(encoded, _values, encode, decode, framing, same, kinds, fields_of)
       and index < _values.size {
-    (result is none)
-      == rules.keeps(promise, _values[index], _values, encode, decode, framing, same, kinds)
+    (result is none) == rules.keeps(
+      promise,
+      _values[index],
+      _values,
+      encode,
+      decode,
+      framing,
+      same,
+      kinds,
+      fields_of,
+    )
   }
 
-  claim if are_examined(encoded, _values, encode, decode, framing, same, kinds)
+  claim if are_examined(encoded, _values, encode, decode, framing, same, kinds, fields_of)
       and index < _values.size {
     if result is some(found) {
       rules.shows(
@@ -151,6 +172,7 @@ fn find_evidence<T: Owned>(
         decode,
         same,
         kinds,
+        fields_of,
       )
     }
   }
@@ -159,7 +181,7 @@ fn find_evidence<T: Owned>(
   sample = encoded[index] else return Evidence { fault: :not_encoded, input: [] }
 
   // The prover needs telling that a stored order treats a value and its record alike.
-  prove if are_examined(encoded, _values, encode, decode, framing, same, kinds)
+  prove if are_examined(encoded, _values, encode, decode, framing, same, kinds, fields_of)
       and promise is :sorts_by(is_before) {
     every at, entry in encoded {
       if entry is some(other) {
@@ -169,7 +191,7 @@ fn find_evidence<T: Owned>(
   }
 
   // A map's second try can't make it call damage rejected that's accepted alone.
-  prove if are_examined(encoded, _values, encode, decode, framing, same, kinds) {
+  prove if are_examined(encoded, _values, encode, decode, framing, same, kinds, fields_of) {
     faults.rejects_truly(sample.map, sample.bytes, kinds, decode)
   }
 
@@ -179,6 +201,10 @@ fn find_evidence<T: Owned>(
     :canonical => faults.against_canonical_form(sample, encoded, encode, decode, same, kinds)
     :sorts_by(is_before) => faults.against_sort_order(sample, encoded, is_before)
     :detects_damage => faults.against_detecting_damage(sample, decode, framing, same, kinds)
+    :rejects_damage_to(name) => faults.against_field(sample, name, [:rejected], decode, same)
+    :detects_damage_to(name) =>
+      faults.against_field(sample, name, [:rejected, :ignored], decode, same)
+    :ignores_damage_to(name) => faults.against_field(sample, name, [:ignored], decode, same)
   }
 }
 
@@ -211,8 +237,9 @@ spec fn are_examined<T: Owned>(
   framing: Framing,
   same: fn(T, T) -> Bool,
   kinds: [Damage],
+  fields_of: fn(T, [u8]) -> List<Field>,
 ) -> Bool {
   encoded.size == values.size and every index, entry in encoded {
-    samples.is_examined(entry, values[index], encode, decode, framing, same, kinds)
+    samples.is_examined(entry, values[index], encode, decode, framing, same, kinds, fields_of)
   }
 }

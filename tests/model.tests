@@ -131,6 +131,7 @@ fn Format.keeps(self, promise: Promise<u8>, sample: u8, samples: [u8]) -> Bool {
       is_before(sample, other) == (bytes < other_bytes)
     })
     :detects_damage => damaged.all(input => @verdict(sample, bytes, input) != :changed)
+    else => panic("the model has no layouts")
   }
 }
 
@@ -170,7 +171,7 @@ fn Format.shows(self, breach: Breach<u8>, samples: [u8]) -> Bool {
   bytes = @encode(sample) else return breach.fault == :not_encoded and input.is_empty()
   (intact, _) = @read(bytes) else (sample, 0)
   trial = match breach.fault {
-    :not_encoded => return false
+    :not_encoded | :bad_layout(_) => return false
     :rejected(made) | :accepted(made) | :wrong_value(made) | :not_canonical(made) => made
     :wrong_size(made, _) => made
     :encoded_differently(_) | :out_of_order(_) => Trial.intact
@@ -178,7 +179,7 @@ fn Format.shows(self, breach: Breach<u8>, samples: [u8]) -> Bool {
 
   answer = @read(input)
   @input_of(trial, bytes, samples) == input and match breach.fault {
-    :not_encoded => false
+    :not_encoded | :bad_layout(_) => false
     :rejected(_) => answer is none
     :accepted(_) => answer is not none
     :wrong_value(_) => answer is some((value, _))

@@ -36,6 +36,7 @@ test described {
   :wrong_size(:joined(2), 5)            => "followed by sample 2 was wrongly read as 5 bytes long"
   :not_canonical(:intact)               => "left intact was accepted, but isn't its value's one encoding"
   :accepted(:stray_byte(0x0a))          => "followed by the byte 0a was accepted"
+  :bad_layout(field("body", 4, 6))      => "has a bad layout at the field body, from 4 to 6"
   :encoded_differently(4)               => "is the same value as sample 4, but has other bytes"
 }
 
