@@ -2,7 +2,7 @@
 // in a long one, so a search that stops early or skips a place would call a broken promise kept.
 
 import roundtrip { Damage, Promise, Trial, ascending, check, check_stream, usual_damage }
-import ./formats { decode_big, decode_little, encode_big, encode_little, encode_raw, faults }
+import ./formats { decode_big, decode_little, encode_big, encode_little, encode_raw, faults, field }
 
 const sample_count = 40
 const sample_size = 40
@@ -153,4 +153,30 @@ test "one alteration that's accepted is found" {
   map = report.maps[0] else panic("it was encoded")
   expect map.positions(:changed) == [position]
   expect map.count(:rejected) == sample_size * usual_damage.size - 1
+}
+
+test "one alteration that's accepted is put down to its own field alone" {
+  position = each(0..sample_size)
+  sample = long_sample()
+  var damaged = long_sample()
+  damaged[position] ^= 0x80
+
+  // The fields take turns, so each has bytes on both sides of the other's.
+  names: List<Text> = ["even", "odd"]
+  report = check(
+    [sample],
+    encode_raw,
+    bytes => if bytes == sample or bytes == damaged { sample } else { none },
+    names.map(name => Promise<List<u8>>.rejects_damage_to(name)),
+    layout: (_, _) => List
+      .filled_by(sample_size, at => field(names[at % 2], at, at + 1))
+      .reversed(),
+  )
+
+  name = names[position % 2]
+  expect report.broken.map(breach => breach.promise) == [:rejects_damage_to(name)]
+  expect faults(report) == [(0, :accepted(:damaged(position, :flip(0x80))))]
+  for other, tally in report.summary.named {
+    expect tally.in_place.ignored == if other == name { 1 } else { 0 }
+  }
 }

@@ -2,9 +2,10 @@
 // is a sound format with a few quirks, so that promises are both kept and broken.
 
 import roundtrip {
-  Breach, Damage, Promise, Trial, Verdict, ascending, check, check_stream, descending,
+  Breach, Counts, Damage, Fault, Field, Promise, Tally, Trial, Verdict, ascending, check,
+  check_stream, descending,
 }
-import ./formats { Refused }
+import ./formats { Refused, field }
 
 // With so few values, samples often repeat and damage often turns one into another.
 type Value = u8 where it < 4
@@ -23,7 +24,16 @@ data Format {
   // Whether the decoder rejects by failing, and not by returning none.
   is_failing: Bool,
   sameness: Sameness,
-} where exceptions.size <= 2 and quirks.size <= 3
+  // A name for each byte that a message may have, which makes a good layout.
+  names: [Name?; 3],
+  // More fields for some values, which often make it bad.
+  extras: List<Extra>,
+  is_listed_backward: Bool,
+} where exceptions.size <= 2 and quirks.size <= 3 and extras.size <= 3
+
+type Name = a | b
+data Extra { value: Value, name: Name, start: Edge, end: Edge }
+type Edge = Int where -1 <= it <= 3
 
 // The caller's `same` may be coarser than `==`, or may find a value unlike itself, as NaN is.
 // With `zero_is_two`, no damage turns a sample into its twin, but damage to another sample can.
@@ -63,6 +73,38 @@ fn Format.same(self, a: u8, b: u8) -> Bool {
   }
 }
 
+fn Format.fields(self, value: u8, bytes: [u8]) -> List<Field> {
+  var fields = List<Field>()
+  for at in 0..bytes.size {
+    if @names[at] is some(name) { fields.push(field(name.name, at, at + 1)) }
+  }
+
+  for extra in @extras {
+    if extra.value == value { fields.push(field(extra.name.name, extra.start, extra.end)) }
+  }
+
+  if @is_listed_backward { fields.reversed() } else { fields }
+}
+
+fn Format.bad_field(self, value: u8, bytes: [u8]) -> Field? {
+  var used = Set<Int>()
+  for listed in @fields(value, bytes) {
+    if listed.start < 0 or listed.end < listed.start or listed.end > bytes.size { return listed }
+    for at in listed.start..listed.end {
+      if used.has(at) { return listed }
+      used.add(at)
+    }
+  }
+
+  none
+}
+
+fn Format.name_at(self, at: Int, value: u8, bytes: [u8]) -> Text? {
+  if @bad_field(value, bytes) is not none { return none }
+  fields = @fields(value, bytes)
+  (try fields.first_where(listed => listed.start <= at < listed.end)).name
+}
+
 const kinds: List<Damage> = [:flip(3), :increment, :decrement, :drop, :repeat, :insert(1)]
 
 // The bytes after each of `kinds`, in the same order.
@@ -73,6 +115,18 @@ fn alterations(bytes: [u8], at: Int) -> List<List<u8>> {
 }
 
 fn Format.verdict(self, sample: u8, bytes: [u8], damaged: [u8]) -> Verdict {
+  verdicts = @tries(sample, bytes, damaged).map(((_, verdict)) => verdict)
+  if verdicts.has(:changed) {
+    :changed
+  } else if verdicts.has(:ignored) {
+    :ignored
+  } else {
+    :rejected
+  }
+}
+
+// Each input that a damaged message is tried in, and the verdict on that try.
+fn Format.tries(self, sample: u8, bytes: [u8], damaged: [u8]) -> List<(List<u8>, Verdict)> {
   (intact, _) = @read(bytes) else (sample, 0)
   is_delimited = @is_stream and [copy bytes, concat([bytes, bytes])].all(input => {
     @read(input) is some((value, size))
@@ -86,18 +140,43 @@ fn Format.verdict(self, sample: u8, bytes: [u8], damaged: [u8]) -> Verdict {
     [damaged]
   }
 
-  verdicts = inputs.map(input => {
-    (value, size) = @read(input) else return Verdict.rejected
-    if not @same(value, intact) { return :changed }
-    if is_delimited and loses_its_place(input, size, damaged, bytes) { :changed } else { :ignored }
+  inputs.map(input => {
+    (value, size) = @read(input) else return (input, Verdict.rejected)
+    is_lost = is_delimited and loses_its_place(input, size, damaged, bytes)
+    (input, if is_lost or not @same(value, intact) { :changed } else { :ignored })
   })
+}
 
-  if verdicts.has(:changed) {
-    :changed
-  } else if verdicts.has(:ignored) {
-    :ignored
-  } else {
-    :rejected
+// One piece of damage in place.
+data Hit { at: Size, damage: Damage, damaged: List<u8>, verdict: Verdict }
+
+// The damage in place at this name, by position and then by kind.
+fn Format.hits(self, name: Str, sample: u8, bytes: [u8]) -> List<Hit> {
+  var hits = List<Hit>()
+  for at in 0..bytes.size {
+    for kind, damaged in alterations(bytes, at) {
+      if @name_at(at, sample, bytes) != name or damaged.size != bytes.size { continue }
+      hits.push(Hit { at, damage: kinds[kind], damaged, verdict: @verdict(sample, bytes, damaged) })
+    }
+  }
+
+  hits
+}
+
+// Those whose verdicts the promise rules out.
+fn Format.offenses(self, promise: Promise<u8>, sample: u8, bytes: [u8]) -> List<Hit> {
+  name = name_in(promise) else return []
+  @hits(name, sample, bytes).filter(hit => match promise {
+    :rejects_damage_to(_) => hit.verdict != :rejected
+    :ignores_damage_to(_) => hit.verdict != :ignored
+    else => hit.verdict == :changed
+  })
+}
+
+fn name_in(promise: Promise<u8>) -> Text? {
+  match promise {
+    :rejects_damage_to(name) | :detects_damage_to(name) | :ignores_damage_to(name) => name
+    else => none
   }
 }
 
@@ -131,7 +210,8 @@ fn Format.keeps(self, promise: Promise<u8>, sample: u8, samples: [u8]) -> Bool {
       is_before(sample, other) == (bytes < other_bytes)
     })
     :detects_damage => damaged.all(input => @verdict(sample, bytes, input) != :changed)
-    else => panic("the model has no layouts")
+    :rejects_damage_to(_) | :detects_damage_to(_) | :ignores_damage_to(_) =>
+      @bad_field(sample, bytes) is none and @offenses(promise, sample, bytes).is_empty()
   }
 }
 
@@ -171,15 +251,16 @@ fn Format.shows(self, breach: Breach<u8>, samples: [u8]) -> Bool {
   bytes = @encode(sample) else return breach.fault == :not_encoded and input.is_empty()
   (intact, _) = @read(bytes) else (sample, 0)
   trial = match breach.fault {
-    :not_encoded | :bad_layout(_) => return false
+    :not_encoded => return false
     :rejected(made) | :accepted(made) | :wrong_value(made) | :not_canonical(made) => made
     :wrong_size(made, _) => made
-    :encoded_differently(_) | :out_of_order(_) => Trial.intact
+    :encoded_differently(_) | :out_of_order(_) | :bad_layout(_) => Trial.intact
   }
 
   answer = @read(input)
   @input_of(trial, bytes, samples) == input and match breach.fault {
-    :not_encoded | :bad_layout(_) => false
+    :not_encoded => false
+    :bad_layout(blamed) => @bad_field(sample, bytes) == blamed
     :rejected(_) => answer is none
     :accepted(_) => answer is not none
     :wrong_value(_) => answer is some((value, _))
@@ -211,6 +292,7 @@ fn Format.check(self, samples: [u8], promises: [Promise<u8>]) -> roundtrip.Repor
       promises,
       (a, b) => @same(a, b),
       damage: kinds,
+      layout: (value, bytes) => @fields(value, bytes),
     )
   } else {
     check(
@@ -220,6 +302,7 @@ fn Format.check(self, samples: [u8], promises: [Promise<u8>]) -> roundtrip.Repor
       promises,
       (a, b) => @same(a, b),
       damage: kinds,
+      layout: (value, bytes) => @fields(value, bytes),
     )
   }
 }
@@ -236,15 +319,20 @@ const all_promises: List<Promise<u8>> = [
   :round_trips,
   :marks_its_end,
   :sorts_by(descending),
+  :rejects_damage_to("a"),
+  :ignores_damage_to("b"),
   :canonical,
+  :detects_damage_to("a"),
   :sorts_by(ascending),
+  :rejects_damage_to("b"),
   :detects_damage,
+  :ignores_damage_to("a"),
 ]
 
 test "exactly the declared promises that the model breaks are reported" (
   format: Format,
   values: Samples,
-  is_declared: [Bool; 6],
+  is_declared: [Bool; 11],
 ) {
   samples = values.map(value => u8(value))
   var declared = List<Promise<u8>>(), expected = List<(Promise<u8>, Int)>()
@@ -268,6 +356,12 @@ fn Format.status(self, promise: Promise<u8>, samples: [u8]) -> Str {
     or (promise is :sorts_by(_) and samples.size < 2)
     or (promise == :canonical and accepted.is_empty())
     or (promise == :detects_damage and accepted.sum(bytes => bytes.size * kinds.size) == 0)
+    or (name_in(promise) is some(name)
+      and not samples.any(
+        sample => @encode(sample) is some(bytes)
+          and @read(bytes) is not none
+          and not @hits(name, sample, bytes).is_empty()
+      ))
   if is_untried { "untried" } else { "kept" }
 }
 
@@ -298,4 +392,85 @@ test "each verdict is what the decoder did" (format: Format, sample: Value) {
       expect map.verdict(at, kinds[kind]) == format.verdict(sample, map.bytes, damaged)
     }
   }
+}
+
+test "a field promise's evidence is its first offense, on the first try that earned it" (
+  format: Format,
+  values: Samples,
+) {
+  samples = values.map(value => u8(value))
+  promises = all_promises.filter(promise => name_in(promise) is not none)
+  for breach in format.check(samples, promises).broken {
+    sample = samples[breach.sample]
+    bytes = format.encode(sample) else continue
+    if format.bad_field(sample, bytes) is some(blamed) {
+      expect breach.fault == :bad_layout(blamed) and breach.input == bytes
+      continue
+    }
+
+    hit = format.offenses(breach.promise, sample, bytes)[0]
+    tries = format.tries(sample, bytes, hit.damaged)
+    (input, _) = tries.filter(((_, verdict)) => verdict == hit.verdict)[0]
+    trial: Trial = if input == hit.damaged {
+      :damaged(hit.at, hit.damage)
+    } else {
+      :damaged_and_followed(hit.at, hit.damage)
+    }
+
+    (intact, _) = format.read(bytes) else (sample, 0)
+    fault: Fault = match format.read(input) {
+      none => :rejected(trial)
+      some(_) if hit.verdict == :ignored => :accepted(trial)
+      some((value, size)) if format.same(value, intact) => :wrong_size(trial, size)
+      some(_) => :wrong_value(trial)
+    }
+
+    expect breach.fault == fault and breach.input == input
+  }
+}
+
+// The summary's line for a name, or for the unnamed bytes.
+fn Format.tally(self, name: Text?, samples: [u8]) -> Tally {
+  var byte_count = 0, in_place = List<Verdict>(), other = List<Verdict>()
+  for sample in samples {
+    bytes = @encode(sample) else continue
+    for at in 0..bytes.size {
+      if @name_at(at, sample, bytes) != name { continue }
+      byte_count += 1
+      for damaged in alterations(bytes, at) {
+        verdict = @verdict(sample, bytes, damaged)
+        if damaged.size == bytes.size { in_place.push(verdict) } else { other.push(verdict) }
+      }
+    }
+  }
+
+  Tally { bytes: byte_count, in_place: counted(in_place), other: counted(other) }
+}
+
+fn counted(verdicts: [Verdict]) -> Counts {
+  Counts {
+    rejected: verdicts.count(verdict => verdict == :rejected),
+    ignored: verdicts.count(verdict => verdict == :ignored),
+    changed: verdicts.count(verdict => verdict == :changed),
+  }
+}
+
+test "the summary is the model's" (format: Format, values: Samples) {
+  samples = values.map(value => u8(value))
+  var names = List<Text>(), bad_layouts = List<Size>()
+  for index, sample in samples {
+    bytes = format.encode(sample) else continue
+    if format.bad_field(sample, bytes) is not none {
+      bad_layouts.push(index)
+    } else {
+      for listed in format.fields(sample, bytes) { names.push_unique(listed.name) }
+    }
+  }
+
+  summary = format.check(samples, []).summary
+  expect summary.bad_layouts == bad_layouts and summary.named.keys() == names
+  for name, tally in summary.named { expect tally == format.tally(name, samples) }
+
+  unnamed = format.tally(none, samples)
+  expect summary.unnamed == if unnamed.bytes == 0 { none } else { unnamed }
 }
