@@ -156,3 +156,10 @@ test "a lossy stream's damage is tried with a message after it too" {
   ])
   expect faults(report) == [(0, :wrong_value(:damaged_and_followed(0, :drop)))]
 }
+
+// README.md gives this limit.
+test "dropping a last byte that equals the first is called ignored" {
+  report = check_stream([0x0100], encode_with_parity, read_with_parity, [], damage: [:drop])
+  map = first_map(report)
+  expect map.bytes == [1, 0, 1] and map.verdict(2, :drop) == :ignored
+}
