@@ -1,6 +1,6 @@
 // Runs the suite at sizes where careless work would show: long samples, and many short ones.
 
-import roundtrip { ascending, check, check_stream }
+import roundtrip { Field, ascending, check, check_stream }
 
 fn encode_block(payload: List<u8>) -> List<u8> {
   var bytes = List<u8>()
@@ -55,8 +55,39 @@ fn check_many_samples(count: Size) {
   if report.broken.any(breach => breach.promise != :detects_damage) { panic("a wrong breach") }
 }
 
+// Each byte of the payload is a field with a name of its own.
+fn name_each_byte(payload: List<u8>, _bytes: [u8]) -> List<Field> {
+  List.filled_by(payload.size, at => Field { name: "byte {at}", start: 4 + at, end: 5 + at })
+    + [Field { name: "length", start: 0, end: 4 }]
+}
+
+fn check_many_fields(size: Size) {
+  last = "byte {size - 1}"
+  report = check(
+    [List.filled_by(size, at => u8.wrap(at))],
+    encode_block,
+    decode_block,
+    [:rejects_damage_to("length"), :detects_damage_to(last)],
+    layout: name_each_byte,
+  )
+
+  if report.broken.map(breach => breach.promise) != [:detects_damage_to(last)] {
+    panic("wrong breaches")
+  }
+
+  if not report.untried.is_empty() { panic("a promise wasn't tried") }
+
+  summary = report.summary
+  if summary.named.values().sum(tally => tally.in_place.changed) != size * 11 {
+    panic("a verdict is missing")
+  }
+
+  if "{summary}".lines().size != size + 3 { panic("a line is missing") }
+}
+
 fn main() {
   check_long_sample(32_768)
   check_long_stream(16_384)
   check_many_samples(5_000)
+  check_many_fields(16_384)
 }
