@@ -48,6 +48,7 @@ pub fn check_any_format(samples: [Int], promises: [Promise<Int>], kinds: [Damage
   claim has_true_breaches(result, samples, promises, kinds, whole_message, :whole)
   claim has_true_untried(result, samples, kinds, whole_message, :whole)
   claim never_excuses_a_breach(result)
+  claim hides_no_verdict(result, samples)
   claim every index, sample in samples {
     if promises.has(:marks_its_end) and AnyFormat.encode(sample) is some(bytes) {
       every size in 0..bytes.size {
@@ -56,7 +57,42 @@ pub fn check_any_format(samples: [Int], promises: [Promise<Int>], kinds: [Damage
     }
   }
 
-  roundtrip.check(samples, encode, decode, promises, AnyFormat.same, kinds, AnyFormat.layout)
+  report =
+    roundtrip.check(samples, encode, decode, promises, AnyFormat.same, kinds, AnyFormat.layout)
+
+  // The prover has to match whole_message with check's own decoder wherever a rule uses it, which
+  // is quicker one promise and one fault at a time.
+  prove every breach in report.broken {
+    samples.get(breach.sample) is some(sample)
+      and not rules.keeps(
+        breach.promise, sample, samples, AnyFormat.encode, whole_message, :whole, AnyFormat.same,
+        kinds, AnyFormat.layout,
+      )
+  } by {
+    cases breach.promise
+  }
+
+  prove every breach in report.broken {
+    samples.get(breach.sample) is some(sample)
+      and rules.shows(
+        breach.fault, breach.input, breach.promise, sample, samples, AnyFormat.encode,
+        whole_message, AnyFormat.same, kinds, AnyFormat.layout,
+      )
+  } by {
+    cases breach.fault
+  }
+
+  prove every promise in report.promises {
+    rules.misses_none(
+      report.broken, promise, samples, AnyFormat.encode, whole_message, :whole, AnyFormat.same,
+      kinds, AnyFormat.layout,
+    )
+  } by {
+    cases promise
+  }
+
+  proof true_reports_hide_no_verdict(report, samples, promises, kinds, whole_message, :whole)
+  report
 }
 
 pub fn check_any_stream(samples: [Int], promises: [Promise<Int>], kinds: [Damage]) -> Report<Int> {
@@ -65,6 +101,7 @@ pub fn check_any_stream(samples: [Int], promises: [Promise<Int>], kinds: [Damage
   claim has_true_breaches(result, samples, promises, kinds, front_message, :stream)
   claim has_true_untried(result, samples, kinds, front_message, :stream)
   claim never_excuses_a_breach(result)
+  claim hides_no_verdict(result, samples)
   claim every index, sample in samples {
     if promises.has(:marks_its_end) and AnyFormat.encode(sample) is some(bytes) {
       every size in 0..bytes.size {
@@ -112,6 +149,7 @@ pub fn check_any_stream(samples: [Int], promises: [Promise<Int>], kinds: [Damage
     cases promise
   }
 
+  proof true_reports_hide_no_verdict(report, samples, promises, kinds, front_message, :stream)
   report
 }
 
@@ -159,6 +197,81 @@ spec fn never_excuses_a_breach(report: Report<Int>) -> Bool {
   every breach in report.broken {
     every promise in report.untried { not identical(promise, breach.promise) }
   }
+}
+
+// Wherever a map has a verdict that a field promise rules out, in any field that's listed with its
+// name, that sample is reported as breaking it.
+spec fn hides_no_verdict(report: Report<Int>, samples: [Int]) -> Bool {
+  every promise in report.promises {
+    every index, sample in samples {
+      if report.maps.get(index) is some(some(map)) {
+        rules.blames(report.broken, promise, index)
+          or bears_out(map, AnyFormat.layout(sample, map.bytes), promise)
+      }
+    }
+  }
+}
+
+spec fn bears_out(map: ByteMap, fields: [Field], promise: Promise<Int>) -> Bool {
+  every field in fields {
+    every row in map.rows {
+      every position, verdict in row.verdicts {
+        if field.start <= position < field.end
+            and row.damage is :flip(_) | :increment | :decrement {
+          match promise {
+            :rejects_damage_to(name) => name != field.name or verdict == :rejected
+            :detects_damage_to(name) => name != field.name or verdict != :changed
+            :ignores_damage_to(name) => name != field.name or verdict == :ignored
+            else => true
+          }
+        }
+      }
+    }
+  }
+}
+
+proof fn true_reports_hide_no_verdict(
+  report: Report<Int>,
+  samples: [Int],
+  promises: [Promise<Int>],
+  kinds: [Damage],
+  decoder: fn([u8]) -> Message<Int>?,
+  framing: Framing,
+) {
+  require has_true_maps(report, samples, kinds, decoder, framing)
+  require has_true_breaches(report, samples, promises, kinds, decoder, framing)
+  claim hides_no_verdict(report, samples)
+
+  prove every promise in report.promises {
+    every index, sample in samples {
+      if report.maps.get(index) is some(some(map))
+          and not rules.blames(report.broken, promise, index) {
+        bears_out(map, AnyFormat.layout(sample, map.bytes), promise)
+      }
+    }
+  } by {
+    if report.maps.get(index) is some(some(map)) {
+      kept_is_borne_out(map, promise, sample, samples, kinds, decoder, framing)
+    }
+  }
+}
+
+proof fn kept_is_borne_out(
+  map: ByteMap,
+  promise: Promise<Int>,
+  sample: Int,
+  samples: [Int],
+  kinds: [Damage],
+  decoder: fn([u8]) -> Message<Int>?,
+  framing: Framing,
+) {
+  require AnyFormat.encode(sample) == map.bytes
+  require rules.is_true_map(map, sample, map.bytes, kinds, decoder, framing, AnyFormat.same)
+  require rules.keeps(
+    promise, sample, samples, AnyFormat.encode, decoder, framing, AnyFormat.same, kinds,
+    AnyFormat.layout,
+  )
+  claim bears_out(map, AnyFormat.layout(sample, map.bytes), promise) by { cases promise }
 }
 
 // If the decoder can find its way along a stream of these messages, then damage that isn't called

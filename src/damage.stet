@@ -65,6 +65,7 @@ pub fn Damage.apply(self, bytes: [u8], position: Size) -> List<u8> {
 
   claim result != bytes
   claim position + after <= result.size <= bytes.size + 1
+  claim (result.size == bytes.size) == @is_in_place()
   claim result[..position] == bytes[..position]
   claim result[result.size - after..] == bytes[position + 1..]
 

@@ -2,7 +2,8 @@
 
 import ./byte_map { ByteMap, Row, Verdict }
 import ./damage { Damage }
-import ./promises { Fault, Trial }
+import ./layout { Field }
+import ./promises { Fault, Promise, Trial }
 import ./rules
 import ./samples { Encoded, Framing, Message }
 
@@ -360,14 +361,48 @@ pub fn against_detecting_damage<T: Owned>(
   none
 }
 
-// Looks among the verdicts for damage in place at this name, for one that isn't `allowed`.
+// Looks among the verdicts for damage in place at the promise's name, for one that it rules out.
+// Only the claims use `_framing`, `_kinds` and `_fields_of`, which the sample's record was made
+// with.
 pub fn against_field<T: Owned>(
   sample: Encoded<T>,
+  promise: Promise<T>,
   name: Str,
-  allowed: [Verdict],
   decode: fn([u8]) -> Message<T>?,
   same: fn(T, T) -> Bool,
+  _framing: Framing,
+  _kinds: [Damage],
+  _fields_of: fn(T, [u8]) -> List<Field>,
 ) -> Evidence? {
+  spec bytes = sample.bytes
+  spec fields = _fields_of(sample.value, bytes)
+  spec is_true = identical(sample.decoded, rules.answer(bytes, decode))
+    and sample.is_delimited == rules.is_delimited(bytes, decode, _framing, same)
+    and rules.is_true_map(sample.map, sample.value, bytes, _kinds, decode, _framing, same)
+    and sample.layout.is_of(fields, bytes.size)
+
+  claim if is_true {
+    (result is none) == rules.protects(
+      promise,
+      name,
+      fields,
+      bytes,
+      sample.intact_value(),
+      _kinds,
+      decode,
+      _framing,
+      same,
+    )
+  }
+
+  claim if is_true and result is some(found) {
+    found.has_its_input(sample, []) and match found.fault {
+      :bad_layout(field) => rules.is_first_bad_field(field, fields, bytes.size)
+      else => rules.is_misread(found.fault, found.input, sample.value, bytes, decode, same)
+        and rules.trial_in(found.fault) is :damaged(_, _) | :damaged_and_followed(_, _)
+    }
+  }
+
   if sample.layout.bad_field is some(field) {
     return Evidence { fault: :bad_layout(field), input: sample.bytes }
   }
@@ -375,7 +410,7 @@ pub fn against_field<T: Owned>(
   for position in 0..sample.bytes.size {
     if sample.layout.name_at(position) != name { continue }
     row = sample.map.rows.first_where(
-      each_row => each_row.damage.is_in_place() and not allowed.has(each_row.verdicts[position])
+      each_row => each_row.damage.is_in_place() and offends(promise, each_row.verdicts[position])
     ) else continue
 
     return match row.verdicts[position] {
@@ -386,6 +421,13 @@ pub fn against_field<T: Owned>(
   }
 
   none
+}
+
+table offends<T>(promise: Promise<T>, verdict: Verdict) -> Bool {
+  :rejects_damage_to(_) | :ignored or :changed  => true
+  :detects_damage_to(_) | :changed              => true
+  :ignores_damage_to(_) | :rejected or :changed => true
+  _                     | _                     => false
 }
 
 // Every try earned a rejected verdict, so this gives the one with nothing after it.

@@ -428,17 +428,26 @@ pub spec fn is_first_bad_field(field: Field, fields: [Field], size: Int) -> Bool
   }
 }
 
-// A bad layout gives no byte a name.
-pub spec fn is_named(position: Int, name: Str, fields: [Field], size: Int) -> Bool {
-  is_good_layout(fields, size)
-    and any field in fields { field.name == name and field.start <= position < field.end }
+// The name that a position has, or none if it's unnamed, as all are in a bad layout.
+pub spec fn name_of(position: Int, fields: [Field], size: Int) -> Text? {
+  opaque
+
+  // It makes no difference which field is looked at first.
+  claim if is_good_layout(fields, size) {
+    every field in fields {
+      if field.start <= position < field.end { result == field.name }
+    }
+  }
+
+  if not is_good_layout(fields, size) { return none }
+  fields.first_where(field => field.start <= position < field.end)?.name
 }
 
 pub spec fn keeps_the_size(damage: Damage) -> Bool { damage is :flip(_) | :increment | :decrement }
 
 pub spec fn damages_in_place(name: Str, fields: [Field], size: Int, kinds: [Damage]) -> Bool {
   (any damage in kinds { keeps_the_size(damage) })
-    and any position in 0..size { is_named(position, name, fields, size) }
+    and any position in 0..size { name_of(position, fields, size) == name }
 }
 
 pub spec fn rules_out<T>(promise: Promise<T>, verdict: Verdict) -> Bool {
@@ -467,7 +476,7 @@ pub spec fn protects<T>(
 
   is_good_layout(fields, bytes.size) and every position in 0..bytes.size {
     every damage in kinds {
-      if is_named(position, name, fields, bytes.size) and keeps_the_size(damage) {
+      if name_of(position, fields, bytes.size) == name and keeps_the_size(damage) {
         not rules_out(
           promise,
           verdict_on(damage.altered(bytes, position), bytes, intact, decode, framing, same),

@@ -115,6 +115,7 @@ pub spec fn is_examined<T: Owned>(
     and identical(sample.decoded, rules.answer(sample.bytes, decode))
     and sample.is_delimited == rules.is_delimited(sample.bytes, decode, framing, same)
     and rules.is_true_map(sample.map, value, sample.bytes, kinds, decode, framing, same)
+    and sample.layout.is_of(fields_of(value, sample.bytes), sample.bytes.size)
 }
 
 pub spec fn Encoded.intact_value<T: Owned>(self) -> T {

@@ -201,10 +201,8 @@ fn find_evidence<T: Owned>(
     :canonical => faults.against_canonical_form(sample, encoded, encode, decode, same, kinds)
     :sorts_by(is_before) => faults.against_sort_order(sample, encoded, is_before)
     :detects_damage => faults.against_detecting_damage(sample, decode, framing, same, kinds)
-    :rejects_damage_to(name) => faults.against_field(sample, name, [:rejected], decode, same)
-    :detects_damage_to(name) =>
-      faults.against_field(sample, name, [:rejected, :ignored], decode, same)
-    :ignores_damage_to(name) => faults.against_field(sample, name, [:ignored], decode, same)
+    :rejects_damage_to(name) | :detects_damage_to(name) | :ignores_damage_to(name) =>
+      faults.against_field(sample, promise, name, decode, same, framing, kinds, fields_of)
   }
 }
 
