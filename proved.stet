@@ -49,6 +49,7 @@ pub fn check_any_format(samples: [Int], promises: [Promise<Int>], kinds: [Damage
   claim has_true_untried(result, samples, kinds, whole_message, :whole)
   claim never_excuses_a_breach(result)
   claim hides_no_verdict(result, samples)
+  claim rules.is_true_summary(result.summary, result.maps, samples, AnyFormat.layout, samples.size)
   claim every index, sample in samples {
     if promises.has(:marks_its_end) and AnyFormat.encode(sample) is some(bytes) {
       every size in 0..bytes.size {
@@ -102,6 +103,7 @@ pub fn check_any_stream(samples: [Int], promises: [Promise<Int>], kinds: [Damage
   claim has_true_untried(result, samples, kinds, front_message, :stream)
   claim never_excuses_a_breach(result)
   claim hides_no_verdict(result, samples)
+  claim rules.is_true_summary(result.summary, result.maps, samples, AnyFormat.layout, samples.size)
   claim every index, sample in samples {
     if promises.has(:marks_its_end) and AnyFormat.encode(sample) is some(bytes) {
       every size in 0..bytes.size {

@@ -28,7 +28,9 @@ pub type Layout {
 // Whether this is what the listed fields make of an encoding of this size.
 pub spec fn Layout.is_of(self, listed: [Field], size: Int) -> Bool {
   @owners.size == size and match @bad_field {
-    some(field) => rules.is_first_bad_field(field, listed, size) and @fields.size == 0
+    some(field) => not rules.is_good_layout(listed, size)
+      and rules.is_first_bad_field(field, listed, size)
+      and @fields.size == 0
     none => rules.is_good_layout(listed, size) and @fields == listed
   }
 }

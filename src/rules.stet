@@ -3,11 +3,12 @@
 // These look at nothing but the samples and the caller's functions, and share no helper with the
 // code, so that one slip can't change both. `encode` and `decode` return none for what they refuse.
 
-import ./byte_map { ByteMap, Verdict }
+import ./byte_map { ByteMap, Row, Verdict }
 import ./damage { Damage }
 import ./layout { Field }
 import ./promises { Breach, Fault, Promise, Trial }
 import ./samples { Framing, Message }
+import ./summary { Summary, Tally }
 
 // A proof's lists have no size limit, but no decoder can be given more than a real one holds.
 pub spec fn answer<T>(input: [u8], decode: fn([u8]) -> Message<T>?) -> Message<T>? {
@@ -417,10 +418,14 @@ spec fn share_a_byte(one: Field, other: Field) -> Bool {
 }
 
 pub spec fn is_good_layout(fields: [Field], size: Int) -> Bool {
+  opaque
+
   every at in 0..fields.size { not is_bad_field(fields, at, size) }
 }
 
 pub spec fn is_first_bad_field(field: Field, fields: [Field], size: Int) -> Bool {
+  opaque
+
   any at in 0..fields.size {
     fields[at] == field
       and is_bad_field(fields, at, size)
@@ -574,4 +579,107 @@ spec fn is_input_of<T>(
       and kinds.has(damage)
       and input == damage.altered(bytes, position) + bytes
   }
+}
+
+// One of the numbers in a summary's line.
+pub spec type Column = bytes | in_place(Verdict) | other(Verdict)
+
+pub spec fn line(summary: Summary, name: Text?) -> Tally? {
+  if name is some(given) { summary.named.get(given) } else { summary.unnamed }
+}
+
+// A line that's missing has counted nothing.
+pub spec fn cell(found: Tally?, column: Column) -> Int {
+  tally = found else return 0
+  match column {
+    :bytes => tally.bytes
+    :in_place(:rejected) => tally.in_place.rejected
+    :in_place(:ignored) => tally.in_place.ignored
+    :in_place(:changed) => tally.in_place.changed
+    :other(:rejected) => tally.other.rejected
+    :other(:ignored) => tally.other.ignored
+    :other(:changed) => tally.other.changed
+  }
+}
+
+// What one position of a map adds to a column.
+pub spec fn count_at(rows: [Row], position: Int, column: Column) -> Int {
+  match column {
+    :bytes => 1
+    :in_place(verdict) =>
+      rows.count(row => keeps_the_size(row.damage) and row.verdicts.get(position) == verdict)
+    :other(verdict) =>
+      rows.count(row => not keeps_the_size(row.damage) and row.verdicts.get(position) == verdict)
+  }
+}
+
+// What a map's positions before `end` add, if they have this name.
+pub spec fn count_in_map(
+  map: ByteMap,
+  fields: [Field],
+  end: Int,
+  name: Text?,
+  column: Column,
+) -> Int {
+  if end <= 0 { return 0 }
+  is_counted = name_of(end - 1, fields, map.bytes.size) == name
+  count_in_map(map, fields, end - 1, name, column)
+    + if is_counted { count_at(map.rows, end - 1, column) } else { 0 }
+}
+
+// The same, for the whole maps of the samples before `end`.
+pub spec fn count_in_maps<T>(
+  maps: [ByteMap?],
+  samples: [T],
+  fields_of: fn(T, [u8]) -> List<Field>,
+  end: Int,
+  name: Text?,
+  column: Column,
+) -> Int {
+  if end <= 0 { return 0 }
+  earlier = count_in_maps(maps, samples, fields_of, end - 1, name, column)
+  if maps.get(end - 1) is some(some(map)) and samples.get(end - 1) is some(sample) {
+    earlier + count_in_map(map, fields_of(sample, map.bytes), map.bytes.size, name, column)
+  } else {
+    earlier
+  }
+}
+
+// It's the summary of the samples before `end`, whatever the order of its lines.
+pub spec fn is_true_summary<T>(
+  summary: Summary,
+  maps: [ByteMap?],
+  samples: [T],
+  fields_of: fn(T, [u8]) -> List<Field>,
+  end: Int,
+) -> Bool {
+  opaque
+
+  has_no_empty_unnamed(summary)
+    and (every name: Text?, column: Column {
+      cell(line(summary, name), column)
+        == count_in_maps(maps, samples, fields_of, end, name, column)
+    })
+    and (every name: Text {
+      summary.named.has(name) == any index in 0..end {
+        maps.get(index) is some(some(map))
+          and samples.get(index) is some(sample)
+          and lists_well(name, fields_of(sample, map.bytes), map.bytes.size)
+      }
+    })
+    and every index: Size {
+      summary.bad_layouts.has(index)
+        == (index < end
+          and maps.get(index) is some(some(map))
+          and samples.get(index) is some(sample)
+          and not is_good_layout(fields_of(sample, map.bytes), map.bytes.size))
+    }
+}
+
+pub spec fn has_no_empty_unnamed(summary: Summary) -> Bool {
+  if summary.unnamed is some(tally) { tally.bytes > 0 }
+}
+
+spec fn lists_well(name: Str, fields: [Field], size: Int) -> Bool {
+  is_good_layout(fields, size) and any field in fields { field.name == name }
 }

@@ -36,6 +36,7 @@ pub fn run<T: Owned>(
     result.untried, result.promises, values, encode, decode, framing, same, kinds, fields_of,
   )
 
+  claim rules.is_true_summary(result.summary, result.maps, values, fields_of, values.size)
   claim result.maps.size == values.size
   claim every index, value in values {
     match encode(value) {
@@ -105,7 +106,13 @@ pub fn run<T: Owned>(
   }
 
   maps = encoded.map(sample => sample?.map)
-  Report { promises: declared, broken, untried, maps, summary: summarize(encoded) }
+  Report {
+    promises: declared,
+    broken,
+    untried,
+    maps,
+    summary: summarize(encoded, maps, values, fields_of),
+  }
 }
 
 // Whether these samples put a promise to the test, so that having no breach means something.

@@ -2,6 +2,8 @@
 
 import unicode
 import ./byte_map { ByteMap, Verdict }
+import ./layout { Field, Layout }
+import ./rules { Column, cell, line }
 import ./samples { Encoded }
 
 pub data Counts { rejected: Int = 0, ignored: Int = 0, changed: Int = 0 }
@@ -18,31 +20,115 @@ pub data Summary {
   bad_layouts: List<Size>,
 }
 
-pub fn summarize<T: Owned>(encoded: [Encoded<T>?]) -> Summary {
-  var named = Map<Text, Tally>(), unnamed = Tally {}, bad_layouts = List<Size>()
-  for index, entry in encoded {
-    sample = entry else continue
-    if sample.layout.bad_field is not none { bad_layouts.push(index) }
+// Only the claims use the other arguments, which are what the report's summary has to
+// agree with.
+pub fn summarize<T: Owned>(
+  encoded: [Encoded<T>?],
+  _maps: [ByteMap?],
+  _values: [T],
+  _fields_of: fn(T, [u8]) -> List<Field>,
+) -> Summary {
+  spec is_true = are_laid_out(encoded, _maps, _values, _fields_of)
 
-    // The lines are in the layout's order and not the bytes', and an empty field has one too.
-    for field in sample.layout.fields {
-      if not named.has(field.name) { named[field.name] = Tally {} }
+  claim if is_true {
+    rules.is_true_summary(result, _maps, _values, _fields_of, _values.size)
+  }
+
+  var summary = Summary { named: Map(), unnamed: none, bad_layouts: [] }
+  for index, entry in encoded {
+    invariant if is_true {
+      rules.is_true_summary(summary, _maps, _values, _fields_of, index)
     }
 
-    for position in 0..sample.bytes.size {
-      match sample.layout.name_at(position) {
-        some(name) => named.get_or_insert(name, Tally {}).add_byte(sample.map, position)
-        none => unnamed.add_byte(sample.map, position)
-      }
+    sample = entry else continue
+    if sample.layout.bad_field is not none { summary.bad_layouts.push(index) }
+    summary.add_map(sample.map, sample.layout)
+  }
+
+  summary
+}
+
+spec fn are_laid_out<T: Owned>(
+  encoded: [Encoded<T>?],
+  maps: [ByteMap?],
+  values: [T],
+  fields_of: fn(T, [u8]) -> List<Field>,
+) -> Bool {
+  maps.size == encoded.size and values.size == encoded.size and every index, entry in encoded {
+    match entry {
+      some(sample) => maps[index] is some(map)
+        and identical(map, sample.map)
+        and sample.layout.is_of(fields_of(values[index], map.bytes), map.bytes.size)
+      none => maps[index] is none
+    }
+  }
+}
+
+fn Summary.add_map(edit self, map: ByteMap, layout: Layout) {
+  claim every listed: List<Field> {
+    if layout.is_of(listed, map.bytes.size) {
+      has_added(self, old self, map, listed, map.bytes.size)
     }
   }
 
-  Summary { named, unnamed: if unnamed.bytes > 0 { unnamed } else { none }, bad_layouts }
+  claim has_lines_for(self, old self, layout.fields)
+
+  // The lines are in the layout's order and not the bytes', and an empty field has one too.
+  for at, field in layout.fields {
+    invariant has_lines_for(self, old self, layout.fields[..at])
+    invariant every name: Text?, column: Column {
+      cell(line(self, name), column) == cell(line(old self, name), column)
+    }
+
+    if not @named.has(field.name) { @named[field.name] = Tally {} }
+  }
+
+  for position in 0..map.bytes.size {
+    invariant has_lines_for(self, old self, layout.fields)
+    invariant every listed: List<Field> {
+      if layout.is_of(listed, map.bytes.size) { has_added(self, old self, map, listed, position) }
+    }
+
+    match layout.name_at(position) {
+      some(name) => @named[name].add_byte(map, position)
+      none => {
+        var tally = @unnamed else Tally {}
+        tally.add_byte(map, position)
+        @unnamed = tally
+      }
+    }
+  }
+}
+
+// Each line has gained the verdicts at its name's positions before `end`.
+spec fn has_added(now: Summary, before: Summary, map: ByteMap, fields: [Field], end: Int) -> Bool {
+  every name: Text?, column: Column {
+    cell(line(now, name), column)
+      == cell(line(before, name), column) + rules.count_in_map(map, fields, end, name, column)
+  }
+}
+
+// The only new lines are for these fields, or for unnamed bytes that were found.
+spec fn has_lines_for(now: Summary, before: Summary, fields: [Field]) -> Bool {
+  now.bad_layouts == before.bad_layouts
+    and (if rules.has_no_empty_unnamed(before) { rules.has_no_empty_unnamed(now) })
+    and every name: Text {
+      now.named.has(name) == (before.named.has(name) or any field in fields { field.name == name })
+    }
 }
 
 fn Tally.add_byte(edit self, map: ByteMap, position: Size) {
+  claim every column: Column {
+    cell(self, column) == cell(old self, column) + rules.count_at(map.rows, position, column)
+  }
+
   @bytes += 1
-  for row in map.rows {
+  for at, row in map.rows {
+    invariant every column: Column {
+      cell(self, column)
+        == cell(old self, column) + rules.count_at(map.rows[..at], position, column)
+    }
+
     edit counts = if row.damage.is_in_place() { @in_place } else { @other }
     counts.add(row.verdicts[position])
   }
