@@ -1,5 +1,5 @@
 # roundtrip
-A conformance suite for an encoder and a decoder, as a Stet package. Declare what your binary format promises, and supply some samples and both functions. It round-trips each sample, cuts it short, joins it to the others and alters its bytes. You get back the promises that were broken, and a map of where damage was rejected, ignored or silently changed the value.
+A conformance suite for an encoder and a decoder, as a Stet package. Declare what your binary format promises, and supply some samples and both functions. It round-trips each sample, cuts it short, joins it to the others and alters its bytes. You get back the promises that were broken, and a map of where damage was rejected, ignored or silently changed the value. If you name your format's fields, you can also make promises about each, and get a summary by field.
 
 Add it to your project with `stet add PATH/TO/roundtrip formats/roundtrip`. It needs no grants. Then, in a .tests file:
 
@@ -36,25 +36,30 @@ Only the ones that you declare can be broken. Even the round trip has to be decl
 | `:canonical` | Two equal samples have different bytes, or the decoder accepts anything (intact, cut, joined, damaged or with a stray byte after it) that's seen to be a second encoding, as below. |
 | `:sorts_by(is_before)` | For any two samples, comparing their bytes disagrees with `is_before`. That's `roundtrip.ascending`, `roundtrip.descending` or a named function of yours. |
 | `:detects_damage` | Any damage silently changes the value, or makes a stream's decoder lose its place. That's a changed verdict in the map. |
+| `:rejects_damage_to(name)` | Any verdict for damage in place at that name isn't rejected. See [Fields](#fields). |
+| `:detects_damage_to(name)` | Any of those verdicts is changed. |
+| `:ignores_damage_to(name)` | Any of those verdicts isn't ignored. |
 
 Accepted bytes are seen to be a second encoding if the encoder writes other bytes for their value, or if they differ from the bytes that they were made from and decode to the same value. Intact, cut and damaged bytes also count if their value is that of any sample with other bytes. For a stream, only the bytes that the decoder took are compared.
 
 Each of the 256 stray bytes is tried after each sample, and is judged as a joined pair is. These trials are only for `:canonical`, and aren't in the map. The value of a joined pair, or of bytes with a stray one, isn't compared with every sample. So sets that are written in the order they were filled can pass with the samples {1}, {2} and {1, 2}, though 02 01 is accepted.
 
-A sample that the encoder refuses breaks every declared promise. A promise that's kept was kept for these samples and this damage, so choose samples at the format's edges, or let a test generate them.
+A sample that the encoder refuses breaks every declared promise, and one with a bad layout breaks every declared promise about a field. A promise that's kept was kept for these samples and this damage, so choose samples at the format's edges, or let a test generate them.
 
 A promise with no breach is untried, and not kept, if:
 - there are no samples;
 - it's an order, and there are fewer than two samples;
 - it's `:canonical`, and the decoder accepts no sample's intact bytes;
-- it's `:detects_damage`, and no damage was tried on any sample whose intact bytes are accepted.
+- it's `:detects_damage`, and no damage was tried on any sample whose intact bytes are accepted;
+- it's about a field, and no damage in place was tried at that name in any sample whose intact bytes are accepted. So a misspelt name is never kept.
 
-Untried isn't a failure, and adds no breach, so check `report.untried` as the example does. One accepted sample is enough to try `:canonical` and `:detects_damage`, so declare `:round_trips` or `:marks_its_end` to hear of any that are rejected.
+Untried isn't a failure, and adds no breach, so check `report.untried` as the example does. One accepted sample is enough to try `:canonical`, `:detects_damage` or a promise about one of its fields, so declare `:round_trips` or `:marks_its_end` to hear of any that are rejected.
 
 ## The report
 - `report.broken` has the first evidence for each promise and sample: the `promise`, the `sample`'s position, the `fault`, and the `input` bytes that show it. If you declare several orders, `order` says which one it broke, counting from 0 among the orders in `report.promises`, which leaves out repeats. `"{report}"` puts it in words.
 - `report.untried` lists the promises that are untried, in the order declared.
 - `report.maps[i]` is sample i's byte map, or none if the encoder refused it. It has `verdict(position, damage)`, `positions(verdict)` and `count(verdict)`, and `"{map}"` draws it.
+- `report.summary` adds up all of the maps by field, whatever was declared. See [The summary](#the-summary).
 
 These lines are from the demo's map. Its first byte is missing from the checksum, and its second is never read.
 
@@ -76,19 +81,88 @@ The map says changed if either try was, else ignored if either was, else rejecte
 
 Only the sample's own bytes are put after its damage, so a misreading that needs some other message to follow isn't found. And this is only done for a sample whose intact bytes are read in full and with one value, both alone and followed by themselves. Any other sample's damage is tried alone and judged by its value, so declare `:marks_its_end` too.
 
+Dropping a last byte that equals the message's first is called ignored, though the next message loses a byte. The next message's first byte stands in for the dropped one, so the decoder takes exactly the intact message.
+
+## Fields
+Many formats protect only some of their bytes. To say which, pass a `layout`: your own function, which is given a sample and its intact bytes, and lists their fields in any order. This frame guards its header, and not its payload:
+
+```stet
+import formats/roundtrip { Counts, Field }
+
+// A magic byte, one that's reserved, the payload's length, a check on that, and the payload.
+fn encode(payload: List<u8>) -> List<u8> {
+  length = u8(payload.size)
+  concat([[0xa5, 0, length, 0xa5 ^ length], payload])
+}
+
+fn decode(bytes: [u8]) -> List<u8>? {
+  [0xa5, _, length, check, ..] = bytes else return none
+  if check == (0xa5 ^ length) and bytes.size == 4 + Int(length) { bytes[4..] } else { none }
+}
+
+fn fields(_payload: List<u8>, bytes: [u8]) -> List<Field> {
+  [
+    Field { name: "magic", start: 0, end: 1 },
+    Field { name: "reserved", start: 1, end: 2 },
+    Field { name: "length", start: 2, end: 3 },
+    Field { name: "payload", start: 4, end: bytes.size },
+  ]
+}
+
+test "the frame's header is safe" {
+  samples: List<List<u8>> = [['h', 'i'], []]
+  report = roundtrip.check(
+    samples,
+    encode,
+    decode,
+    [:rejects_damage_to("magic"), :ignores_damage_to("reserved"), :detects_damage_to("length")],
+    layout: fields,
+  )
+
+  expect report.broken == []
+  expect report.untried == []
+  expect report.summary.named["payload"].in_place == Counts { changed: 22 }
+  expect "{report.summary}" == """
+                      in place                       other
+    field      bytes  rejected  ignored  changed  rejected  ignored  changed
+    magic          2        22        0        0         6        0        0
+    reserved       2         0       22        0         6        0        0
+    length         2        22        0        0         6        0        0
+    payload        2         0        0       22         6        0        0
+    (unnamed)      2        22        0        0         6        0        0
+    """
+}
+```
+
+A field's `end` is just past its last byte, and a field may be empty. A name that's listed several times means all of those bytes. Names are compared exactly. Bytes in no field are unnamed, as they all are with no layout.
+
+Only *damage in place* bears on a promise about a field: `:flip`, `:increment` and `:decrement`, which keep the message's size. A drop, a repeat or an insert moves the later fields, so not even padding could ignore it. Such a promise is a repeat only if its kind and its name are both the same.
+
+A breach's evidence is the sample's first offending verdict, by position and then by kind of damage. Its fault is `:rejected` for a rejected verdict, `:accepted` for an ignored one, and `:wrong_value` or `:wrong_size` for a changed one. Its `input` is from the try that earned the verdict, or from the try with nothing after it if both did.
+
+A sample's layout is bad if a field starts before 0, ends before it starts, ends past the bytes, or shares a byte with an earlier field in the list. The check carries on, with all of that sample's bytes unnamed. The sample breaks every declared promise about a field, with `:bad_layout(field)` for the first such field, and its intact bytes as the `input`. No other promise is affected.
+
+### The summary
+- `summary.named` is a Map with a `Tally` for each name, in the order that the good layouts first list them.
+- `summary.unnamed` is the `Tally` of the unnamed bytes, or none if there aren't any.
+- `summary.bad_layouts` has the positions of the samples whose layouts were bad.
+
+A `Tally` has the number of `bytes`, and `Counts` for damage `in_place` and for the `other` damage. Each of those has `rejected`, `ignored` and `changed`. `"{report.summary}"` prints the table above, and under it any samples with bad layouts. It isn't part of `"{report}"`.
+
 ## Options
-Both calls take two more arguments.
+Both calls take three more arguments.
 - `damage:` lists what to try at each position, from `:flip(mask)`, `:increment`, `:decrement`, `:drop`, `:repeat` and `:insert(byte)`. The default, `roundtrip.usual_damage`, has 14 kinds: flipping each bit alone, flipping all eight, adding or taking away one, dropping the byte, repeating it and inserting a zero. All 255 masks would try every other value of each byte.
 - `same:` compares values in place of `==`. For floats, `same: (a, b) => a.bits() == b.bits()` lets NaN round-trip, and tells 0.0 from -0.0. Without it, a sample that holds a NaN is never the same as itself, so damage that was ignored is called changed, and promises other than the round trip can be broken too.
+- `layout:` names the fields, as above. The default, `roundtrip.no_layout`, names none.
 
 The values have to own their data, so use Text and not Str.
 
 If your decoder panics on some bytes, so does the check, at the decoder's line. To carry on and count that as a rejection, pass `bytes => tasks.isolated(() => decode(bytes))`, and in a test call `sim.allow_panics` first.
 
-Time grows with the square of a sample's size, and of the number of samples. In an optimized build with a trivial format, a 64 KB sample and then 10,000 small ones took 27 seconds in all, and 18 MB. A 64 KB sample in a stream, whose damage is tried twice, took 25 seconds. `:canonical` compares each alteration that's accepted with every sample, so it took 5 to 9 seconds for 1,000 samples of 100 bytes with no checksum.
+Time grows with the square of a sample's size, and of the number of samples. In an optimized build with a trivial format, a 64 KB sample and then 10,000 small ones took 27 seconds in all, and 20 MB. A 64 KB sample in a stream, whose damage is tried twice, took 25 seconds. `:canonical` compares each alteration that's accepted with every sample, so it took 5 to 9 seconds for 1,000 samples of 100 bytes with no checksum. A layout adds little time: with a field for each byte of a 64 KB sample, two promises about fields and the summary's text took 5 seconds, and 47 MB.
 
 ## What's proved
-These are proved for `check` and `check_stream`, with any number of samples of any size, and any promises and damage (proved.stet). The encoder, the decoder, `same` and the orders can be any that always give the same answer for the same input, and the decoder may reject by failing or by returning none.
+These are proved for `check` and `check_stream`, with any number of samples of any size, and any promises and damage (proved.stet). The encoder, the decoder, `same`, the layout and the orders can be any that always give the same answer for the same input, and the decoder may reject by failing or by returning none.
 - No breach is reported for a promise that you didn't declare, and no declared promise is left out unless it's a repeat.
 - A sample is reported for a promise exactly when it breaks it. src/rules.stet states the table of promises precisely, apart from the code.
 - In particular, if you declare `:marks_its_end` and any proper prefix of a sample's bytes decodes, that sample is reported as breaking it.
@@ -96,7 +170,9 @@ These are proved for `check` and `check_stream`, with any number of samples of a
 - Each breach's `input` is the bytes that its `fault` describes, and your functions really do what the fault says.
 - Each sample that encodes has a map of its bytes, with exactly one verdict at each position for each kind of damage that you asked for. That verdict is what your decoder does with the damaged bytes, in both tries if there are two, and a map's `verdict` and `positions` report it faithfully.
 - In particular, if either try makes a stream's decoder return another value or lose its place, by the rules above, the map says changed.
-- Every kind of damage makes just the change that it names. It always alters the bytes, and leaves those before and after its position as they were.
+- If a map has a verdict for damage in place that a declared promise rules out, in any field with that promise's name, that sample is reported as breaking it.
+- The summary counts every verdict in the maps exactly once, under the name that its position has and in its own column, and counts the bytes in the same way. It has just the lines that it should, and names just the samples whose layouts are bad.
+- Every kind of damage makes just the change that it names. It always alters the bytes, and leaves those before and after its position as they were. The kinds that count as in place are exactly those that keep the size.
 
 ### Where the proofs stop
 - They're for Int values. The same generic code runs for other types, and the tests try several.
@@ -105,8 +181,9 @@ These are proved for `check` and `check_stream`, with any number of samples of a
 
 ### What's only tested
 - That breaches come in order, with just one for each promise and sample, that `untried` is in order, and that a repeated promise is listed once.
-- Which evidence a breach gives when there's a choice, and that it's a kind of fault that bears on its promise.
+- The order of the summary's lines, and that its bad layouts are in order and listed once.
+- Which evidence a breach gives when there's a choice, and that it's a kind of fault that bears on its promise, at a position that has its name.
 - A breach's `order`, a map's `count`, and all of the printed text, including which promises it calls kept or untried.
-- The defaults and helpers: `usual_damage`, `equal`, `ascending` and `descending`.
+- The defaults and helpers: `usual_damage`, `equal`, `no_layout`, `ascending` and `descending`.
 
-The tests also check what's proved, without using src/rules.stet. tests/model.tests compares verdicts, breaches, evidence and untried promises with a plain model on small generated formats, and tests/lone_faults.tests hides one fault at each place among 40 samples or 40 bytes.
+The tests also check what's proved, without using src/rules.stet. tests/model.tests compares verdicts, breaches, evidence, untried promises and summaries with a plain model on small generated formats, and tests/lone_faults.tests hides one fault at each place among 40 samples or 40 bytes. test/readme.sh runs this page's examples from a project of their own.
