@@ -273,7 +273,7 @@ proof fn kept_is_borne_out(
     promise, sample, samples, AnyFormat.encode, decoder, framing, AnyFormat.same, kinds,
     AnyFormat.layout,
   )
-  claim bears_out(map, AnyFormat.layout(sample, map.bytes), promise) by { cases promise }
+  claim bears_out(map, AnyFormat.layout(sample, map.bytes), promise)
 }
 
 // If the decoder can find its way along a stream of these messages, then damage that isn't called

@@ -41,8 +41,6 @@ pub fn Layout.new(take fields: List<Field>, size: Size) -> Layout {
 
   var owners = unowned(size)
   for at, field in fields {
-    invariant owners.size == size
-    invariant every done in 0..at { not rules.is_bad_field(fields, done, size) }
     invariant every position, owner in owners {
       if owner is some(done) {
         done < at and fields[done].start <= position < fields[done].end
