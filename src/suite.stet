@@ -127,15 +127,18 @@ fn is_tried<T: Owned>(promise: Promise<T>, encoded: [Encoded<T>?], kinds: [Damag
           and sample.decoded is not none
           and not sample.bytes.is_empty()
       )
-    :rejects_damage_to(name) | :detects_damage_to(name) | :ignores_damage_to(name) => kinds.any(
-      damage => damage.is_in_place()
-    )
-      and encoded.any(
-        entry => entry is some(sample)
-          and sample.decoded is not none
-          and sample.layout.has_bytes_named(name)
-      )
+    :rejects_damage_to(name) | :detects_damage_to(name) | :ignores_damage_to(name) =>
+      is_field_tried(name, encoded, kinds)
   }
+}
+
+fn is_field_tried<T: Owned>(name: Str, encoded: [Encoded<T>?], kinds: [Damage]) -> Bool {
+  if not kinds.any(damage => damage.is_in_place()) { return false }
+  encoded.any(
+    entry => entry is some(sample)
+      and sample.decoded is not none
+      and sample.layout.has_bytes_named(name)
+  )
 }
 
 // Only the claims use `_values`, which are the values that `encoded` was made from.
