@@ -12,6 +12,8 @@ pub type Verdict =
   | ignored
   // It returned another value or lost its place in a stream, with no sign that anything was wrong.
   | changed
+  // The byte was set to the value that it had, so there was no damage to ask the decoder about.
+  | unaltered
 
 // One kind of damage, with a verdict for each position.
 pub data Row { damage: Damage, verdicts: List<Verdict> }
@@ -25,7 +27,7 @@ pub type ByteMap { pub readonly bytes: List<u8>, pub readonly rows: List<Row> }
 
 // Tries each kind of damage at each position, and asks `judge` about the message that results. If
 // `is_followed`, that's tried again with the intact bytes after it. The judge is given the whole
-// input, and then the damaged message that it begins with.
+// input, and then the damaged message that it begins with. It's never asked about unaltered bytes.
 pub fn survey(
   bytes: [u8],
   kinds: [Damage],
@@ -44,6 +46,11 @@ pub fn survey(
     var verdicts = List<Verdict>()
     for position in 0..bytes.size {
       invariant verdicts.size == position and is_judged(verdicts, bytes, damage, is_followed, judge)
+
+      if not damage.alters(bytes[position]) {
+        verdicts.push(:unaltered)
+        continue
+      }
 
       damaged = damage.apply(bytes, position)
       alone = judge(damaged, damaged)
@@ -75,7 +82,9 @@ pub spec fn is_judged(
 ) -> Bool {
   verdicts.size <= bytes.size and every position, verdict in verdicts {
     damaged = damage.altered(bytes, position)
-    if is_followed {
+    if damaged == bytes {
+      verdict == :unaltered
+    } else if is_followed {
       damaged.size + bytes.size <= Size.max_items()
         and verdict == worse(judge(damaged, damaged), judge(damaged + bytes, damaged))
     } else {
@@ -120,7 +129,7 @@ pub fn ByteMap.positions(self, verdict: Verdict) -> List<Int> {
   found
 }
 
-// How many alterations got this verdict.
+// How many times the map has this verdict.
 pub fn ByteMap.count(self, verdict: Verdict) -> Int {
   @rows.sum(row => row.verdicts.count(given => given == verdict))
 }
@@ -137,10 +146,9 @@ pub ByteMap is Shown {
       }
     }
 
+    legend = Verdict.all.filter(verdict => verdict != :unaltered or @count(verdict) > 0)
     lines.push(
-      [Verdict.rejected, :ignored, :changed]
-        .map(verdict => "{mark(verdict)} {@count(verdict)} {verdict.name}")
-        .join("   ")
+      legend.map(verdict => "{mark(verdict)} {@count(verdict)} {verdict.name}").join("   ")
     )
 
     lines.join("\n")
@@ -152,7 +160,8 @@ fn line(label: Str, cells: [Text]) -> Text {
 }
 
 table mark(verdict: Verdict) -> Text {
-  :rejected => "."
-  :ignored  => "o"
-  :changed  => "X"
+  :rejected  => "."
+  :ignored   => "o"
+  :changed   => "X"
+  :unaltered => "-"
 }

@@ -2,8 +2,7 @@
 
 pub type Mask = u8 where it != 0
 
-// Every kind alters any byte that it's applied to. That's why none sets a byte to a fixed value,
-// which would be reported as ignored wherever the byte had that value already.
+// Every kind but `set` alters any byte that it's applied to.
 pub type Damage =
   // Flips the bits that are set in the mask.
   | flip(Mask)
@@ -14,6 +13,8 @@ pub type Damage =
   | repeat
   // Puts a byte in front of this one.
   | insert(u8)
+  // Writes a byte over this one.
+  | set(u8)
 
 Damage is Shown {
   fn text(self) -> Text {
@@ -24,6 +25,7 @@ Damage is Shown {
       :drop => "drop"
       :repeat => "repeat"
       :insert(extra) => "insert {extra.hex(2)}"
+      :set(value) => "set {value.hex(2)}"
     }
   }
 }
@@ -31,10 +33,13 @@ Damage is Shown {
 // Whether it keeps the message's size, and so leaves the later fields where they were.
 pub fn Damage.is_in_place(self) -> Bool {
   match self {
-    :flip(_) | :increment | :decrement => true
+    :flip(_) | :increment | :decrement | :set(_) => true
     :drop | :repeat | :insert(_) => false
   }
 }
+
+// Setting a byte to the value that it has does nothing, so it mustn't be judged as damage.
+pub fn Damage.alters(self, byte: u8) -> Bool { self != :set(byte) }
 
 // What each kind of damage means.
 pub spec fn Damage.altered(self, bytes: [u8], position: Int) -> [u8] {
@@ -49,6 +54,7 @@ pub spec fn Damage.altered(self, bytes: [u8], position: Int) -> [u8] {
     :drop => []
     :repeat => [byte, byte]
     :insert(extra) => [extra, byte]
+    :set(value) => [value]
   }
 
   bytes[..position] + middle + bytes[position + 1..]
@@ -60,10 +66,10 @@ pub fn Damage.apply(self, bytes: [u8], position: Size) -> List<u8> {
 
   claim result == @altered(bytes, position)
 
-  // Something always changes, and only at that position.
+  // Something changes unless the byte is set to its own value, and only at that position.
   spec after = bytes.size - position - 1
 
-  claim result != bytes
+  claim (result != bytes) == @alters(bytes[position])
   claim position + after <= result.size <= bytes.size + 1
   claim (result.size == bytes.size) == @is_in_place()
   claim result[..position] == bytes[..position]
@@ -78,6 +84,7 @@ pub fn Damage.apply(self, bytes: [u8], position: Size) -> List<u8> {
     :drop => _ = damaged.remove(position)
     :repeat => damaged.insert(position, byte)
     :insert(extra) => damaged.insert(position, extra)
+    :set(value) => damaged[position] = value
   }
 
   damaged

@@ -12,4 +12,7 @@ test damaged {
   :repeat, 2     => [0x00, 0x12, 0xff, 0xff]
   :insert(7), 0  => [0x07, 0x00, 0x12, 0xff]
   :insert(7), 2  => [0x00, 0x12, 0x07, 0xff]
+  :set(0xff), 0  => [0xff, 0x12, 0xff]
+  :set(0x00), 2  => [0x00, 0x12, 0x00]
+  :set(0x12), 1  => [0x00, 0x12, 0xff]
 }

@@ -417,6 +417,7 @@ pub fn against_field<T: Owned>(
       :rejected => rejection(sample, position, row.damage)
       :ignored => acceptance(sample, position, row.damage, decode)
       :changed => silent_change(sample, position, row.damage, decode, same)
+      :unaltered => panic("no promise rules out an unaltered byte")
     }
   }
 

@@ -77,6 +77,7 @@ pub spec fn verdict_on<T>(
   framing: Framing,
   same: fn(T, T) -> Bool,
 ) -> Verdict {
+  if damaged == bytes { return :unaltered }
   if is_delimited(bytes, decode, framing, same) {
     return verdict_on_both_tries(damaged, bytes, intact, decode, same)
   }
@@ -448,7 +449,9 @@ pub spec fn name_of(position: Int, fields: [Field], size: Int) -> Text? {
   fields.first_where(field => field.start <= position < field.end)?.name
 }
 
-pub spec fn keeps_the_size(damage: Damage) -> Bool { damage is :flip(_) | :increment | :decrement }
+pub spec fn keeps_the_size(damage: Damage) -> Bool {
+  damage is :flip(_) | :increment | :decrement | :set(_)
+}
 
 pub spec fn damages_in_place(name: Str, fields: [Field], size: Int, kinds: [Damage]) -> Bool {
   (any damage in kinds { keeps_the_size(damage) })
@@ -457,9 +460,9 @@ pub spec fn damages_in_place(name: Str, fields: [Field], size: Int, kinds: [Dama
 
 pub spec fn rules_out<T>(promise: Promise<T>, verdict: Verdict) -> Bool {
   match promise {
-    :rejects_damage_to(_) => verdict != :rejected
+    :rejects_damage_to(_) => verdict is :ignored | :changed
     :detects_damage_to(_) => verdict == :changed
-    :ignores_damage_to(_) => verdict != :ignored
+    :ignores_damage_to(_) => verdict is :rejected | :changed
     else => false
   }
 }
@@ -581,7 +584,7 @@ spec fn is_input_of<T>(
   }
 }
 
-// One of the numbers in a summary's line.
+// One of the numbers in a summary's line. There's just one for unaltered bytes, whatever the kind.
 pub spec type Column = bytes | in_place(Verdict) | other(Verdict)
 
 pub spec fn line(summary: Summary, name: Text?) -> Tally? {
@@ -599,6 +602,7 @@ pub spec fn cell(found: Tally?, column: Column) -> Int {
     :other(:rejected) => tally.other.rejected
     :other(:ignored) => tally.other.ignored
     :other(:changed) => tally.other.changed
+    :in_place(:unaltered) | :other(:unaltered) => tally.unaltered
   }
 }
 
@@ -606,6 +610,8 @@ pub spec fn cell(found: Tally?, column: Column) -> Int {
 pub spec fn count_at(rows: [Row], position: Int, column: Column) -> Int {
   match column {
     :bytes => 1
+    :in_place(:unaltered) | :other(:unaltered) =>
+      rows.count(row => row.verdicts.get(position) == :unaltered)
     :in_place(verdict) =>
       rows.count(row => keeps_the_size(row.damage) and row.verdicts.get(position) == verdict)
     :other(verdict) =>

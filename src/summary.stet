@@ -1,7 +1,7 @@
 // The verdicts of all of a report's maps, added up by the names of their positions.
 
 import unicode
-import ./byte_map { ByteMap, Verdict }
+import ./byte_map { ByteMap }
 import ./layout { Field, Layout }
 import ./rules { Column, cell, line }
 import ./samples { Encoded }
@@ -9,7 +9,13 @@ import ./samples { Encoded }
 pub data Counts { rejected: Int = 0, ignored: Int = 0, changed: Int = 0 }
 
 // One line of the summary: how many bytes it's about, and the verdicts on them.
-pub data Tally { bytes: Int = 0, in_place: Counts = Counts {}, other: Counts = Counts {} }
+pub data Tally {
+  bytes: Int = 0,
+  in_place: Counts = Counts {},
+  other: Counts = Counts {},
+  // The times that a byte was set to the value that it had, which is no damage of either sort.
+  unaltered: Int = 0,
+}
 
 pub data Summary {
   // In the order that the good layouts first list the names.
@@ -130,15 +136,12 @@ fn Tally.add_byte(edit self, map: ByteMap, position: Size) {
     }
 
     edit counts = if row.damage.is_in_place() { @in_place } else { @other }
-    counts.add(row.verdicts[position])
-  }
-}
-
-fn Counts.add(edit self, verdict: Verdict) {
-  match verdict {
-    :rejected => @rejected += 1
-    :ignored => @ignored += 1
-    :changed => @changed += 1
+    match row.verdicts[position] {
+      :rejected => counts.rejected += 1
+      :ignored => counts.ignored += 1
+      :changed => counts.changed += 1
+      :unaltered => @unaltered += 1
+    }
   }
 }
 

@@ -1,4 +1,4 @@
-import roundtrip { Damage, check, check_stream, usual_damage }
+import roundtrip { Damage, Verdict, check, check_stream, usual_damage }
 import ./formats {
   decode_big, decode_padded, decode_raw, encode_big, encode_padded, encode_raw, encode_varint,
   first_map, payloads, read_varint, Refused,
@@ -30,7 +30,10 @@ test "each position has one verdict for each kind" (payload: List<u8>, kinds: Li
   expect map.rows.map(row => row.damage) == Set.of(kinds).keys()
 
   // Raw bytes hide nothing, so any other verdict would be damage that did nothing.
-  expect map.rows.all(row => row.verdicts == List.filled(payload.size, roundtrip.Verdict.changed))
+  for row in map.rows {
+    expect row.verdicts
+      == payload.map(byte => if row.damage == :set(byte) { Verdict.unaltered } else { :changed })
+  }
 }
 
 test "an empty encoding has an empty map" {

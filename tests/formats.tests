@@ -1,7 +1,7 @@
 // Small formats for the tests to check. Some are wrong on purpose.
 
 import leb128
-import roundtrip { ByteMap, Damage, Fault, Field, Promise, Report }
+import roundtrip { ByteMap, Counts, Damage, Fault, Field, Promise, Report, Tally }
 
 pub data Refused {}
 
@@ -11,6 +11,12 @@ pub fn faults<T>(report: Report<T>) -> List<(Int, Fault)> {
 }
 
 pub fn first_map<T>(report: Report<T>) -> ByteMap { report.maps[0] else panic("it was encoded") }
+
+pub fn tally(bytes: Int, in_place: [Int; 3], other: [Int; 3]) -> Tally {
+  Tally { bytes, in_place: counts(in_place), other: counts(other) }
+}
+
+fn counts(of: [Int; 3]) -> Counts { Counts { rejected: of[0], ignored: of[1], changed: of[2] } }
 
 pub fn encode_big(number: u16) -> List<u8> { copy number.be_bytes()[..] }
 

@@ -1,16 +1,11 @@
 // The summary adds up every map's verdicts by the names that a layout gives to their positions.
 
-import roundtrip { Counts, Field, Summary, Tally, check, check_stream, no_layout }
+import roundtrip { Field, Summary, Tally, check, check_stream, no_layout }
 import ./formats {
   Refused, check_frames, decode_frame, encode_frame, encode_with_padding, field, fixed_frame_layout,
   frame_layout, overlapping_layout, padding_layout, payloads, read_with_padding, scattered_layout,
+  tally,
 }
-
-fn tally(bytes: Int, in_place: [Int; 3], other: [Int; 3]) -> Tally {
-  Tally { bytes, in_place: counts(in_place), other: counts(other) }
-}
-
-fn counts(of: [Int; 3]) -> Counts { Counts { rejected: of[0], ignored: of[1], changed: of[2] } }
 
 // `==` on a Map would ignore the order of its lines.
 fn named_lines(summary: Summary) -> List<(Text, Tally)> {
