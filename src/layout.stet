@@ -64,23 +64,24 @@ pub fn Layout.new(take fields: List<Field>, size: Size) -> Layout {
 
 fn unowned(size: Size) -> List<Size?> { List.filled(size, none) }
 
-// Whether any byte has this name.
-pub fn Layout.has_bytes_named(self, name: Str) -> Bool {
+// Whether `holds` is true of the position of any byte with this name.
+pub fn Layout.any_byte_named(self, name: Str, holds: fn(Int) -> Bool) -> Bool {
   claim every listed: List<Field>, size: Size {
     if @is_of(listed, size) {
-      result == any position in 0..size { rules.name_of(position, listed, size) == name }
-    }
-  }
-
-  prove every listed: List<Field>, size: Size {
-    every field in @fields {
-      if @is_of(listed, size) and field.start < field.end {
-        rules.name_of(field.start, listed, size) == field.name
+      result == any position in 0..size {
+        rules.name_of(position, listed, size) == name and holds(position)
       }
     }
   }
 
-  @fields.any(field => field.name == name and field.start < field.end)
+  for field in @fields {
+    if field.name != name { continue }
+    for position in field.start..field.end {
+      if holds(position) { return true }
+    }
+  }
+
+  false
 }
 
 // Returns none if the byte is unnamed.

@@ -210,14 +210,16 @@ pub spec fn has_no_test<T>(
     }
     :detects_damage => every sample in samples {
       if encode(sample) is some(bytes) and answer(bytes, decode) is not none {
-        bytes.size == 0 or kinds.size == 0
+        every position in 0..bytes.size {
+          every damage in kinds { damage.altered(bytes, position) == bytes }
+        }
       }
     }
     :rejects_damage_to(name)
       | :detects_damage_to(name)
       | :ignores_damage_to(name) => every sample in samples {
         if encode(sample) is some(bytes) and answer(bytes, decode) is not none {
-          not damages_in_place(name, fields_of(sample, bytes), bytes.size, kinds)
+          not damages_in_place(name, fields_of(sample, bytes), bytes, kinds)
         }
       }
   }
@@ -453,9 +455,12 @@ pub spec fn keeps_the_size(damage: Damage) -> Bool {
   damage is :flip(_) | :increment | :decrement | :set(_)
 }
 
-pub spec fn damages_in_place(name: Str, fields: [Field], size: Int, kinds: [Damage]) -> Bool {
-  (any damage in kinds { keeps_the_size(damage) })
-    and any position in 0..size { name_of(position, fields, size) == name }
+pub spec fn damages_in_place(name: Str, fields: [Field], bytes: [u8], kinds: [Damage]) -> Bool {
+  any position in 0..bytes.size {
+    name_of(position, fields, bytes.size) == name and any damage in kinds {
+      keeps_the_size(damage) and damage.altered(bytes, position) != bytes
+    }
+  }
 }
 
 pub spec fn rules_out<T>(promise: Promise<T>, verdict: Verdict) -> Bool {

@@ -121,12 +121,11 @@ fn is_tried<T: Owned>(promise: Promise<T>, encoded: [Encoded<T>?], kinds: [Damag
     :round_trips | :marks_its_end => not encoded.is_empty()
     :sorts_by(_) => encoded.size >= 2
     :canonical => encoded.any(entry => entry is some(sample) and sample.decoded is not none)
-    :detects_damage => not kinds.is_empty()
-      and encoded.any(
-        entry => entry is some(sample)
-          and sample.decoded is not none
-          and not sample.bytes.is_empty()
-      )
+    :detects_damage => encoded.any(
+      entry => entry is some(sample)
+        and sample.decoded is not none
+        and sample.bytes.any(byte => kinds.any(damage => damage.alters(byte)))
+    )
     :rejects_damage_to(name) | :detects_damage_to(name) | :ignores_damage_to(name) =>
       is_field_tried(name, encoded, kinds)
   }
@@ -137,7 +136,9 @@ fn is_field_tried<T: Owned>(name: Str, encoded: [Encoded<T>?], kinds: [Damage]) 
   encoded.any(
     entry => entry is some(sample)
       and sample.decoded is not none
-      and sample.layout.has_bytes_named(name)
+      and sample.layout.any_byte_named(name, position => {
+        kinds.any(damage => damage.is_in_place() and damage.alters(sample.bytes[position]))
+      })
   )
 }
 

@@ -2,7 +2,8 @@
 
 import roundtrip { Damage, Field, Promise, Report, check, check_stream, usual_damage }
 import ./formats {
-  check_frames, encode_with_padding, faults, field, first_map, read_with_padding, tally,
+  check_frames, decode_big, encode_big, encode_with_padding, faults, field, first_map,
+  read_with_padding, tally,
 }
 
 // A tag, the number, and the sum of those three bytes.
@@ -132,4 +133,36 @@ test "an unaltered byte isn't changed, even if its value is unlike itself" {
   )
 
   expect "{report}".ends_with("kept: detects damage")
+}
+
+test "a promise is untried if every byte that bears on it is unaltered" {
+  promises: List<Promise<u16>> = [
+    :rejects_damage_to("number"),
+    :detects_damage_to("number"),
+    :ignores_damage_to("number"),
+  ]
+  report = check_setting(promises + [:rejects_damage_to("sum")], [:set(0x00), :drop], 0)
+  expect report.broken == [] and report.untried == promises
+
+  zeros = check([0], encode_big, decode_big, [:detects_damage], damage: [:set(0x00)])
+  expect "{zeros}".ends_with("untried: detects damage")
+}
+
+test "one byte that's altered tries a promise, in any sample and by any kind" {
+  samples: List<u16> = each([0x0100], [0x0001], [0, 0x0100], [0x0001, 0])
+  promises: List<Promise<u16>> = [:detects_damage, :rejects_damage_to("number")]
+  layout: List<Field> =
+    each([field("number", 0, 2)], [field("number", 0, 1), field("number", 1, 2)])
+  by_sample = check(
+    samples,
+    encode_big,
+    bytes => if bytes == [0, 0] { none } else { decode_big(bytes) },
+    promises,
+    damage: [:set(0x00)],
+    layout: (_, _) => layout,
+  )
+  expect by_sample.broken == [] and by_sample.untried == []
+
+  by_kind = check_setting([:rejects_damage_to("number")], [:set(0x00), :set(0xff)], each(0, 0xffff))
+  expect by_kind.broken == [] and by_kind.untried == []
 }
