@@ -153,11 +153,16 @@ pub Summary is Shown {
       ["field", "bytes", "rejected", "ignored", "changed", "rejected", "ignored", "changed"],
     ]
 
-    for name, tally in @named { rows.push(tally.cells(name)) }
-    if @unnamed is some(tally) { rows.push(tally.cells("(unnamed)")) }
+    has_unaltered = @named.any((_, tally) => tally.unaltered > 0)
+      or (@unnamed is some(tally) and tally.unaltered > 0)
+    if has_unaltered { rows[1].push("unaltered") }
 
-    grid =
-      unicode.format_table(rows, [:left, :right, :right, :right, :right, :right, :right, :right])
+    for name, tally in @named { rows.push(tally.cells(name, has_unaltered)) }
+    if @unnamed is some(tally) { rows.push(tally.cells("(unnamed)", has_unaltered)) }
+
+    var sides: List<unicode.Align> = [:left]
+    sides.grow_to(rows[1].size, :right)
+    grid = unicode.format_table(rows, sides)
 
     // The grid ends with a newline, which the report's and the maps' text don't.
     if @bad_layouts.is_empty() { return grid.trim_end() }
@@ -165,11 +170,12 @@ pub Summary is Shown {
   }
 }
 
-fn Tally.cells(self, label: Str) -> List<Text> {
+fn Tally.cells(self, label: Str, has_unaltered: Bool) -> List<Text> {
   var cells: List<Text> = [label, "{@bytes}"]
   for counts in [@in_place, @other] {
     cells.extend(["{counts.rejected}", "{counts.ignored}", "{counts.changed}"])
   }
 
+  if has_unaltered { cells.push("{@unaltered}") }
   cells
 }

@@ -1,6 +1,6 @@
 // Damage that writes a fixed byte over the one at the position.
 
-import roundtrip { Damage, Field, Promise, Report, check, check_stream, usual_damage }
+import roundtrip { Damage, Field, Promise, Report, Tally, check, check_stream, usual_damage }
 import ./formats {
   check_frames, decode_big, encode_big, encode_with_padding, faults, field, first_map,
   read_with_padding, tally,
@@ -165,4 +165,26 @@ test "one byte that's altered tries a promise, in any sample and by any kind" {
 
   by_kind = check_setting([:rejects_damage_to("number")], [:set(0x00), :set(0xff)], each(0, 0xffff))
   expect by_kind.broken == [] and by_kind.untried == []
+}
+
+test "the summary counts unaltered bytes in a column of their own" {
+  summary = check_setting([], [:set(0x00), :set(0xff), :drop], 0x00ff).summary
+  expect summary.named["number"] == Tally { ..tally(2, [2, 0, 0], [2, 0, 0]), unaltered: 2 }
+  expect "{summary}" == """
+                   in place                       other
+    field   bytes  rejected  ignored  changed  rejected  ignored  changed  unaltered
+    tag         1         1        0        1         1        0        0          0
+    number      2         2        0        0         2        0        0          2
+    sum         1         2        0        0         1        0        0          0
+    """
+}
+
+test "that column is there for unnamed bytes too, and only if it has something to count" {
+  expect "{check_padding([:set(0x00)]).summary}" == """
+                      in place                       other
+    field      bytes  rejected  ignored  changed  rejected  ignored  changed  unaltered
+    (unnamed)      4         2        0        1         0        0        0          1
+    """
+
+  expect not "{check_padding([:set(0x03)]).summary}".contains("unaltered")
 }
