@@ -29,7 +29,12 @@ data Format {
   // More fields for some values, which often make it bad.
   extras: List<Extra>,
   is_listed_backward: Bool,
-} where exceptions.size <= 2 and quirks.size <= 3 and extras.size <= 3
+  // The bytes to set, which a message often has already, and which other damage to try with them.
+  set_bytes: List<Value>,
+  mix: Mix,
+} where exceptions.size <= 2 and quirks.size <= 3 and extras.size <= 3 and set_bytes.size <= 2
+
+type Mix = sets_first | sets_last | only_sets
 
 type Name = a | b
 data Extra { value: Value, name: Name, start: Edge, end: Edge }
@@ -105,16 +110,45 @@ fn Format.name_at(self, at: Int, value: u8, bytes: [u8]) -> Text? {
   (try fields.first_where(listed => listed.start <= at < listed.end)).name
 }
 
-const kinds: List<Damage> = [:flip(3), :increment, :decrement, :drop, :repeat, :insert(1)]
+const other_kinds: List<Damage> = [:flip(3), :increment, :decrement, :drop, :repeat, :insert(1)]
+
+fn Format.kinds(self) -> List<Damage> {
+  sets = Set.of(@set_bytes).keys().map(byte => Damage.set(byte))
+  match @mix {
+    :sets_first => sets + other_kinds
+    :sets_last => other_kinds + sets
+    :only_sets => sets
+  }
+}
 
 // The bytes after each of `kinds`, in the same order.
-fn alterations(bytes: [u8], at: Int) -> List<List<u8>> {
+fn Format.alterations(self, bytes: [u8], at: Int) -> List<List<u8>> {
   byte = bytes[at]
-  middles: List<List<u8>> = [[byte ^ 3], [byte +% 1], [byte -% 1], [], [byte, byte], [1, byte]]
-  middles.map(middle => concat([bytes[..at], middle, bytes[at + 1..]]))
+  @kinds().map(damage => {
+    middle: List<u8> = match damage {
+      :flip(mask) => [byte ^ mask]
+      :increment => [byte +% 1]
+      :decrement => [byte -% 1]
+      :drop => []
+      :repeat => [byte, byte]
+      :insert(extra) => [extra, byte]
+      :set(written) => [written]
+    }
+
+    concat([bytes[..at], middle, bytes[at + 1..]])
+  })
+}
+
+// All of those that differ from the bytes, at any position.
+fn Format.damaged(self, bytes: [u8]) -> List<List<u8>> {
+  List
+    .filled_by(bytes.size, at => @alterations(bytes, at))
+    .flat_map(altered => altered)
+    .filter(altered => altered != bytes)
 }
 
 fn Format.verdict(self, sample: u8, bytes: [u8], damaged: [u8]) -> Verdict {
+  if damaged == bytes { return :unaltered }
   verdicts = @tries(sample, bytes, damaged).map(((_, verdict)) => verdict)
   if verdicts.has(:changed) {
     :changed
@@ -154,9 +188,15 @@ data Hit { at: Size, damage: Damage, damaged: List<u8>, verdict: Verdict }
 fn Format.hits(self, name: Str, sample: u8, bytes: [u8]) -> List<Hit> {
   var hits = List<Hit>()
   for at in 0..bytes.size {
-    for kind, damaged in alterations(bytes, at) {
+    for kind, damaged in @alterations(bytes, at) {
       if @name_at(at, sample, bytes) != name or damaged.size != bytes.size { continue }
-      hits.push(Hit { at, damage: kinds[kind], damaged, verdict: @verdict(sample, bytes, damaged) })
+      if damaged == bytes { continue }
+      hits.push(Hit {
+        at,
+        damage: @kinds()[kind],
+        damaged,
+        verdict: @verdict(sample, bytes, damaged),
+      })
     }
   }
 
@@ -189,7 +229,7 @@ fn Format.keeps(self, promise: Promise<u8>, sample: u8, samples: [u8]) -> Bool {
   (intact, taken) = @read(bytes) else (sample, -1)
   prefixes = List.filled_by(bytes.size, size => copy bytes[..size])
   joins = samples.filter_map(other => bytes + try @encode(other))
-  damaged = List.filled_by(bytes.size, at => alterations(bytes, at)).flat_map(altered => altered)
+  damaged = @damaged(bytes)
   strays = List.filled_by(256, byte => bytes + [u8(byte)])
   unjoined = [bytes] + prefixes + damaged
   twins = samples.filter(other => @same(sample, other)).filter_map(other => @encode(other))
@@ -237,10 +277,13 @@ fn Format.input_of(self, trial: Trial, bytes: [u8], samples: [u8]) -> List<u8>? 
     :intact => copy bytes
     :cut(size) => if size < bytes.size { copy bytes[..size] } else { none }
     :joined(next) => concat([bytes, try @encode(try samples.get(next))])
-    :damaged(at, damage) => alterations(bytes, at)[try kinds.find(damage)]
+    :damaged(at, damage) => {
+      damaged = @alterations(bytes, at)[try @kinds().find(damage)]
+      if damaged == bytes { none } else { damaged }
+    }
     :stray_byte(byte) => concat([bytes, [byte]])
     :damaged_and_followed(at, damage) =>
-      concat([alterations(bytes, at)[try kinds.find(damage)], bytes])
+      concat([try @input_of(:damaged(at, damage), bytes, samples), bytes])
   }
 }
 
@@ -291,7 +334,7 @@ fn Format.check(self, samples: [u8], promises: [Promise<u8>]) -> roundtrip.Repor
       input => @read_or_fail(input),
       promises,
       (a, b) => @same(a, b),
-      damage: kinds,
+      damage: @kinds(),
       layout: (value, bytes) => @fields(value, bytes),
     )
   } else {
@@ -301,7 +344,7 @@ fn Format.check(self, samples: [u8], promises: [Promise<u8>]) -> roundtrip.Repor
       input => (try @read_or_fail(input)).0,
       promises,
       (a, b) => @same(a, b),
-      damage: kinds,
+      damage: @kinds(),
       layout: (value, bytes) => @fields(value, bytes),
     )
   }
@@ -355,7 +398,7 @@ fn Format.status(self, promise: Promise<u8>, samples: [u8]) -> Str {
   is_untried = samples.is_empty()
     or (promise is :sorts_by(_) and samples.size < 2)
     or (promise == :canonical and accepted.is_empty())
-    or (promise == :detects_damage and accepted.sum(bytes => bytes.size * kinds.size) == 0)
+    or (promise == :detects_damage and accepted.all(bytes => @damaged(bytes).is_empty()))
     or (name_in(promise) is some(name)
       and not samples.any(
         sample => @encode(sample) is some(bytes)
@@ -388,8 +431,8 @@ test "each verdict is what the decoder did" (format: Format, sample: Value) {
 
   map = report.maps[0] else return
   for at in 0..map.bytes.size {
-    for kind, damaged in alterations(map.bytes, at) {
-      expect map.verdict(at, kinds[kind]) == format.verdict(sample, map.bytes, damaged)
+    for kind, damaged in format.alterations(map.bytes, at) {
+      expect map.verdict(at, format.kinds()[kind]) == format.verdict(sample, map.bytes, damaged)
     }
   }
 }
@@ -431,20 +474,21 @@ test "a field promise's evidence is its first offense, on the first try that ear
 
 // The summary's line for a name, or for the unnamed bytes.
 fn Format.tally(self, name: Text?, samples: [u8]) -> Tally {
-  var byte_count = 0, in_place = List<Verdict>(), other = List<Verdict>()
+  var byte_count = 0, unaltered = 0, in_place = List<Verdict>(), other = List<Verdict>()
   for sample in samples {
     bytes = @encode(sample) else continue
     for at in 0..bytes.size {
       if @name_at(at, sample, bytes) != name { continue }
       byte_count += 1
-      for damaged in alterations(bytes, at) {
+      for damaged in @alterations(bytes, at) {
+        if damaged == bytes { unaltered += 1 }
         verdict = @verdict(sample, bytes, damaged)
         if damaged.size == bytes.size { in_place.push(verdict) } else { other.push(verdict) }
       }
     }
   }
 
-  Tally { bytes: byte_count, in_place: counted(in_place), other: counted(other) }
+  Tally { bytes: byte_count, in_place: counted(in_place), other: counted(other), unaltered }
 }
 
 fn counted(verdicts: [Verdict]) -> Counts {
