@@ -47,6 +47,8 @@ pub fn check_any_format(samples: [Int], promises: [Promise<Int>], kinds: [Damage
   claim has_true_maps(result, samples, kinds, whole_message, :whole)
   claim has_true_breaches(result, samples, promises, kinds, whole_message, :whole)
   claim has_true_untried(result, samples, kinds, whole_message, :whole)
+  claim misses_no_set_byte(result, samples, promises, kinds, whole_message)
+  claim has_true_unaltered(result, kinds)
   claim never_excuses_a_breach(result)
   claim hides_no_verdict(result, samples)
   claim rules.is_true_summary(result.summary, result.maps, samples, AnyFormat.layout, samples.size)
@@ -93,6 +95,8 @@ pub fn check_any_format(samples: [Int], promises: [Promise<Int>], kinds: [Damage
   }
 
   proof true_reports_hide_no_verdict(report, samples, promises, kinds, whole_message, :whole)
+  proof true_reports_miss_no_set_byte(report, samples, promises, kinds, whole_message, :whole)
+  proof true_maps_have_true_unaltered(report, samples, kinds, whole_message, :whole)
   report
 }
 
@@ -101,6 +105,8 @@ pub fn check_any_stream(samples: [Int], promises: [Promise<Int>], kinds: [Damage
   claim has_true_maps(result, samples, kinds, front_message, :stream)
   claim has_true_breaches(result, samples, promises, kinds, front_message, :stream)
   claim has_true_untried(result, samples, kinds, front_message, :stream)
+  claim misses_no_set_byte(result, samples, promises, kinds, front_message)
+  claim has_true_unaltered(result, kinds)
   claim never_excuses_a_breach(result)
   claim hides_no_verdict(result, samples)
   claim rules.is_true_summary(result.summary, result.maps, samples, AnyFormat.layout, samples.size)
@@ -152,6 +158,8 @@ pub fn check_any_stream(samples: [Int], promises: [Promise<Int>], kinds: [Damage
   }
 
   proof true_reports_hide_no_verdict(report, samples, promises, kinds, front_message, :stream)
+  proof true_reports_miss_no_set_byte(report, samples, promises, kinds, front_message, :stream)
+  proof true_maps_have_true_unaltered(report, samples, kinds, front_message, :stream)
   report
 }
 
@@ -201,6 +209,142 @@ spec fn never_excuses_a_breach(report: Report<Int>) -> Bool {
   }
 }
 
+// If writing a byte that was asked for over another gets a different value from the decoder, that
+// sample is reported as not detecting damage.
+spec fn misses_no_set_byte(
+  report: Report<Int>,
+  samples: [Int],
+  promises: [Promise<Int>],
+  kinds: [Damage],
+  decoder: fn([u8]) -> Message<Int>?,
+) -> Bool {
+  every index, sample in samples {
+    if promises.has(:detects_damage) and AnyFormat.encode(sample) is some(bytes) {
+      rules.blames(report.broken, :detects_damage, index)
+        or survives_each_set(bytes, rules.intact_value(sample, bytes, decoder), kinds, decoder)
+    }
+  }
+}
+
+spec fn survives_each_set(
+  bytes: [u8],
+  intact: Int,
+  kinds: [Damage],
+  decoder: fn([u8]) -> Message<Int>?,
+) -> Bool {
+  every position in 0..bytes.size {
+    every byte: u8 {
+      written = bytes[..position] + [byte] + bytes[position + 1..]
+      if kinds.has(:set(byte))
+          and written != bytes
+          and rules.answer(written, decoder) is some(message) {
+        AnyFormat.same(message.value, intact)
+      }
+    }
+  }
+}
+
+proof fn true_reports_miss_no_set_byte(
+  report: Report<Int>,
+  samples: [Int],
+  promises: [Promise<Int>],
+  kinds: [Damage],
+  decoder: fn([u8]) -> Message<Int>?,
+  framing: Framing,
+) {
+  require has_true_breaches(report, samples, promises, kinds, decoder, framing)
+  claim misses_no_set_byte(report, samples, promises, kinds, decoder)
+
+  prove every index, sample in samples {
+    if promises.has(:detects_damage) and AnyFormat.encode(sample) is some(bytes) {
+      rules.blames(report.broken, :detects_damage, index)
+        or rules.detects_damage(
+          bytes,
+          rules.intact_value(sample, bytes, decoder),
+          kinds,
+          decoder,
+          framing,
+          AnyFormat.same,
+        )
+    }
+  }
+
+  prove every sample in samples {
+    if AnyFormat.encode(sample) is some(bytes)
+        and rules.detects_damage(
+          bytes,
+          rules.intact_value(sample, bytes, decoder),
+          kinds,
+          decoder,
+          framing,
+          AnyFormat.same,
+        ) {
+      survives_each_set(bytes, rules.intact_value(sample, bytes, decoder), kinds, decoder)
+    }
+  } by {
+    if AnyFormat.encode(sample) is some(bytes) {
+      detecting_survives_each_set(
+        bytes,
+        rules.intact_value(sample, bytes, decoder),
+        kinds,
+        decoder,
+        framing,
+      )
+    }
+  }
+}
+
+proof fn detecting_survives_each_set(
+  bytes: [u8],
+  intact: Int,
+  kinds: [Damage],
+  decoder: fn([u8]) -> Message<Int>?,
+  framing: Framing,
+) {
+  require rules.detects_damage(bytes, intact, kinds, decoder, framing, AnyFormat.same)
+  claim survives_each_set(bytes, intact, kinds, decoder)
+
+  prove every position in 0..bytes.size {
+    every byte: u8 {
+      Damage.set(byte).altered(bytes, position)
+        == bytes[..position] + [byte] + bytes[position + 1..]
+    }
+  }
+}
+
+// A verdict is unaltered exactly where a set that was asked for found its own byte. So it never
+// hides real damage, a check with no set never has one, and no other verdict is on intact bytes.
+spec fn has_true_unaltered(report: Report<Int>, kinds: [Damage]) -> Bool {
+  every entry in report.maps {
+    if entry is some(map) {
+      every row in map.rows {
+        kinds.has(row.damage) and every position, byte in map.bytes {
+          (row.verdicts[position] == :unaltered) == (row.damage == :set(byte))
+        }
+      }
+    }
+  }
+}
+
+proof fn true_maps_have_true_unaltered(
+  report: Report<Int>,
+  samples: [Int],
+  kinds: [Damage],
+  decoder: fn([u8]) -> Message<Int>?,
+  framing: Framing,
+) {
+  require has_true_maps(report, samples, kinds, decoder, framing)
+  claim has_true_unaltered(report, kinds)
+
+  prove every bytes: List<u8>, damage: Damage {
+    every position, byte in bytes {
+      (damage.altered(bytes, position) == bytes) == (damage == :set(byte))
+    }
+  } by {
+    prove damage.alters(byte) == (damage.altered(bytes, position) != bytes)
+  }
+}
+
 // Wherever a map has a verdict that a field promise rules out, in any field that's listed with its
 // name, that sample is reported as breaking it.
 spec fn hides_no_verdict(report: Report<Int>, samples: [Int]) -> Bool {
@@ -219,7 +363,8 @@ spec fn bears_out(map: ByteMap, fields: [Field], promise: Promise<Int>) -> Bool 
     every row in map.rows {
       every position, verdict in row.verdicts {
         if field.start <= position < field.end
-            and row.damage is :flip(_) | :increment | :decrement {
+            and row.damage is :flip(_) | :increment | :decrement | :set(_)
+            and row.damage != :set(map.bytes[position]) {
           match promise {
             :rejects_damage_to(name) => name != field.name or verdict == :rejected
             :detects_damage_to(name) => name != field.name or verdict != :changed
@@ -288,7 +433,8 @@ spec fn hides_no_misreading(map: ByteMap) -> Bool {
     every row in map.rows {
       every position in 0..bytes.size {
         damaged = row.damage.altered(bytes, position)
-        row.verdicts[position] == :changed
+        damaged == bytes
+          or row.verdicts[position] == :changed
           or (is_harmless(damaged, damaged, bytes, first.value)
             and is_harmless(damaged + bytes, damaged, bytes, first.value))
       }

@@ -39,7 +39,15 @@ pub fn Damage.is_in_place(self) -> Bool {
 }
 
 // Setting a byte to the value that it has does nothing, so it mustn't be judged as damage.
-pub fn Damage.alters(self, byte: u8) -> Bool { self != :set(byte) }
+pub fn Damage.alters(self, byte: u8) -> Bool {
+  claim every bytes: List<u8> {
+    every position in 0..bytes.size {
+      if bytes[position] == byte { result == (@altered(bytes, position) != bytes) }
+    }
+  }
+
+  self != :set(byte)
+}
 
 // What each kind of damage means.
 pub spec fn Damage.altered(self, bytes: [u8], position: Int) -> [u8] {

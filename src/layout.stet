@@ -64,21 +64,26 @@ pub fn Layout.new(take fields: List<Field>, size: Size) -> Layout {
 
 fn unowned(size: Size) -> List<Size?> { List.filled(size, none) }
 
-// Whether `holds` is true of the position of any byte with this name.
-pub fn Layout.any_byte_named(self, name: Str, holds: fn(Int) -> Bool) -> Bool {
-  claim every listed: List<Field>, size: Size {
-    if @is_of(listed, size) {
-      result == any position in 0..size {
-        rules.name_of(position, listed, size) == name and holds(position)
+// Whether `holds` is true of any byte with this name, among the bytes that this was laid over.
+pub fn Layout.any_byte_named(self, name: Str, bytes: [u8], holds: fn(u8) -> Bool) -> Bool {
+  claim every listed: List<Field> {
+    if @is_of(listed, bytes.size) {
+      result == any position, byte in bytes {
+        rules.name_of(position, listed, bytes.size) == name and holds(byte)
       }
     }
   }
 
-  for field in @fields {
-    if field.name != name { continue }
-    for position in field.start..field.end {
-      if holds(position) { return true }
+  for at, field in @fields {
+    invariant every done in @fields[..at] {
+      if done.name == name {
+        every position in done.start..done.end {
+          position < bytes.size and not holds(bytes[position])
+        }
+      }
     }
+
+    if field.name == name and bytes[field.start..field.end].any(holds) { return true }
   }
 
   false

@@ -210,9 +210,7 @@ pub spec fn has_no_test<T>(
     }
     :detects_damage => every sample in samples {
       if encode(sample) is some(bytes) and answer(bytes, decode) is not none {
-        every position in 0..bytes.size {
-          every damage in kinds { damage.altered(bytes, position) == bytes }
-        }
+        not damages(bytes, kinds)
       }
     }
     :rejects_damage_to(name)
@@ -222,6 +220,13 @@ pub spec fn has_no_test<T>(
           not damages_in_place(name, fields_of(sample, bytes), bytes, kinds)
         }
       }
+  }
+}
+
+// Whether any of these kinds makes the bytes differ, at any position.
+pub spec fn damages(bytes: [u8], kinds: [Damage]) -> Bool {
+  any position in 0..bytes.size {
+    any damage in kinds { damage.altered(bytes, position) != bytes }
   }
 }
 

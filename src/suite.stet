@@ -100,7 +100,10 @@ pub fn run<T: Owned>(
       })
     }
 
-    if broken.size == earlier_count and not is_tried(promise, encoded, kinds) {
+    if broken.size == earlier_count
+        and not is_tried(
+          promise, encoded, kinds, values, encode, decode, framing, same, fields_of,
+        ) {
       untried.push(promise)
     }
   }
@@ -116,7 +119,24 @@ pub fn run<T: Owned>(
 }
 
 // Whether these samples put a promise to the test, so that having no breach means something.
-fn is_tried<T: Owned>(promise: Promise<T>, encoded: [Encoded<T>?], kinds: [Damage]) -> Bool {
+// Only the claim uses the arguments after `kinds`, which `encoded` was made with.
+fn is_tried<T: Owned>(
+  promise: Promise<T>,
+  encoded: [Encoded<T>?],
+  kinds: [Damage],
+  _values: [T],
+  _encode: fn(T) -> List<u8>?,
+  _decode: fn([u8]) -> Message<T>?,
+  _framing: Framing,
+  _same: fn(T, T) -> Bool,
+  _fields_of: fn(T, [u8]) -> List<Field>,
+) -> Bool {
+  claim if are_examined(encoded, _values, _encode, _decode, _framing, _same, kinds, _fields_of) {
+    result != rules.has_no_test(promise, _values, _encode, _decode, kinds, _fields_of)
+  } by {
+    cases promise
+  }
+
   match promise {
     :round_trips | :marks_its_end => not encoded.is_empty()
     :sorts_by(_) => encoded.size >= 2
@@ -124,7 +144,7 @@ fn is_tried<T: Owned>(promise: Promise<T>, encoded: [Encoded<T>?], kinds: [Damag
     :detects_damage => encoded.any(
       entry => entry is some(sample)
         and sample.decoded is not none
-        and sample.bytes.any(byte => kinds.any(damage => damage.alters(byte)))
+        and alters_any(sample.bytes, kinds)
     )
     :rejects_damage_to(name) | :detects_damage_to(name) | :ignores_damage_to(name) =>
       is_field_tried(name, encoded, kinds)
@@ -136,10 +156,26 @@ fn is_field_tried<T: Owned>(name: Str, encoded: [Encoded<T>?], kinds: [Damage]) 
   encoded.any(
     entry => entry is some(sample)
       and sample.decoded is not none
-      and sample.layout.any_byte_named(name, position => {
-        kinds.any(damage => damage.is_in_place() and damage.alters(sample.bytes[position]))
-      })
+      and alters_field(sample, name, kinds)
   )
+}
+
+fn alters_any(bytes: [u8], kinds: [Damage]) -> Bool {
+  claim result == rules.damages(bytes, kinds)
+
+  bytes.any(byte => kinds.any(damage => damage.alters(byte)))
+}
+
+fn alters_field<T: Owned>(sample: Encoded<T>, name: Str, kinds: [Damage]) -> Bool {
+  claim every listed: List<Field> {
+    if sample.layout.is_of(listed, sample.bytes.size) {
+      result == rules.damages_in_place(name, listed, sample.bytes, kinds)
+    }
+  }
+
+  sample.layout.any_byte_named(name, sample.bytes, byte => {
+    kinds.any(damage => damage.is_in_place() and damage.alters(byte))
+  })
 }
 
 // Only the claims use `_values`, which are the values that `encoded` was made from.
