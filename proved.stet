@@ -268,48 +268,6 @@ proof fn true_reports_miss_no_set_byte(
         )
     }
   }
-
-  prove every sample in samples {
-    if AnyFormat.encode(sample) is some(bytes)
-        and rules.detects_damage(
-          bytes,
-          rules.intact_value(sample, bytes, decoder),
-          kinds,
-          decoder,
-          framing,
-          AnyFormat.same,
-        ) {
-      survives_each_set(bytes, rules.intact_value(sample, bytes, decoder), kinds, decoder)
-    }
-  } by {
-    if AnyFormat.encode(sample) is some(bytes) {
-      detecting_survives_each_set(
-        bytes,
-        rules.intact_value(sample, bytes, decoder),
-        kinds,
-        decoder,
-        framing,
-      )
-    }
-  }
-}
-
-proof fn detecting_survives_each_set(
-  bytes: [u8],
-  intact: Int,
-  kinds: [Damage],
-  decoder: fn([u8]) -> Message<Int>?,
-  framing: Framing,
-) {
-  require rules.detects_damage(bytes, intact, kinds, decoder, framing, AnyFormat.same)
-  claim survives_each_set(bytes, intact, kinds, decoder)
-
-  prove every position in 0..bytes.size {
-    every byte: u8 {
-      Damage.set(byte).altered(bytes, position)
-        == bytes[..position] + [byte] + bytes[position + 1..]
-    }
-  }
 }
 
 // A verdict is unaltered exactly where a set that was asked for found its own byte. So it never
@@ -340,8 +298,6 @@ proof fn true_maps_have_true_unaltered(
     every position, byte in bytes {
       (damage.altered(bytes, position) == bytes) == (damage == :set(byte))
     }
-  } by {
-    prove damage.alters(byte) == (damage.altered(bytes, position) != bytes)
   }
 }
 

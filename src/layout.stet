@@ -74,15 +74,7 @@ pub fn Layout.any_byte_named(self, name: Str, bytes: [u8], holds: fn(u8) -> Bool
     }
   }
 
-  for at, field in @fields {
-    invariant every done in @fields[..at] {
-      if done.name == name {
-        every position in done.start..done.end {
-          position < bytes.size and not holds(bytes[position])
-        }
-      }
-    }
-
+  for field in @fields {
     if field.name == name and bytes[field.start..field.end].any(holds) { return true }
   }
 

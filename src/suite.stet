@@ -133,8 +133,6 @@ fn is_tried<T: Owned>(
 ) -> Bool {
   claim if are_examined(encoded, _values, _encode, _decode, _framing, _same, kinds, _fields_of) {
     result != rules.has_no_test(promise, _values, _encode, _decode, kinds, _fields_of)
-  } by {
-    cases promise
   }
 
   match promise {
