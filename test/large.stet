@@ -85,9 +85,29 @@ fn check_many_fields(size: Size) {
   if "{summary}".lines().size != size + 3 { panic("a line is missing") }
 }
 
+// Zeros over a payload of zeros alter nothing, so every byte is looked at to find that out.
+fn check_long_set(size: Size) {
+  report = check_stream(
+    [List.filled(size, u8(0))],
+    encode_block,
+    read_block,
+    [:canonical, :rejects_damage_to("payload")],
+    damage: [:set(0x00)],
+    layout: (_, bytes) => [Field { name: "payload", start: 4, end: bytes.size }],
+  )
+
+  if not report.broken.is_empty() { panic("a sound format broke a promise") }
+  if report.untried != [:rejects_damage_to("payload")] { panic("the payload wasn't damaged") }
+  if report.summary.named["payload"].unaltered != size { panic("a verdict is missing") }
+
+  erased = check([List.filled(size, u8(0))], encode_block, decode_block, [], damage: [:set(0xff)])
+  if erased.summary.unnamed?.in_place.changed != size { panic("an erased byte was missed") }
+}
+
 fn main() {
   check_long_sample(32_768)
   check_long_stream(16_384)
   check_many_samples(5_000)
   check_many_fields(16_384)
+  check_long_set(65_536)
 }
