@@ -36,9 +36,9 @@ Only the ones that you declare can be broken. Even the round trip has to be decl
 | `:canonical` | Two equal samples have different bytes, or the decoder accepts anything (intact, cut, joined, damaged or with a stray byte after it) that's seen to be a second encoding, as below. |
 | `:sorts_by(is_before)` | For any two samples, comparing their bytes disagrees with `is_before`. That's `roundtrip.ascending`, `roundtrip.descending` or a named function of yours. |
 | `:detects_damage` | Any damage silently changes the value, or makes a stream's decoder lose its place. That's a changed verdict in the map. |
-| `:rejects_damage_to(name)` | Any verdict for damage in place at that name isn't rejected. See [Fields](#fields). |
+| `:rejects_damage_to(name)` | Any verdict for damage in place at that name is ignored or changed. See [Fields](#fields). |
 | `:detects_damage_to(name)` | Any of those verdicts is changed. |
-| `:ignores_damage_to(name)` | Any of those verdicts isn't ignored. |
+| `:ignores_damage_to(name)` | Any of those verdicts is rejected or changed. |
 
 Accepted bytes are seen to be a second encoding if the encoder writes other bytes for their value, or if they differ from the bytes that they were made from and decode to the same value. Intact, cut and damaged bytes also count if their value is that of any sample with other bytes. For a stream, only the bytes that the decoder took are compared.
 
@@ -52,6 +52,8 @@ A promise with no breach is untried, and not kept, if:
 - it's `:canonical`, and the decoder accepts no sample's intact bytes;
 - it's `:detects_damage`, and no damage was tried on any sample whose intact bytes are accepted;
 - it's about a field, and no damage in place was tried at that name in any sample whose intact bytes are accepted. So a misspelt name is never kept.
+
+[Setting a byte](#setting-a-byte) to the value that it has doesn't count as trying damage.
 
 Untried isn't a failure, and adds no breach, so check `report.untried` as the example does. One accepted sample is enough to try `:canonical`, `:detects_damage` or a promise about one of its fields, so declare `:round_trips` or `:marks_its_end` to hear of any that are rejected.
 
@@ -82,6 +84,47 @@ The map says changed if either try was, else ignored if either was, else rejecte
 Only the sample's own bytes are put after its damage, so a misreading that needs some other message to follow isn't found. And this is only done for a sample whose intact bytes are read in full and with one value, both alone and followed by themselves. Any other sample's damage is tried alone and judged by its value, so declare `:marks_its_end` too.
 
 Dropping a last byte that equals the message's first is called ignored, though the next message loses a byte. The next message's first byte stands in for the dropped one, so the decoder takes exactly the intact message.
+
+### Setting a byte
+Erased flash reads as ff and a cleared page as 00, and decoders often give just those values a meaning. `:set(byte)` writes that byte over the one at each position. It isn't in the usual damage, so add it for each byte that you want:
+
+```stet
+import formats/roundtrip
+
+// A tag, the number, and the sum of those three bytes.
+fn encode(number: u16) -> List<u8> {
+  [high, low] = number.be_bytes()
+  [0x5a, high, low, 0x5a +% high +% low]
+}
+
+// The mistake is to take a tag of ff for a blank slot.
+fn decode(bytes: [u8]) -> u16? {
+  [tag, high, low, sum] = bytes else return none
+  if tag == 0xff { return 0 }
+  if tag == 0x5a and sum == tag +% high +% low { bytes.be16(1) } else { none }
+}
+
+test "an erased tag loses the setting" {
+  report = roundtrip.check(
+    [4660],
+    encode,
+    decode,
+    [:detects_damage],
+    damage: roundtrip.usual_damage + [:set(0x00), :set(0xff)],
+  )
+
+  expect "{report.broken[0]}" == "sample 0 with set ff at byte 0 decoded to another value: ff1234a0"
+}
+```
+
+Where a byte has that value already, there's no damage to judge, and the verdict is `:unaltered`. It breaks no promise and tries none, so a field of zeros needs more than set 00. A map draws it as `-`, as here for the number 255:
+
+```
+at 0         5a 00 ff 59
+  set 00      .  -  .  .
+  set ff      X  .  -  .
+. 5 rejected   o 0 ignored   X 1 changed   - 2 unaltered
+```
 
 ## Fields
 Many formats protect only some of their bytes. To say which, pass a `layout`: your own function, which is given a sample and its intact bytes, and lists their fields in any order. This frame guards its header, and not its payload:
@@ -136,7 +179,7 @@ test "the frame's header is safe" {
 
 A field's `end` is just past its last byte, and a field may be empty. A name that's listed several times means all of those bytes. Names are compared exactly. Bytes in no field are unnamed, as they all are with no layout.
 
-Only *damage in place* bears on a promise about a field: `:flip`, `:increment` and `:decrement`, which keep the message's size. A drop, a repeat or an insert moves the later fields, so not even padding could ignore it. Such a promise is a repeat only if its kind and its name are both the same.
+Only *damage in place* bears on a promise about a field: `:flip`, `:increment`, `:decrement` and `:set`, which keep the message's size. A drop, a repeat or an insert moves the later fields, so not even padding could ignore it. Such a promise is a repeat only if its kind and its name are both the same.
 
 A breach's evidence is the sample's first offending verdict, by position and then by kind of damage. Its fault is `:rejected` for a rejected verdict, `:accepted` for an ignored one, and `:wrong_value` or `:wrong_size` for a changed one. Its `input` is from the try that earned the verdict, or from the try with nothing after it if both did.
 
@@ -147,11 +190,11 @@ A sample's layout is bad if a field starts before 0, ends before it starts, ends
 - `summary.unnamed` is the `Tally` of the unnamed bytes, or none if there aren't any.
 - `summary.bad_layouts` has the positions of the samples whose layouts were bad.
 
-A `Tally` has the number of `bytes`, and `Counts` for damage `in_place` and for the `other` damage. Each of those has `rejected`, `ignored` and `changed`. `"{report.summary}"` prints the table above, and under it any samples with bad layouts. It isn't part of `"{report}"`.
+A `Tally` has the number of `bytes`, and `Counts` for damage `in_place` and for the `other` damage. Each of those has `rejected`, `ignored` and `changed`. The tally's `unaltered` counts the times that a byte was set to the value that it had, and the table has that column only if there were any. `"{report.summary}"` prints the table above, and under it any samples with bad layouts. It isn't part of `"{report}"`.
 
 ## Options
 Both calls take three more arguments.
-- `damage:` lists what to try at each position, from `:flip(mask)`, `:increment`, `:decrement`, `:drop`, `:repeat` and `:insert(byte)`. The default, `roundtrip.usual_damage`, has 14 kinds: flipping each bit alone, flipping all eight, adding or taking away one, dropping the byte, repeating it and inserting a zero. All 255 masks would try every other value of each byte.
+- `damage:` lists what to try at each position, from `:flip(mask)`, `:increment`, `:decrement`, `:drop`, `:repeat`, `:insert(byte)` and `:set(byte)`. The default, `roundtrip.usual_damage`, has 14 kinds: flipping each bit alone, flipping all eight, adding or taking away one, dropping the byte, repeating it and inserting a zero. All 255 masks would try every other value of each byte.
 - `same:` compares values in place of `==`. For floats, `same: (a, b) => a.bits() == b.bits()` lets NaN round-trip, and tells 0.0 from -0.0. Without it, a sample that holds a NaN is never the same as itself, so damage that was ignored is called changed, and promises other than the round trip can be broken too.
 - `layout:` names the fields, as above. The default, `roundtrip.no_layout`, names none.
 
@@ -169,10 +212,12 @@ These are proved for `check` and `check_stream`, with any number of samples of a
 - `report.untried` has exactly the promises that are untried by the list above, so it never has one that's broken.
 - Each breach's `input` is the bytes that its `fault` describes, and your functions really do what the fault says.
 - Each sample that encodes has a map of its bytes, with exactly one verdict at each position for each kind of damage that you asked for. That verdict is what your decoder does with the damaged bytes, in both tries if there are two, and a map's `verdict` and `positions` report it faithfully.
+- A verdict is unaltered exactly where a byte is set to the value that it has, so a check that doesn't ask for `:set` has none.
+- If you declare `:detects_damage`, and setting a byte as you asked alters a sample's bytes so that they decode to another value, that sample is reported as breaking it.
 - In particular, if either try makes a stream's decoder return another value or lose its place, by the rules above, the map says changed.
 - If a map has a verdict for damage in place that a declared promise rules out, in any field with that promise's name, that sample is reported as breaking it.
 - The summary counts every verdict in the maps exactly once, under the name that its position has and in its own column, and counts the bytes in the same way. It has just the lines that it should, and names just the samples whose layouts are bad.
-- Every kind of damage makes just the change that it names. It always alters the bytes, and leaves those before and after its position as they were. The kinds that count as in place are exactly those that keep the size.
+- Every kind of damage makes just the change that it names. It always alters the bytes, unless it sets one to the value that it has, and leaves those before and after its position as they were. The kinds that count as in place are exactly those that keep the size.
 
 ### Where the proofs stop
 - They're for Int values. The same generic code runs for other types, and the tests try several.
@@ -183,7 +228,7 @@ These are proved for `check` and `check_stream`, with any number of samples of a
 - That breaches come in order, with just one for each promise and sample, that `untried` is in order, and that a repeated promise is listed once.
 - The order of the summary's lines, and that its bad layouts are in order and listed once.
 - Which evidence a breach gives when there's a choice, and that it's a kind of fault that bears on its promise, at a position that has its name.
-- A breach's `order`, a map's `count`, and all of the printed text, including which promises it calls kept or untried.
+- A breach's `order`, a map's `count`, and all of the printed text, including which promises it calls kept or untried, and when it mentions unaltered bytes.
 - The defaults and helpers: `usual_damage`, `equal`, `no_layout`, `ascending` and `descending`.
 
 The tests also check what's proved, without using src/rules.stet. tests/model.tests compares verdicts, breaches, evidence, untried promises and summaries with a plain model on small generated formats, and tests/lone_faults.tests hides one fault at each place among 40 samples or 40 bytes. test/readme.sh runs this page's examples from a project of their own.
