@@ -40,7 +40,7 @@ Only the ones that you declare can be broken. Even the round trip has to be decl
 | `:detects_damage_to(name)` | Any of those verdicts is changed. |
 | `:ignores_damage_to(name)` | Any of those verdicts is rejected or changed. |
 
-Accepted bytes are seen to be a second encoding if the encoder writes other bytes for their value, or if they differ from the bytes that they were made from and decode to the same value. Intact, cut and damaged bytes also count if their value is that of any sample with other bytes. For a stream, only the bytes that the decoder took are compared.
+Accepted bytes are seen to be a second encoding if the encoder writes other bytes for their value, or if they differ from the bytes that they were made from and decode to the same value. Intact, cut and damaged bytes also count if their value is that of any sample with other bytes. For a stream, only the bytes that the decoder took are compared, and damaged bytes are only judged with nothing after them. So `:canonical` can be kept though the [second try](#damage-in-a-stream) accepts a second encoding.
 
 Each of the 256 stray bytes is tried after each sample, and is judged as a joined pair is. These trials are only for `:canonical`, and aren't in the map. The value of a joined pair, or of bytes with a stray one, isn't compared with every sample. So sets that are written in the order they were filled can pass with the samples {1}, {2} and {1, 2}, though 02 01 is accepted.
 
@@ -81,7 +81,9 @@ at 0         07 00 00 d7 28
 
 The map says changed if either try was, else ignored if either was, else rejected. A breach's `input` is all that the decoder was given. Its fault is `:wrong_value` or `:wrong_size`, and its trial is `:damaged_and_followed` if a message followed.
 
-Only the sample's own bytes are put after its damage, so a misreading that needs some other message to follow isn't found. And this is only done for a sample whose intact bytes are read in full and with one value, both alone and followed by themselves. Any other sample's damage is tried alone and judged by its value, so declare `:marks_its_end` too.
+Only one copy of the sample's own bytes is put after its damage, so a misreading that needs some other message or a longer stream isn't found. A length that's set to ff, say, is called rejected if it runs past that copy, though a real stream would have the bytes.
+
+The second try is only made for a sample whose intact bytes are read in full and with one value, both alone and followed by themselves. Any other sample's damage is tried alone and judged by its value, so declare `:marks_its_end` too.
 
 Dropping a last byte that equals the message's first is called ignored, though the next message loses a byte. The next message's first byte stands in for the dropped one, so the decoder takes exactly the intact message.
 
@@ -205,24 +207,30 @@ If your decoder panics on some bytes, so does the check, at the decoder's line. 
 Time grows with the square of a sample's size, and of the number of samples. In an optimized build with a trivial format, a 64 KB sample and then 10,000 small ones took 27 seconds in all, and 20 MB. A 64 KB sample in a stream, whose damage is tried twice, took 25 seconds. `:canonical` compares each alteration that's accepted with every sample, so it took 5 to 9 seconds for 1,000 samples of 100 bytes with no checksum. A layout adds little time: with a field for each byte of a 64 KB sample, two promises about fields and the summary's text took 5 seconds, and 47 MB.
 
 ## What's proved
-These are proved for `check` and `check_stream`, with any number of samples of any size, and any promises and damage (proved.stet). The encoder, the decoder, `same`, the layout and the orders can be any that always give the same answer for the same input, and the decoder may reject by failing or by returning none.
-- No breach is reported for a promise that you didn't declare, and no declared promise is left out unless it's a repeat.
-- A sample is reported for a promise exactly when it breaks it. src/rules.stet states the table of promises precisely, apart from the code.
-- In particular, if you declare `:marks_its_end` and any proper prefix of a sample's bytes decodes, that sample is reported as breaking it.
-- `report.untried` has exactly the promises that are untried by the list above, so it never has one that's broken.
+These are proved for `check` and `check_stream`, with any number of samples of any size, and any promises and damage. The claims are in proved.stet, and src/rules.stet states this page's rules precisely.
+
+About promises:
+- You're never failed for a promise that you didn't declare, and each one that you did is checked, unless it's a repeat.
+- A sample is reported for a declared promise exactly when it breaks it, by the [table of promises](#promises). In particular:
+  - It breaks `:marks_its_end` if any proper prefix of its bytes decodes.
+  - It breaks `:detects_damage` if setting a byte as you asked makes its bytes decode to another value.
+  - It breaks a promise about a field if its map has a verdict there, for damage in place, that the promise rules out.
+- `report.untried` has exactly the promises that are untried, by the list under that table. It never has one that's broken.
 - Each breach's `input` is the bytes that its `fault` describes, and your functions really do what the fault says.
-- Each sample that encodes has a map of its bytes, with exactly one verdict at each position for each kind of damage that you asked for. That verdict is what your decoder does with the damaged bytes, in both tries if there are two, and a map's `verdict` and `positions` report it faithfully.
-- A verdict is unaltered exactly where a byte is set to the value that it has, so a check that doesn't ask for `:set` has none.
-- If you declare `:detects_damage`, and setting a byte as you asked alters a sample's bytes so that they decode to another value, that sample is reported as breaking it.
-- In particular, if either try makes a stream's decoder return another value or lose its place, by the rules above, the map says changed.
-- If a map has a verdict for damage in place that a declared promise rules out, in any field with that promise's name, that sample is reported as breaking it.
-- The summary counts every verdict in the maps exactly once, under the name that its position has and in its own column, and counts the bytes in the same way. It has just the lines that it should, and names just the samples whose layouts are bad.
-- Every kind of damage makes just the change that it names. It always alters the bytes, unless it sets one to the value that it has, and leaves those before and after its position as they were. The kinds that count as in place are exactly those that keep the size.
+
+About damage and maps:
+- Each kind of damage makes just the change that it names, at just its position. The kinds that count as in place are exactly those that keep the size.
+- Each sample that encodes has a map, with exactly one verdict at each position for each kind of damage that you asked for. The map's `verdict` and `positions` report those correctly.
+- A verdict is unaltered exactly where a byte is set to the value that it has, so a check without `:set` has none. All other damage alters the bytes, and its verdict is what your decoder does with them.
+- Where a stream's damage is tried twice, the map says changed if either try returns another value, or takes anything but the damaged message or the intact one.
+- The summary counts each byte and each verdict exactly once, in the right column and under its position's name. It has a line for just the names in good layouts, and one for any unnamed bytes. It lists just the samples whose layouts are bad.
 
 ### Where the proofs stop
+- They say nothing about your format on input that wasn't tried. What's tried is your samples, their prefixes, their pairs, one stray byte after each, and damage at one position.
+- A stream that "detects damage" can still be misread, in the ways that [Damage in a stream](#damage-in-a-stream) gives. Its second try counts for the maps and the promises about damage, and not for `:canonical`.
+- Your encoder, decoder, `same`, layout and orders have to give the same answer whenever they're given the same input. The decoder may reject by failing or by returning none.
 - They're for Int values. The same generic code runs for other types, and the tests try several.
 - They're about calls that return. That the package never panics isn't proved: its indexes are checked at run time.
-- A promise is judged on your samples, their prefixes, their pairs, one stray byte after each, and damage at one position. A damaged message is followed by nothing or, in a stream, by its own sample's bytes. Nothing is proved about your format on other input.
 
 ### What's only tested
 - That breaches come in order, with just one for each promise and sample, that `untried` is in order, and that a repeated promise is listed once.
