@@ -188,3 +188,25 @@ test "that column is there for unnamed bytes too, and only if it has something t
 
   expect not "{check_padding([:set(0x03)]).summary}".contains("unaltered")
 }
+
+// How often the decoder of a 32-bit number is given the bytes of the one sample, which is 0.
+fn count_intact_reads(damage: [Damage]) -> Int {
+  var count = 0
+  _ = check(
+    [u32(0)],
+    number => copy number.be_bytes()[..],
+    bytes => {
+      if bytes == [0, 0, 0, 0] { count += 1 }
+      if bytes.size == 4 { bytes.be32(0) } else { none }
+    },
+    [:canonical],
+    damage: damage,
+  )
+
+  count
+}
+
+test "the search for a second encoding doesn't ask about unaltered bytes" {
+  expect count_intact_reads([]) == 2
+  expect count_intact_reads([:set(0x00)]) == 2
+}
