@@ -518,3 +518,55 @@ test "the summary is the model's" (format: Format, values: Samples) {
   unnamed = format.tally(none, samples)
   expect summary.unnamed == if unnamed.bytes == 0 { none } else { unnamed }
 }
+
+// Each input that the decoder is given in a check of one sample, in order.
+fn Format.inputs_read(self, sample: u8, promise: Promise<u8>, damage: [Damage]) -> List<List<u8>> {
+  var inputs = List<List<u8>>()
+  if @is_stream {
+    _ = check_stream(
+      [sample],
+      value => @encode_or_fail(value),
+      input => {
+        inputs.push(input)
+        @read_or_fail(input)
+      },
+      [promise],
+      (a, b) => @same(a, b),
+      damage: damage,
+      layout: (value, bytes) => @fields(value, bytes),
+    )
+  } else {
+    _ = check(
+      [sample],
+      value => @encode_or_fail(value),
+      input => {
+        inputs.push(input)
+        (try @read_or_fail(input)).0
+      },
+      [promise],
+      (a, b) => @same(a, b),
+      damage: damage,
+      layout: (value, bytes) => @fields(value, bytes),
+    )
+  }
+
+  inputs
+}
+
+test "an unaltered byte costs no call of the decoder, whatever is promised" (
+  format: Format,
+  sample: Value,
+  written: Value,
+) {
+  bytes = format.encode(sample) else return
+  for promise in all_promises {
+    undamaged = format.inputs_read(sample, promise, [])
+    inputs = format.inputs_read(sample, promise, [:set(written)])
+    if bytes.all(byte => byte == written) { expect inputs == undamaged }
+
+    // These are an unaltered byte's two tries. A breach at another byte can end a search early.
+    for tried in [bytes, bytes + bytes] {
+      expect inputs.count(input => input == tried) <= undamaged.count(input => input == tried)
+    }
+  }
+}
