@@ -1,13 +1,13 @@
 # Notes
 
 ## Open questions
-- What should "set" report where the byte has that value already, as with set 00 on a 00? The ticket doesn't say, and none of its cases has one. Judging those bytes would call them ignored, against rule 4, and leaving a gap would go against rule 3. So they get a fourth verdict, "unaltered", which neither breaks a promise nor tries one. The summary counts it apart from the damage.
+None.
 
 ## Rules that must always hold
 1. I'm never failed for a promise that I didn't declare.
 2. If I say that my messages mark their own end, and any proper prefix of a sample's bytes decodes, I'm told.
 3. Every byte of every encoding has exactly one verdict for each kind of damage, and it's what my decoder really did.
-4. Damage always alters the bytes, so "ignored" never means that nothing was done. Setting a byte to the value that it has isn't damage, so my decoder isn't asked, and the verdict is "unaltered".
+4. Damage always alters the bytes, so "ignored" never means that nothing was done. Setting a byte to the value that it has isn't damage, so my decoder isn't asked, for any promise, and the verdict is "unaltered".
 5. A promise that a sample breaks is never reported as kept, and one that the format keeps is never reported as broken.
 6. A breach's fault is true, and its input shows it again.
 7. If tried damage makes my stream's decoder return another value or lose its place, by README.md's rules for a stream, the map says changed.

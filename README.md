@@ -119,7 +119,7 @@ test "an erased tag loses the setting" {
 }
 ```
 
-Where a byte has that value already, there's no damage to judge, and the verdict is `:unaltered`. It breaks no promise and tries none, so a field of zeros needs more than set 00. A map draws it as `-`, as here for the number 255:
+Where a byte has that value already, there's no damage to ask the decoder about, and the verdict is `:unaltered`. It breaks no promise and tries none, so a field of zeros needs more than set 00. A map draws it as `-`, as here for the number 255:
 
 ```
 at 0         5a 00 ff 59
@@ -236,6 +236,7 @@ About damage and maps:
 - That breaches come in order, with just one for each promise and sample, that `untried` is in order, and that a repeated promise is listed once.
 - The order of the summary's lines, and that its bad layouts are in order and listed once.
 - Which evidence a breach gives when there's a choice, and that it's a kind of fault that bears on its promise, at a position that has its name.
+- That an unaltered byte costs no call of your decoder.
 - A breach's `order`, a map's `count`, and all of the printed text, including which promises it calls kept or untried, and when it mentions unaltered bytes.
 - The defaults and helpers: `usual_damage`, `equal`, `no_layout`, `ascending` and `descending`.
 

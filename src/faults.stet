@@ -122,7 +122,7 @@ pub fn against_canonical_form<T: Owned>(
     }
   }
 
-  claim if rejects_truly(sample.map, bytes, _kinds, decode) {
+  claim if skips_truly(sample.map, bytes, _kinds, decode) {
     (result is none) == (is_alone and is_beside_others and takes_no_stray)
   }
 
@@ -171,8 +171,9 @@ pub fn against_canonical_form<T: Owned>(
   first_stray_byte(sample.bytes, input => is_one_encoding(input, sample, [], encode, decode, same))
 }
 
-// All that `:canonical` needs of a map is that what it calls rejected is rejected when it's alone.
-pub spec fn rejects_truly<T: Owned>(
+// All that `:canonical` needs of a map is that it's right about the damage that needn't be tried
+// again, which is what it calls rejected or unaltered.
+pub spec fn skips_truly<T: Owned>(
   map: ByteMap,
   bytes: [u8],
   kinds: [Damage],
@@ -180,8 +181,11 @@ pub spec fn rejects_truly<T: Owned>(
 ) -> Bool {
   map.covers(bytes, kinds) and every row in map.rows {
     every position in 0..bytes.size {
-      if row.verdicts[position] == :rejected {
-        rules.answer(row.damage.altered(bytes, position), decode) is none
+      damaged = row.damage.altered(bytes, position)
+      match row.verdicts[position] {
+        :rejected => rules.answer(damaged, decode) is none
+        :unaltered => damaged == bytes
+        :ignored | :changed => damaged != bytes
       }
     }
   }
@@ -269,7 +273,7 @@ fn first_not_canonical<T: Owned>(sample: Encoded<T>, passes: fn([u8]) -> Bool) -
         holds_if_accepted(sample.bytes, done, position, passes)
       }
 
-      if row.verdicts[position] == :rejected { continue }
+      if row.verdicts[position] is :rejected | :unaltered { continue }
       input = row.damage.apply(sample.bytes, position)
       if not passes(input) { return not_canonical(:damaged(position, row.damage), input) }
     }
@@ -279,7 +283,7 @@ fn first_not_canonical<T: Owned>(sample: Encoded<T>, passes: fn([u8]) -> Bool) -
 }
 
 // Whether this holds for the intact, cut and damaged bytes, apart from damage that the map calls
-// rejected.
+// rejected or unaltered.
 spec fn every_unjoined_trial<T: Owned>(sample: Encoded<T>, holds: fn([u8]) -> Bool) -> Bool {
   bytes = sample.bytes
   holds(bytes)
@@ -290,7 +294,7 @@ spec fn every_unjoined_trial<T: Owned>(sample: Encoded<T>, holds: fn([u8]) -> Bo
 }
 
 spec fn holds_if_accepted(bytes: [u8], row: Row, position: Int, holds: fn([u8]) -> Bool) -> Bool {
-  row.verdicts.get(position) == :rejected
+  row.verdicts.get(position) is some(:rejected | :unaltered)
     or holds_if_it_fits(row.damage.altered(bytes, position), holds)
 }
 

@@ -237,7 +237,7 @@ fn find_evidence<T: Owned>(
 
   // A map's second try can't make it call damage rejected that's accepted alone.
   prove if are_examined(encoded, _values, encode, decode, framing, same, kinds, fields_of) {
-    faults.rejects_truly(sample.map, sample.bytes, kinds, decode)
+    faults.skips_truly(sample.map, sample.bytes, kinds, decode)
   }
 
   match promise {
