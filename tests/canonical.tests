@@ -172,3 +172,19 @@ fn count_comparisons(sample_count: Size) -> Int {
 test "twice the samples take at most four times the comparisons, even if every join is accepted" {
   expect count_comparisons(40) <= 4 * count_comparisons(20)
 }
+
+fn read_shortest_varint(bytes: [u8]) -> (u64, Int)? {
+  (number, size) = try read_varint(bytes)
+  if size > 1 and bytes[size - 1] == 0 { none } else { (number, size) }
+}
+
+test "an overlong number that only shows with a message after it is a second encoding" {
+  report = check_stream([0, 1, 127], encode_varint, read_varint, [:canonical])
+  expect report.broken.map(breach => "{breach}") == [
+    "sample 0 with flip 80 at byte 0 and a message after it was accepted, "
+      + "but isn't its value's one encoding: 8000",
+  ]
+
+  strict = check_stream([0, 1, 127], encode_varint, read_shortest_varint, [:canonical])
+  expect "{strict}".ends_with("kept: is canonical")
+}
