@@ -48,6 +48,7 @@ pub fn check_any_format(samples: [Int], promises: [Promise<Int>], kinds: [Damage
   claim has_true_breaches(result, samples, promises, kinds, whole_message, :whole)
   claim has_true_untried(result, samples, kinds, whole_message, :whole)
   claim misses_no_set_byte(result, samples, promises, kinds, whole_message)
+  claim misses_no_second_encoding(result, samples, promises, kinds, whole_message, :whole)
   claim has_true_unaltered(result, kinds)
   claim never_excuses_a_breach(result)
   claim hides_no_verdict(result, samples)
@@ -96,6 +97,7 @@ pub fn check_any_format(samples: [Int], promises: [Promise<Int>], kinds: [Damage
 
   proof true_reports_hide_no_verdict(report, samples, promises, kinds, whole_message, :whole)
   proof true_reports_miss_no_set_byte(report, samples, promises, kinds, whole_message, :whole)
+  proof true_reports_miss_no_encoding(report, samples, promises, kinds, whole_message, :whole)
   proof true_maps_have_true_unaltered(report, samples, kinds, whole_message, :whole)
   report
 }
@@ -106,6 +108,7 @@ pub fn check_any_stream(samples: [Int], promises: [Promise<Int>], kinds: [Damage
   claim has_true_breaches(result, samples, promises, kinds, front_message, :stream)
   claim has_true_untried(result, samples, kinds, front_message, :stream)
   claim misses_no_set_byte(result, samples, promises, kinds, front_message)
+  claim misses_no_second_encoding(result, samples, promises, kinds, front_message, :stream)
   claim has_true_unaltered(result, kinds)
   claim never_excuses_a_breach(result)
   claim hides_no_verdict(result, samples)
@@ -159,6 +162,7 @@ pub fn check_any_stream(samples: [Int], promises: [Promise<Int>], kinds: [Damage
 
   proof true_reports_hide_no_verdict(report, samples, promises, kinds, front_message, :stream)
   proof true_reports_miss_no_set_byte(report, samples, promises, kinds, front_message, :stream)
+  proof true_reports_miss_no_encoding(report, samples, promises, kinds, front_message, :stream)
   proof true_maps_have_true_unaltered(report, samples, kinds, front_message, :stream)
   report
 }
@@ -268,6 +272,61 @@ proof fn true_reports_miss_no_set_byte(
         )
     }
   }
+}
+
+// If damage makes the decoder take bytes that the encoder wouldn't write for the value that it
+// returns, in either try, that sample is reported as not canonical.
+spec fn misses_no_second_encoding(
+  report: Report<Int>,
+  samples: [Int],
+  promises: [Promise<Int>],
+  kinds: [Damage],
+  decoder: fn([u8]) -> Message<Int>?,
+  framing: Framing,
+) -> Bool {
+  every index, sample in samples {
+    if promises.has(:canonical) and AnyFormat.encode(sample) is some(bytes) {
+      rules.blames(report.broken, :canonical, index)
+        or damage_gives_no_second_encoding(bytes, kinds, decoder, framing)
+    }
+  }
+}
+
+spec fn damage_gives_no_second_encoding(
+  bytes: [u8],
+  kinds: [Damage],
+  decoder: fn([u8]) -> Message<Int>?,
+  framing: Framing,
+) -> Bool {
+  is_tried_twice = rules.is_delimited(bytes, decoder, framing, AnyFormat.same)
+  every position in 0..bytes.size {
+    every damage in kinds {
+      damaged = damage.altered(bytes, position)
+      if damaged != bytes {
+        takes_only_what_is_written(damaged, decoder)
+          and (not is_tried_twice or takes_only_what_is_written(damaged + bytes, decoder))
+      }
+    }
+  }
+}
+
+spec fn takes_only_what_is_written(input: [u8], decoder: fn([u8]) -> Message<Int>?) -> Bool {
+  message = rules.answer(input, decoder) else return true
+  AnyFormat.encode(message.value) is some(written)
+    and written.size == message.size
+    and written.is_prefix_of(input)
+}
+
+proof fn true_reports_miss_no_encoding(
+  report: Report<Int>,
+  samples: [Int],
+  promises: [Promise<Int>],
+  kinds: [Damage],
+  decoder: fn([u8]) -> Message<Int>?,
+  framing: Framing,
+) {
+  require has_true_breaches(report, samples, promises, kinds, decoder, framing)
+  claim misses_no_second_encoding(report, samples, promises, kinds, decoder, framing)
 }
 
 // A verdict is unaltered exactly where a set that was asked for found its own byte. So it never

@@ -159,15 +159,20 @@ fn Format.verdict(self, sample: u8, bytes: [u8], damaged: [u8]) -> Verdict {
   }
 }
 
-// Each input that a damaged message is tried in, and the verdict on that try.
-fn Format.tries(self, sample: u8, bytes: [u8], damaged: [u8]) -> List<(List<u8>, Verdict)> {
-  (intact, _) = @read(bytes) else (sample, 0)
-  is_delimited = @is_stream and [copy bytes, concat([bytes, bytes])].all(input => {
+// Whether damage to these bytes gets a second try.
+fn Format.is_delimited(self, bytes: [u8]) -> Bool {
+  (intact, _) = @read(bytes) else return false
+  @is_stream and [copy bytes, concat([bytes, bytes])].all(input => {
     @read(input) is some((value, size))
       and size == bytes.size
       and (input == bytes or @same(value, intact))
   })
+}
 
+// Each input that a damaged message is tried in, and the verdict on that try.
+fn Format.tries(self, sample: u8, bytes: [u8], damaged: [u8]) -> List<(List<u8>, Verdict)> {
+  (intact, _) = @read(bytes) else (sample, 0)
+  is_delimited = @is_delimited(bytes)
   inputs: List<List<u8>> = if is_delimited {
     [damaged, concat([damaged, bytes])]
   } else {
@@ -230,9 +235,6 @@ fn Format.keeps(self, promise: Promise<u8>, sample: u8, samples: [u8]) -> Bool {
   prefixes = List.filled_by(bytes.size, size => copy bytes[..size])
   joins = samples.filter_map(other => bytes + try @encode(other))
   damaged = @damaged(bytes)
-  strays = List.filled_by(256, byte => bytes + [u8(byte)])
-  unjoined = [bytes] + prefixes + damaged
-  twins = samples.filter(other => @same(sample, other)).filter_map(other => @encode(other))
 
   match promise {
     :round_trips => taken == bytes.size and @same(intact, sample)
@@ -242,9 +244,8 @@ fn Format.keeps(self, promise: Promise<u8>, sample: u8, samples: [u8]) -> Bool {
         none => not @is_stream
         some((value, size)) => @same(value, intact) and (size == bytes.size or not @is_stream)
       })
-    :canonical => twins.all(twin => twin == bytes)
-      and (unjoined + joins + strays).all(input => @is_canonical(input, bytes, intact))
-      and not unjoined.any(input => @respells_a_sample(input, samples))
+    :canonical => @is_canonical_but_for_second_tries(sample, bytes, samples)
+      and @second_encodings_when_followed(bytes, samples).is_empty()
     :sorts_by(is_before) => samples.all(other => {
       other_bytes = @encode(other) else return true
       is_before(sample, other) == (bytes < other_bytes)
@@ -253,6 +254,36 @@ fn Format.keeps(self, promise: Promise<u8>, sample: u8, samples: [u8]) -> Bool {
     :rejects_damage_to(_) | :detects_damage_to(_) | :ignores_damage_to(_) =>
       @bad_field(sample, bytes) is none and @offenses(promise, sample, bytes).is_empty()
   }
+}
+
+fn Format.is_canonical_but_for_second_tries(self, sample: u8, bytes: [u8], samples: [u8]) -> Bool {
+  (intact, _) = @read(bytes) else (sample, 0)
+  prefixes = List.filled_by(bytes.size, size => copy bytes[..size])
+  joins = samples.filter_map(other => concat([bytes, try @encode(other)]))
+  strays = List.filled_by(256, byte => concat([bytes, [u8(byte)]]))
+  unjoined = [copy bytes] + prefixes + @damaged(bytes)
+  twins = samples.filter(other => @same(sample, other)).filter_map(other => @encode(other))
+  twins.all(twin => twin == bytes)
+    and (unjoined + joins + strays).all(input => @is_canonical(input, bytes, intact))
+    and not unjoined.any(input => @respells_a_sample(input, samples))
+}
+
+// The second tries in which a second encoding is accepted, by position and then by kind.
+fn Format.second_encodings_when_followed(self, bytes: [u8], samples: [u8]) -> List<Trial> {
+  if not @is_delimited(bytes) { return [] }
+  (intact, _) = @read(bytes) else panic("a delimited message is accepted")
+  var trials = List<Trial>()
+  for at in 0..bytes.size {
+    for damage in @kinds() {
+      trial = Trial.damaged_and_followed(at, damage)
+      input = @input_of(trial, bytes, samples) else continue
+      if not @is_canonical(input, bytes, intact) or @respells_a_sample(input, samples) {
+        trials.push(trial)
+      }
+    }
+  }
+
+  trials
 }
 
 // Whether the input is rejected, or is its value's one encoding. `bytes` decode to `intact`.
@@ -423,6 +454,25 @@ test "each promise is called broken, untried or kept, as the model has it" (
 test "each breach's input shows its fault again" (format: Format, values: Samples) {
   samples = values.map(value => u8(value))
   for breach in format.check(samples, all_promises).broken { expect format.shows(breach, samples) }
+}
+
+test "the first second try that shows a second encoding is the evidence, if nothing else is" (
+  format: Format,
+  values: Samples,
+) {
+  samples = values.map(value => u8(value))
+  stream = Format { ..format, is_stream: true }
+  broken = stream.check(samples, [:canonical]).broken
+  for index, sample in samples {
+    bytes = stream.encode(sample) else continue
+    fault = broken.first_where(breach => breach.sample == index)?.fault
+    if stream.is_canonical_but_for_second_tries(sample, bytes, samples) {
+      trials = stream.second_encodings_when_followed(bytes, samples)
+      expect fault == trials.first().map(trial => Fault.not_canonical(trial))
+    } else {
+      expect fault is some(found) and found is not :not_canonical(:damaged_and_followed(_, _))
+    }
+  }
 }
 
 test "each verdict is what the decoder did" (format: Format, sample: Value) {
