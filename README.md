@@ -40,7 +40,7 @@ Only the ones that you declare can be broken. Even the round trip has to be decl
 | `:detects_damage_to(name)` | Any of those verdicts is changed. |
 | `:ignores_damage_to(name)` | Any of those verdicts is rejected or changed. |
 
-Accepted bytes are seen to be a second encoding if the encoder writes other bytes for their value, or if they differ from the bytes that they were made from and decode to the same value. Intact, cut and damaged bytes also count if their value is that of any sample with other bytes. For a stream, only the bytes that the decoder took are compared, and damaged bytes are only judged with nothing after them. So `:canonical` can be kept though the [second try](#damage-in-a-stream) accepts a second encoding.
+Accepted bytes are seen to be a second encoding if the encoder writes other bytes for their value, or if they differ from the bytes that they were made from and decode to the same value. Intact, cut and damaged bytes also count if their value is that of any sample with other bytes. For a stream, only the bytes that the decoder took are compared, and damage is judged in the same way in [both of its tries](#damage-in-a-stream). A second try is the evidence only if nothing else shows that the sample breaks the promise.
 
 Each of the 256 stray bytes is tried after each sample, and is judged as a joined pair is. These trials are only for `:canonical`, and aren't in the map. The value of a joined pair, or of bytes with a stray one, isn't compared with every sample. So sets that are written in the order they were filled can pass with the samples {1}, {2} and {1, 2}, though 02 01 is accepted.
 
@@ -213,6 +213,7 @@ About promises:
 - You're never failed for a promise that you didn't declare, and each one that you did is checked, unless it's a repeat.
 - A sample is reported for a declared promise exactly when it breaks it, by the [table of promises](#promises). In particular:
   - It breaks `:marks_its_end` if any proper prefix of its bytes decodes.
+  - It breaks `:canonical` if damage, in any try that's made, has the decoder take bytes that the encoder wouldn't write for the value that it returns.
   - It breaks `:detects_damage` if setting a byte as you asked makes its bytes decode to another value.
   - It breaks a promise about a field if its map has a verdict there, for damage in place, that the promise rules out.
 - `report.untried` has exactly the promises that are untried, by the list under that table. It never has one that's broken.
@@ -227,7 +228,7 @@ About damage and maps:
 
 ### Where the proofs stop
 - They say nothing about your format on input that wasn't tried. What's tried is your samples, their prefixes, their pairs, one stray byte after each, and damage at one position.
-- A stream that "detects damage" can still be misread, in the ways that [Damage in a stream](#damage-in-a-stream) gives. Its second try counts for the maps and the promises about damage, and not for `:canonical`.
+- A stream that "detects damage" can still be misread, in the ways that [Damage in a stream](#damage-in-a-stream) gives.
 - Your encoder, decoder, `same`, layout and orders have to give the same answer whenever they're given the same input. The decoder may reject by failing or by returning none.
 - They're for Int values. The same generic code runs for other types, and the tests try several.
 - They're about calls that return. That the package never panics isn't proved: its indexes are checked at run time.

@@ -1,6 +1,6 @@
 // Looks for evidence that one sample breaks one promise.
 
-import ./byte_map { ByteMap, Row, Verdict }
+import ./byte_map { Row, Verdict }
 import ./damage { Damage }
 import ./layout { Field }
 import ./promises { Fault, Promise, Trial }
@@ -101,7 +101,8 @@ fn fault_in_join<T: Owned>(
   none
 }
 
-// Only the claims use `_kinds`, which is the damage that the sample's map was made with.
+// Looks at every trial but a stream's second tries. Only the claims use `_kinds`, which is the
+// damage that the sample's map was made with.
 pub fn against_canonical_form<T: Owned>(
   sample: Encoded<T>,
   others: [Encoded<T>?],
@@ -122,7 +123,7 @@ pub fn against_canonical_form<T: Owned>(
     }
   }
 
-  claim if skips_truly(sample.map, bytes, _kinds, decode) {
+  claim if skips_truly(sample, _kinds, decode) {
     (result is none) == (is_alone and is_beside_others and takes_no_stray)
   }
 
@@ -171,19 +172,54 @@ pub fn against_canonical_form<T: Owned>(
   first_stray_byte(sample.bytes, input => is_one_encoding(input, sample, [], encode, decode, same))
 }
 
+// Judges a stream's second tries as the damaged messages are judged alone. Only the claims use
+// `_kinds`.
+pub fn against_canonical_second_tries<T: Owned>(
+  sample: Encoded<T>,
+  others: [Encoded<T>?],
+  encode: fn(T) -> List<u8>?,
+  decode: fn([u8]) -> Message<T>?,
+  same: fn(T, T) -> Bool,
+  _kinds: [Damage],
+) -> Evidence? {
+  spec bytes = sample.bytes
+  spec intact = sample.intact_value()
+  spec is_alone = rules.is_canonical_when_followed(bytes, intact, _kinds, encode, decode, same)
+  spec is_beside_others = every entry in others {
+    if entry is some(other) {
+      rules.never_respells_when_followed(bytes, _kinds, other.value, other.bytes, decode, same)
+    }
+  }
+
+  claim if skips_truly(sample, _kinds, decode) {
+    (result is none) == (not sample.is_delimited or (is_alone and is_beside_others))
+  }
+
+  claim if result is some(found) {
+    found.fault is :not_canonical(_)
+      and found.has_its_input(sample, [])
+      and (not rules.is_canonical(found.input, bytes, intact, encode, decode, same)
+        or respells_any(found.input, others, decode, same))
+  }
+
+  if not sample.is_delimited { return none }
+  first_damaged(sample, true, input => is_one_encoding(input, sample, others, encode, decode, same))
+}
+
 // All that `:canonical` needs of a map is that it's right about the damage that needn't be tried
 // again, which is what it calls rejected or unaltered.
 pub spec fn skips_truly<T: Owned>(
-  map: ByteMap,
-  bytes: [u8],
+  sample: Encoded<T>,
   kinds: [Damage],
   decode: fn([u8]) -> Message<T>?,
 ) -> Bool {
-  map.covers(bytes, kinds) and every row in map.rows {
+  bytes = sample.bytes
+  sample.map.covers(bytes, kinds) and every row in sample.map.rows {
     every position in 0..bytes.size {
       damaged = row.damage.altered(bytes, position)
       match row.verdicts[position] {
         :rejected => rules.answer(damaged, decode) is none
+          and (not sample.is_delimited or rules.answer(damaged + bytes, decode) is none)
         :unaltered => damaged == bytes
         :ignored | :changed => damaged != bytes
       }
@@ -263,39 +299,89 @@ fn first_not_canonical<T: Owned>(sample: Encoded<T>, passes: fn([u8]) -> Bool) -
     if not passes(sample.bytes[..size]) { return not_canonical(:cut(size), sample.bytes[..size]) }
   }
 
+  first_damaged(sample, false, passes)
+}
+
+// The first damage that doesn't pass, by position and then by kind. If `is_followed`, each is tried
+// with the intact bytes after it.
+fn first_damaged<T: Owned>(
+  sample: Encoded<T>,
+  is_followed: Bool,
+  passes: fn([u8]) -> Bool,
+) -> Evidence? {
+  claim (result is none) == every_accepted_damage(sample, is_followed, passes)
+  claim if result is some(found) {
+    found.fault is :not_canonical(_) and found.has_its_input(sample, []) and not passes(found.input)
+  }
+
   for position in 0..sample.bytes.size {
     invariant every earlier in 0..position {
-      every row in sample.map.rows { holds_if_accepted(sample.bytes, row, earlier, passes) }
+      every row in sample.map.rows {
+        holds_if_accepted(sample.bytes, row, earlier, is_followed, passes)
+      }
     }
 
     for at, row in sample.map.rows {
       invariant every done in sample.map.rows[..at] {
-        holds_if_accepted(sample.bytes, done, position, passes)
+        holds_if_accepted(sample.bytes, done, position, is_followed, passes)
       }
 
       if row.verdicts[position] is :rejected | :unaltered { continue }
-      input = row.damage.apply(sample.bytes, position)
-      if not passes(input) { return not_canonical(:damaged(position, row.damage), input) }
+      (trial, input) = damaged_try(sample.bytes, position, row.damage, is_followed)
+      if not passes(input) { return not_canonical(trial, input) }
     }
   }
 
   none
 }
 
-// Whether this holds for the intact, cut and damaged bytes, apart from damage that the map calls
-// rejected or unaltered.
+// One of a damaged message's two tries, and all that the decoder is given in it.
+fn damaged_try(
+  bytes: [u8],
+  position: Size,
+  damage: Damage,
+  is_followed: Bool,
+) -> (Trial, List<u8>) {
+  damaged = damage.apply(bytes, position)
+  if not is_followed { return (:damaged(position, damage), damaged) }
+  (:damaged_and_followed(position, damage), concat([damaged, bytes]))
+}
+
+// Whether this holds for the intact, cut and damaged bytes.
 spec fn every_unjoined_trial<T: Owned>(sample: Encoded<T>, holds: fn([u8]) -> Bool) -> Bool {
   bytes = sample.bytes
   holds(bytes)
     and (every size in 0..bytes.size { holds(bytes[..size]) })
-    and (every position in 0..bytes.size {
-      every row in sample.map.rows { holds_if_accepted(bytes, row, position, holds) }
-    })
+    and every_accepted_damage(sample, false, holds)
 }
 
-spec fn holds_if_accepted(bytes: [u8], row: Row, position: Int, holds: fn([u8]) -> Bool) -> Bool {
+// Whether this holds for one try of all damage that the map doesn't call rejected or unaltered.
+spec fn every_accepted_damage<T: Owned>(
+  sample: Encoded<T>,
+  is_followed: Bool,
+  holds: fn([u8]) -> Bool,
+) -> Bool {
+  every position in 0..sample.bytes.size {
+    every row in sample.map.rows {
+      holds_if_accepted(sample.bytes, row, position, is_followed, holds)
+    }
+  }
+}
+
+spec fn holds_if_accepted(
+  bytes: [u8],
+  row: Row,
+  position: Int,
+  is_followed: Bool,
+  holds: fn([u8]) -> Bool,
+) -> Bool {
+  damaged = row.damage.altered(bytes, position)
   row.verdicts.get(position) is some(:rejected | :unaltered)
-    or holds_if_it_fits(row.damage.altered(bytes, position), holds)
+    or if is_followed {
+      holds_if_it_fits(damaged + bytes, holds)
+    } else {
+      holds_if_it_fits(damaged, holds)
+    }
 }
 
 spec fn holds_if_it_fits(input: [u8], holds: fn([u8]) -> Bool) -> Bool {

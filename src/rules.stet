@@ -137,6 +137,14 @@ pub spec fn keeps<T>(
             and never_respells(bytes, kinds, other, next, decode, same)
         }
       }
+      and if is_delimited(bytes, decode, framing, same) {
+        is_canonical_when_followed(bytes, intact, kinds, encode, decode, same)
+          and every other in samples {
+            if encode(other) is some(next) {
+              never_respells_when_followed(bytes, kinds, other, next, decode, same)
+            }
+          }
+      }
     :sorts_by(is_before) => every other in samples {
       if encode(other) is some(next) { is_before(sample, other) == (bytes < next) }
     }
@@ -362,6 +370,25 @@ pub spec fn is_canonical_before_any_byte<T>(
   }
 }
 
+// And it holds for each damaged message with the intact bytes after it.
+pub spec fn is_canonical_when_followed<T>(
+  bytes: [u8],
+  intact: T,
+  kinds: [Damage],
+  encode: fn(T) -> List<u8>?,
+  decode: fn([u8]) -> Message<T>?,
+  same: fn(T, T) -> Bool,
+) -> Bool {
+  opaque
+
+  every at in 0..bytes.size {
+    every damage in kinds {
+      damaged = damage.altered(bytes, at)
+      damaged == bytes or is_canonical(damaged + bytes, bytes, intact, encode, decode, same)
+    }
+  }
+}
+
 // The decoder gets this value from the input, and what it takes isn't the value's `encoding`.
 pub spec fn respells<T>(
   input: [u8],
@@ -391,6 +418,25 @@ pub spec fn never_respells<T>(
   not respells(bytes, value, encoding, decode, same) and every at in 0..bytes.size {
     not respells(bytes[..at], value, encoding, decode, same) and every damage in kinds {
       not respells(damage.altered(bytes, at), value, encoding, decode, same)
+    }
+  }
+}
+
+// Nor with any damaged message that has the intact bytes after it.
+pub spec fn never_respells_when_followed<T>(
+  bytes: [u8],
+  kinds: [Damage],
+  value: T,
+  encoding: [u8],
+  decode: fn([u8]) -> Message<T>?,
+  same: fn(T, T) -> Bool,
+) -> Bool {
+  opaque
+
+  every at in 0..bytes.size {
+    every damage in kinds {
+      damaged = damage.altered(bytes, at)
+      damaged == bytes or not respells(damaged + bytes, value, encoding, decode, same)
     }
   }
 }

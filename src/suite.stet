@@ -235,15 +235,16 @@ fn find_evidence<T: Owned>(
     }
   }
 
-  // A map's second try can't make it call damage rejected that's accepted alone.
+  // A map only calls damage rejected if every try was.
   prove if are_examined(encoded, _values, encode, decode, framing, same, kinds, fields_of) {
-    faults.skips_truly(sample.map, sample.bytes, kinds, decode)
+    faults.skips_truly(sample, kinds, decode)
   }
 
   match promise {
     :round_trips => faults.against_round_trip(sample, same)
     :marks_its_end => faults.against_marked_end(sample, encoded, framing, decode, same)
     :canonical => faults.against_canonical_form(sample, encoded, encode, decode, same, kinds)
+      else faults.against_canonical_second_tries(sample, encoded, encode, decode, same, kinds)
     :sorts_by(is_before) => faults.against_sort_order(sample, encoded, is_before)
     :detects_damage => faults.against_detecting_damage(sample, decode, framing, same, kinds)
     :rejects_damage_to(name) | :detects_damage_to(name) | :ignores_damage_to(name) =>

@@ -188,3 +188,45 @@ test "an overlong number that only shows with a message after it is a second enc
   strict = check_stream([0, 1, 127], encode_varint, read_shortest_varint, [:canonical])
   expect "{strict}".ends_with("kept: is canonical")
 }
+
+test "any other evidence comes before a second try's, even a stray byte's" {
+  report = check_stream(
+    [0],
+    encode_varint,
+    bytes => if bytes == [0, 0xff] { (0, 2) } else { read_varint(bytes) },
+    [:canonical],
+  )
+
+  expect faults(report) == [(0, :not_canonical(:stray_byte(0xff)))]
+}
+
+test "a second try's value is compared with every sample" {
+  // Sample 0 is 01, and 81 01 is 129, which is the same value as sample 1.
+  samples: List<u64> = each([1], [1, 1_129])
+  report = check_stream(
+    samples,
+    encode_varint,
+    read_shortest_varint,
+    [:canonical],
+    (a, b) => a % 1_000 == b % 1_000,
+    [:flip(0x80)],
+  )
+
+  expect faults(report)
+    == if samples.size == 1 {
+      []
+    } else {
+      [(0, :not_canonical(:damaged_and_followed(0, :flip(0x80))))]
+    }
+}
+
+test "no second try is judged for a sample whose end isn't found" {
+  report = check_stream(
+    [0],
+    encode_varint,
+    bytes => if bytes == [0, 0] { none } else { read_varint(bytes) },
+    [:canonical],
+  )
+
+  expect "{report}".ends_with("kept: is canonical")
+}
