@@ -163,3 +163,46 @@ test "dropping a last byte that equals the first is called ignored" {
   map = first_map(report)
   expect map.bytes == [1, 0, 1] and map.verdict(2, :drop) == :ignored
 }
+
+test "a repeated last byte that makes up the next value is changed" {
+  report = check_stream(
+    [258],
+    encode_with_parity,
+    read_with_parity,
+    [:canonical, :detects_damage],
+    damage: [:repeat],
+  )
+
+  expect first_map(report).rows[0].verdicts == [:rejected, :rejected, :changed]
+  expect "{report}".lines()[1..] == [
+    "kept: is canonical",
+    "BROKEN: detects damage",
+    "  sample 0 with repeat at byte 2 and a message after it caused the next message to be misread: "
+      + "01020303010203",
+  ]
+}
+
+test "the next read has to take all that's left, even if its value is right" {
+  report = check_stream(
+    [u8(7)],
+    byte => [byte, byte],
+    bytes => if bytes is [first, second, ..] and first == second { (first, 2) } else { none },
+    [],
+    damage: [:repeat, :drop],
+  )
+
+  expect first_map(report).rows.map(row => row.verdicts)
+    == [[:changed, :changed], [:ignored, :ignored]]
+}
+
+// A number in decimal and a newline. Any newlines before the digits are skipped.
+fn read_line(bytes: [u8]) -> (u64, Int)? {
+  start = bytes.skip(0, "\n")
+  end = start + try bytes[start..].find('\n')
+  (try bytes[start..end].to_u64(), end + 1)
+}
+
+test "a repeated last byte is ignored if the reader recovers" {
+  report = check_stream([5], number => copy "{number}\n".bytes, read_line, [], damage: [:repeat])
+  expect first_map(report).rows[0].verdicts == [:changed, :ignored]
+}
