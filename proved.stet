@@ -437,7 +437,8 @@ proof fn kept_is_borne_out(
 }
 
 // If the decoder can find its way along a stream of these messages, then damage that isn't called
-// changed never gives it another value, or leaves it anywhere but at the end of the message.
+// changed never gives it another value, or leaves it anywhere but at the end of the message. Nor
+// does it make the next read go wrong.
 spec fn hides_no_misreading(map: ByteMap) -> Bool {
   bytes = map.bytes
   first = rules.answer(bytes, front_message) else return true
@@ -451,7 +452,8 @@ spec fn hides_no_misreading(map: ByteMap) -> Bool {
         damaged == bytes
           or row.verdicts[position] == :changed
           or (is_harmless(damaged, damaged, bytes, first.value)
-            and is_harmless(damaged + bytes, damaged, bytes, first.value))
+            and is_harmless(damaged + bytes, damaged, bytes, first.value)
+            and spares_the_next_read(damaged + bytes, bytes, first.value))
       }
     }
   }
@@ -461,6 +463,16 @@ spec fn is_harmless(input: [u8], damaged: [u8], bytes: [u8], value: Int) -> Bool
   message = rules.answer(input, front_message) else return true
   AnyFormat.same(message.value, value)
     and (message.size == damaged.size or (message.size == bytes.size and bytes.is_prefix_of(input)))
+}
+
+// A reader that carries on from where the first read stopped finds just the intact message, or is
+// refused, or gets the value that was written and comes to the stream's end.
+spec fn spares_the_next_read(stream: [u8], bytes: [u8], value: Int) -> Bool {
+  first = rules.answer(stream, front_message) else return true
+  if not (0 <= first.size <= stream.size) { return false }
+  left = stream[first.size..]
+  next = rules.answer(left, front_message) else return true
+  left == bytes or (next.size == left.size and AnyFormat.same(next.value, value))
 }
 
 spec fn blames_the_end(report: Report<Int>, sample: Int) -> Bool {

@@ -182,8 +182,17 @@ fn Format.tries(self, sample: u8, bytes: [u8], damaged: [u8]) -> List<(List<u8>,
   inputs.map(input => {
     (value, size) = @read(input) else return (input, Verdict.rejected)
     is_lost = is_delimited and loses_its_place(input, size, damaged, bytes)
-    (input, if is_lost or not @same(value, intact) { :changed } else { :ignored })
+    if is_lost or not @same(value, intact) { return (input, Verdict.changed) }
+
+    is_read_again = is_delimited and input != damaged and input[..size] != damaged
+    (input, if is_read_again and @misreads(input[size..], intact) { :changed } else { :ignored })
   })
+}
+
+// Whether the next read goes wrong, given all that the first one left.
+fn Format.misreads(self, left: [u8], intact: u8) -> Bool {
+  (value, size) = @read(left) else return false
+  size != left.size or not @same(value, intact)
 }
 
 // One piece of damage in place.
