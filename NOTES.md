@@ -17,11 +17,12 @@ None.
 11. If setting a byte as I asked silently changes the value, my format is never said to detect damage.
 12. A check that doesn't ask for "set" has no trace of it in its report, maps or summary: no row, verdict, legend or column.
 13. If tried damage makes my decoder accept a second encoding, in either try, my format is never called canonical.
+14. If tried damage makes my stream's next read go wrong, by README.md's rules for a stream, the map says changed.
 
 ## Other rules
 - Damaged and joined bytes are compared with what the intact bytes decode to, so a bad round trip isn't counted again as damage. If the intact bytes are rejected, they're compared with the sample.
 - A stream's damaged message is tried alone, and followed by the sample's intact bytes. What the decoder took is compared with the damaged and the intact message byte for byte, so taking as many bytes as the intact message has isn't enough.
-- The evidence against `:detects_damage` is the map's first changed verdict, by position and then by kind. It's the try with nothing after it if that one was changed, and it blames the value if both the value and the size were wrong.
+- The evidence against `:detects_damage` is the map's first changed verdict, by position and then by kind. It's the try with nothing after it if that one was changed, and it blames the value if both the value and the size were wrong. It only blames the next read if the first was right.
 - For `:canonical`, a stray byte is tried after each sample, from 00 to ff, once its intact, cut, damaged and joined bytes have passed. A stream's second tries come after that, by position and then by kind.
 - A sample is joined to itself as well as to the others.
 - For `check`, a decoder may refuse bytes after the message or leave them unread, and still mark its end. Leaving them unread isn't canonical.

@@ -35,7 +35,7 @@ Only the ones that you declare can be broken. Even the round trip has to be decl
 | `:marks_its_end` | Any proper prefix decodes, even the empty one, or the whole message doesn't, or another sample's bytes after it change its value. A stream's decoder also has to accept such a pair, and take just the first message. |
 | `:canonical` | Two equal samples have different bytes, or the decoder accepts anything (intact, cut, joined, damaged or with a stray byte after it) that's seen to be a second encoding, as below. |
 | `:sorts_by(is_before)` | For any two samples, comparing their bytes disagrees with `is_before`. That's `roundtrip.ascending`, `roundtrip.descending` or a named function of yours. |
-| `:detects_damage` | Any damage silently changes the value, or makes a stream's decoder lose its place. That's a changed verdict in the map. |
+| `:detects_damage` | Any damage silently changes the value, or makes a stream's decoder lose its place or misread the next message. That's a changed verdict in the map. |
 | `:rejects_damage_to(name)` | Any verdict for damage in place at that name is ignored or changed. See [Fields](#fields). |
 | `:detects_damage_to(name)` | Any of those verdicts is changed. |
 | `:ignores_damage_to(name)` | Any of those verdicts is rejected or changed. |
@@ -79,13 +79,15 @@ at 0         07 00 00 d7 28
 - ignored if the value is the same, and the bytes taken are exactly the damaged message or exactly the intact one, as when the last byte is repeated;
 - changed otherwise.
 
-The map says changed if either try was, else ignored if either was, else rejected. A breach's `input` is all that the decoder was given. Its fault is `:wrong_value` or `:wrong_size`, and its trial is `:damaged_and_followed` if a message followed.
+If the second try would be ignored though the bytes taken aren't the damaged message, the decoder is then given all that it left, once, even if that's nothing. The try stays ignored if the decoder rejects that, or takes all of it and returns the intact message's value. Otherwise it's changed. This further read has no bearing on `:canonical`.
+
+The map says changed if either try was, else ignored if either was, else rejected. A breach's `input` is the whole try. Its fault is `:wrong_value`, `:wrong_size` or, for that further read, `:next_misread`. Its trial is `:damaged_and_followed` if a message followed.
 
 Only one copy of the sample's own bytes is put after its damage, so a misreading that needs some other message or a longer stream isn't found. A length that's set to ff, say, is called rejected if it runs past that copy, though a real stream would have the bytes.
 
 The second try is only made for a sample whose intact bytes are read in full and with one value, both alone and followed by themselves. Any other sample's damage is tried alone and judged by its value, so declare `:marks_its_end` too.
 
-Dropping a last byte that equals the message's first is called ignored, though the next message loses a byte. The next message's first byte stands in for the dropped one, so the decoder takes exactly the intact message.
+Damage is still called ignored if it costs the next message, so long as that one is rejected. A repeated last byte often does that, since it's left in front of the next message. So does dropping a last byte that equals the message's first, since the next message's first byte stands in for it.
 
 ### Setting a byte
 Erased flash reads as ff and a cleared page as 00, and decoders often give just those values a meaning. `:set(byte)` writes that byte over the one at each position. It isn't in the usual damage, so add it for each byte that you want:
@@ -223,7 +225,7 @@ About damage and maps:
 - Each kind of damage makes just the change that it names, at just its position. The kinds that count as in place are exactly those that keep the size.
 - Each sample that encodes has a map, with exactly one verdict at each position for each kind of damage that you asked for. The map's `verdict` and `positions` report those correctly.
 - A verdict is unaltered exactly where a byte is set to the value that it has, so a check without `:set` has none. All other damage alters the bytes, and its verdict is what your decoder does with them.
-- Where a stream's damage is tried twice, the map says changed if either try returns another value, or takes anything but the damaged message or the intact one.
+- Where a stream's damage is tried twice, the map says changed if either try returns another value, or takes anything but the damaged message or the intact one. It also says changed if the further read accepts what was left, and returns another value or doesn't take all of it.
 - The summary counts each byte and each verdict exactly once, in the right column and under its position's name. It has a line for just the names in good layouts, and one for any unnamed bytes. It lists just the samples whose layouts are bad.
 
 ### Where the proofs stop

@@ -10,7 +10,8 @@ pub type Verdict =
   | rejected
   // It returned the same value as for the intact bytes.
   | ignored
-  // It returned another value or lost its place in a stream, with no sign that anything was wrong.
+  // It returned another value, lost its place in a stream or misread the next message, with no sign
+  // that anything was wrong.
   | changed
   // The byte was set to the value that it had, so there was no damage to ask the decoder about.
   | unaltered

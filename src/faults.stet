@@ -569,6 +569,11 @@ fn silent_change<T: Owned>(
   }
 
   if decode(input) is some(message) and same(message.value, intact) {
+    // With the intact message's value and its bytes, only the next read can have gone wrong.
+    if input.slice(0, message.size) is some(taken) and taken == sample.bytes {
+      return Evidence { fault: :next_misread(trial), input }
+    }
+
     return Evidence { fault: :wrong_size(trial, message.size), input }
   }
 

@@ -17,7 +17,8 @@ pub type Promise<T> =
   | canonical
   // One value's bytes sort before another's exactly when this says that the value comes first.
   | sorts_by(fn(T, T) -> Bool)
-  // Damage never silently changes the value or loses a stream's place. It's rejected or ignored.
+  // Damage never silently changes the value, loses a stream's place or has the next message
+  // misread. It's rejected or ignored.
   | detects_damage
   // The rest are about the bytes that a layout gives this name, and only about damage in place.
   // Each verdict there is rejected.
@@ -58,6 +59,9 @@ pub type Fault =
   | wrong_value(Trial)
   // A stream's decoder said that the message took this many bytes.
   | wrong_size(Trial, Int)
+  // A stream's decoder took the intact message in place of the damaged one. It then accepted what
+  // it had left, and either didn't take all of that or returned another value.
+  | next_misread(Trial)
   // The decoder accepted bytes that aren't the one encoding of the value that it returned.
   | not_canonical(Trial)
   // The sample at this position is the same value, and has other bytes.
@@ -120,6 +124,7 @@ Fault is Shown {
       :wrong_value(trial) => "{trial} decoded to another value"
       :wrong_size(trial, size) =>
         "{trial} was wrongly read as {size.with_noun("byte", "bytes")} long"
+      :next_misread(trial) => "{trial} caused the next message to be misread"
       :not_canonical(trial) => "{trial} was accepted, but isn't its value's one encoding"
       :encoded_differently(other) => "is the same value as sample {other}, but has other bytes"
       :out_of_order(other) => "and sample {other} don't sort as their bytes do"

@@ -51,7 +51,24 @@ pub spec fn verdict_on_try<T>(
 ) -> Verdict {
   message = answer(input, decode) else return :rejected
   keeps_its_place = takes(input, message.size, damaged) or takes(input, message.size, bytes)
-  if same(message.value, intact) and keeps_its_place { :ignored } else { :changed }
+  if not (same(message.value, intact) and keeps_its_place) { return :changed }
+
+  is_read_again = input.size > damaged.size and not takes(input, message.size, damaged)
+  if is_read_again and misreads(input[message.size..], intact, decode, same) {
+    :changed
+  } else {
+    :ignored
+  }
+}
+
+// The decoder accepts what it had left, but doesn't take all of it as the intact value.
+pub spec fn misreads<T>(
+  left: [u8],
+  intact: T,
+  decode: fn([u8]) -> Message<T>?,
+  same: fn(T, T) -> Bool,
+) -> Bool {
+  answer(left, decode) is some(next) and not (next.size == left.size and same(next.value, intact))
 }
 
 // The worse of its two tries.
@@ -569,7 +586,7 @@ pub spec fn shows<T>(
   intact = intact_value(sample, bytes, decode)
   is_input_of(trial_in(fault), input, bytes, samples, encode, kinds) and match fault {
     :not_encoded => false
-    :rejected(_) | :accepted(_) | :wrong_value(_) | :wrong_size(_, _) =>
+    :rejected(_) | :accepted(_) | :wrong_value(_) | :wrong_size(_, _) | :next_misread(_) =>
       is_misread(fault, input, sample, bytes, decode, same)
     :not_canonical(_) => not is_canonical(input, bytes, intact, encode, decode, same)
       or any other in samples {
@@ -587,7 +604,7 @@ pub spec fn shows<T>(
   }
 }
 
-// The faults that are only about the decoder's answer to one input.
+// The faults that are only about how the decoder reads one input.
 pub spec fn is_misread<T>(
   fault: Fault,
   input: [u8],
@@ -607,6 +624,13 @@ pub spec fn is_misread<T>(
         and not takes(input, size, damage.altered(bytes, position))
         and not takes(input, size, bytes)
     :wrong_size(_, size) => message.size == size and size != bytes.size
+    :next_misread(:damaged_and_followed(position, damage)) => same(
+      message.value,
+      intact_value(sample, bytes, decode),
+    )
+      and takes(input, message.size, bytes)
+      and not takes(input, message.size, damage.altered(bytes, position))
+      and misreads(input[message.size..], intact_value(sample, bytes, decode), decode, same)
     else => false
   }
 }
@@ -614,7 +638,7 @@ pub spec fn is_misread<T>(
 pub spec fn trial_in(fault: Fault) -> Trial {
   match fault {
     :rejected(trial) | :accepted(trial) | :wrong_value(trial) | :not_canonical(trial) => trial
-    :wrong_size(trial, _) => trial
+    :wrong_size(trial, _) | :next_misread(trial) => trial
     :not_encoded | :encoded_differently(_) | :out_of_order(_) | :bad_layout(_) => :intact
   }
 }

@@ -90,12 +90,16 @@ pub fn judge_in_stream<T: Owned>(
   message = decode(input) else return :rejected
   taken = input.slice(0, message.size) else return :changed
 
-  // No decoder could object to the intact message, as when its last byte is repeated.
-  if same(message.value, intact) and (taken == damaged or taken == bytes) {
-    :ignored
-  } else {
-    :changed
-  }
+  if not same(message.value, intact) { return :changed }
+  if taken == damaged { return :ignored }
+  if taken != bytes { return :changed }
+
+  // No decoder could object to the intact message, as when its last byte is repeated. But any
+  // message after it now has a byte too many or too few in front, so that one is read too.
+  if input.size == damaged.size { return :ignored }
+  left = input[taken.size..]
+  next = decode(left) else return :ignored
+  if next.size == left.size and same(next.value, intact) { :ignored } else { :changed }
 }
 
 // Whether all that's recorded about a value is true.

@@ -57,9 +57,9 @@ test "a lossy format's damage is judged against what its intact bytes decode to"
   expect map.verdict(0, :increment) == :changed and map.verdict(1, :increment) == :ignored
 }
 
-test "a stream's decoder ignores what's pushed past the end of the message" {
+test "what's pushed past the end of a stream's message is read as the next one" {
   map = first_map(check_stream([300], encode_varint, read_varint, []))
-  expect map.verdict(1, :repeat) == :ignored
+  expect map.verdict(1, :repeat) == :changed
   expect map.verdict(0, :drop) == :changed
 
   // What's left is rejected alone, but the next message's bytes complete it.

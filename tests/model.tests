@@ -195,15 +195,14 @@ fn Format.misreads(self, left: [u8], intact: u8) -> Bool {
   size != left.size or not @same(value, intact)
 }
 
-// One piece of damage in place.
+// One piece of damage.
 data Hit { at: Size, damage: Damage, damaged: List<u8>, verdict: Verdict }
 
-// The damage in place at this name, by position and then by kind.
-fn Format.hits(self, name: Str, sample: u8, bytes: [u8]) -> List<Hit> {
+// All of the damage, by position and then by kind.
+fn Format.all_hits(self, sample: u8, bytes: [u8]) -> List<Hit> {
   var hits = List<Hit>()
   for at in 0..bytes.size {
     for kind, damaged in @alterations(bytes, at) {
-      if @name_at(at, sample, bytes) != name or damaged.size != bytes.size { continue }
       if damaged == bytes { continue }
       hits.push(Hit {
         at,
@@ -215,6 +214,12 @@ fn Format.hits(self, name: Str, sample: u8, bytes: [u8]) -> List<Hit> {
   }
 
   hits
+}
+
+// The damage in place at this name.
+fn Format.hits(self, name: Str, sample: u8, bytes: [u8]) -> List<Hit> {
+  @all_hits(sample, bytes)
+    .filter(hit => @name_at(hit.at, sample, bytes) == name and hit.damaged.size == bytes.size)
 }
 
 // Those whose verdicts the promise rules out.
@@ -336,7 +341,7 @@ fn Format.shows(self, breach: Breach<u8>, samples: [u8]) -> Bool {
   trial = match breach.fault {
     :not_encoded => return false
     :rejected(made) | :accepted(made) | :wrong_value(made) | :not_canonical(made) => made
-    :wrong_size(made, _) => made
+    :wrong_size(made, _) | :next_misread(made) => made
     :encoded_differently(_) | :out_of_order(_) | :bad_layout(_) => Trial.intact
   }
 
@@ -355,6 +360,11 @@ fn Format.shows(self, breach: Breach<u8>, samples: [u8]) -> Bool {
         and @input_of(:damaged(at, damage), bytes, samples) is some(damaged)
         and loses_its_place(input, size, damaged, bytes)
     :wrong_size(_, size) => answer is some((_, taken)) and taken == size and size != bytes.size
+    :next_misread(_) => trial is :damaged_and_followed(_, _)
+      and answer is some((value, taken))
+      and @same(value, intact)
+      and input.slice(0, taken) == bytes[..]
+      and @misreads(input[taken..], intact)
     :not_canonical(_) =>
       not @is_canonical(input, bytes, intact) or @respells_a_sample(input, samples)
     :encoded_differently(other) => @same(sample, samples[other])
@@ -511,24 +521,43 @@ test "a field promise's evidence is its first offense, on the first try that ear
     }
 
     hit = format.offenses(breach.promise, sample, bytes)[0]
-    tries = format.tries(sample, bytes, hit.damaged)
-    (input, _) = tries.filter(((_, verdict)) => verdict == hit.verdict)[0]
-    trial: Trial = if input == hit.damaged {
-      :damaged(hit.at, hit.damage)
-    } else {
-      :damaged_and_followed(hit.at, hit.damage)
-    }
-
-    (intact, _) = format.read(bytes) else (sample, 0)
-    fault: Fault = match format.read(input) {
-      none => :rejected(trial)
-      some(_) if hit.verdict == :ignored => :accepted(trial)
-      some((value, size)) if format.same(value, intact) => :wrong_size(trial, size)
-      some(_) => :wrong_value(trial)
-    }
-
-    expect breach.fault == fault and breach.input == input
+    expect (breach.fault, breach.input) == format.evidence(hit, sample, bytes)
   }
+}
+
+test "the evidence against detecting damage is the first changed verdict" (
+  format: Format,
+  values: Samples,
+) {
+  samples = values.map(value => u8(value))
+  for breach in format.check(samples, [:detects_damage]).broken {
+    sample = samples[breach.sample]
+    bytes = format.encode(sample) else continue
+    hit = format.all_hits(sample, bytes).filter(each_hit => each_hit.verdict == :changed)[0]
+    expect (breach.fault, breach.input) == format.evidence(hit, sample, bytes)
+  }
+}
+
+// The fault and the input of the first try that earned the hit's verdict.
+fn Format.evidence(self, hit: Hit, sample: u8, bytes: [u8]) -> (Fault, List<u8>) {
+  tries = @tries(sample, bytes, hit.damaged)
+  (input, _) = tries.filter(((_, verdict)) => verdict == hit.verdict)[0]
+  trial: Trial = if input == hit.damaged {
+    :damaged(hit.at, hit.damage)
+  } else {
+    :damaged_and_followed(hit.at, hit.damage)
+  }
+
+  (intact, _) = @read(bytes) else (sample, 0)
+  fault: Fault = match @read(input) {
+    none => :rejected(trial)
+    some(_) if hit.verdict == :ignored => :accepted(trial)
+    some((value, _)) if not @same(value, intact) => :wrong_value(trial)
+    some((_, size)) if loses_its_place(input, size, hit.damaged, bytes) => :wrong_size(trial, size)
+    some(_) => :next_misread(trial)
+  }
+
+  (fault, input)
 }
 
 // The summary's line for a name, or for the unnamed bytes.

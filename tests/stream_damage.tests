@@ -24,8 +24,8 @@ test "a dropped byte is found when the next message supplies another" {
   expect report.broken[0].input == [2, 3, 1, 2, 3]
 
   map = first_map(report)
-  expect map.verdict(0, :drop) == :changed and map.verdict(2, :repeat) == :ignored
-  expect map.count(:rejected) == 40
+  expect map.verdict(0, :drop) == :changed and map.verdict(2, :repeat) == :changed
+  expect map.count(:rejected) == 40 and map.count(:changed) == 2
 }
 
 test "no message follows the damage if the decoder is given exactly one" {
@@ -158,7 +158,7 @@ test "a lossy stream's damage is tried with a message after it too" {
 }
 
 // README.md gives this limit.
-test "dropping a last byte that equals the first is called ignored" {
+test "dropping a last byte that equals the first is ignored, if the next message is rejected" {
   report = check_stream([0x0100], encode_with_parity, read_with_parity, [], damage: [:drop])
   map = first_map(report)
   expect map.bytes == [1, 0, 1] and map.verdict(2, :drop) == :ignored
@@ -180,6 +180,8 @@ test "a repeated last byte that makes up the next value is changed" {
     "  sample 0 with repeat at byte 2 and a message after it caused the next message to be misread: "
       + "01020303010203",
   ]
+
+  expect faults(report) == [(0, :next_misread(:damaged_and_followed(2, :repeat)))]
 }
 
 test "the next read has to take all that's left, even if its value is right" {
@@ -195,7 +197,9 @@ test "the next read has to take all that's left, even if its value is right" {
     == [[:changed, :changed], [:ignored, :ignored]]
 }
 
-// A number in decimal and a newline. Any newlines before the digits are skipped.
+fn encode_line(number: u64) -> List<u8> { copy "{number}\n".bytes }
+
+// Any newlines before the digits are skipped.
 fn read_line(bytes: [u8]) -> (u64, Int)? {
   start = bytes.skip(0, "\n")
   end = start + try bytes[start..].find('\n')
@@ -203,6 +207,30 @@ fn read_line(bytes: [u8]) -> (u64, Int)? {
 }
 
 test "a repeated last byte is ignored if the reader recovers" {
-  report = check_stream([5], number => copy "{number}\n".bytes, read_line, [], damage: [:repeat])
+  report = check_stream([5], encode_line, read_line, [], damage: [:repeat])
   expect first_map(report).rows[0].verdicts == [:changed, :ignored]
+}
+
+test "the further read is made once, even if nothing is left" {
+  var inputs = List<List<u8>>()
+  report = check_stream(
+    [u8(7)],
+    byte => [byte],
+    bytes => {
+      inputs.push(bytes)
+      (try bytes.first(), 1)
+    },
+    [],
+    damage: [:drop],
+  )
+
+  // The intact bytes are read alone and followed, and then come the two tries.
+  expect inputs == [[7], [7, 7], [], [7], []]
+  expect first_map(report).verdict(0, :drop) == :ignored
+}
+
+test "a second encoding in the further read has no bearing on being canonical" {
+  // That read takes 0a 35 0a for 5, which is written as 35 0a.
+  report = check_stream([5], encode_line, read_line, [:canonical], damage: [:repeat])
+  expect "{report}".ends_with("kept: is canonical")
 }
