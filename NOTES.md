@@ -18,6 +18,7 @@ None.
 12. A check that doesn't ask for "set" has no trace of it in its report, maps or summary: no row, verdict, legend or column.
 13. If tried damage makes my decoder accept a second encoding, in either try, my format is never called canonical.
 14. If tried damage makes my stream's next read go wrong, by README.md's rules for a stream, the map says changed.
+15. The bytes that a breach of damage shows are really in its input, where it says, and include the damaged position if the input has it.
 
 ## Other rules
 - Damaged and joined bytes are compared with what the intact bytes decode to, so a bad round trip isn't counted again as damage. If the intact bytes are rejected, they're compared with the sample.

@@ -63,6 +63,8 @@ Untried isn't a failure, and adds no breach, so check `report.untried` as the ex
 - `report.maps[i]` is sample i's byte map, or none if the encoder refused it. It has `verdict(position, damage)`, `positions(verdict)` and `count(verdict)`, and `"{map}"` draws it.
 - `report.summary` adds up all of the maps by field, whatever was declared. See [The summary](#the-summary).
 
+A breach's text shows at most 32 bytes of its `input`, with "..." on each side where bytes are left out. They're the first 32, unless the input is longer than that and the damage is at position 32 or later. Then they start 16 bytes before the damage, and the text says so, as in "(100 bytes, shown from byte 74)".
+
 These lines are from the demo's map. Its first byte is missing from the checksum, and its second is never read.
 
 ```
@@ -240,7 +242,7 @@ About damage and maps:
 - The order of the summary's lines, and that its bad layouts are in order and listed once.
 - Which evidence a breach gives when there's a choice, and that it's a kind of fault that bears on its promise, at a position that has its name.
 - That an unaltered byte costs no call of your decoder.
-- A breach's `order`, a map's `count`, and all of the printed text, including which promises it calls kept or untried, and when it mentions unaltered bytes.
+- A breach's `order`, a map's `count`, and all of the printed text, including which promises it calls kept or untried, which bytes it shows, and when it mentions unaltered bytes.
 - The defaults and helpers: `usual_damage`, `equal`, `no_layout`, `ascending` and `descending`.
 
 The tests also check what's proved, without using src/rules.stet. tests/model.tests compares verdicts, breaches, evidence, untried promises and summaries with a plain model on small generated formats, and tests/lone_faults.tests hides one fault at each place among 40 samples or 40 bytes. test/readme.sh runs this page's examples from a project of their own.

@@ -7,6 +7,9 @@ import ./layout { Field }
 // A breach's text shows at most this much of its input.
 const max_bytes_shown = 32
 
+// If that wouldn't reach the damage, it starts this far before it.
+const bytes_before_damage = 16
+
 // T is the type of the values that the format encodes.
 pub type Promise<T> =
   // Decoding a sample's bytes gives the sample back.
@@ -139,8 +142,36 @@ Breach<T> is Shown {
     sentence = "sample {@sample} {@fault}"
     if @input.is_empty() { return sentence }
 
-    shown = codec.hex(@input.first_items(max_bytes_shown))
-    if @input.size <= max_bytes_shown { return "{sentence}: {shown}" }
-    "{sentence}: {shown}... ({@input.size} bytes)"
+    if @input.size <= max_bytes_shown { return "{sentence}: {codec.hex(@input)}" }
+
+    start = first_byte_shown(@fault, @input.size)
+    shown = codec.hex(@input[start..].first_items(max_bytes_shown))
+    if start == 0 { return "{sentence}: {shown}... ({@input.size} bytes)" }
+
+    more = if start + max_bytes_shown < @input.size { "..." } else { "" }
+    "{sentence}: ...{shown}{more} ({@input.size} bytes, shown from byte {start})"
+  }
+}
+
+// Where the text starts in an input of this size, which is too long to show in full.
+fn first_byte_shown(fault: Fault, size: Size) -> Size {
+  position = fault.damaged_position() else return 0
+  if position < max_bytes_shown { return 0 }
+
+  // A caller can build a breach whose input ends long before its damage.
+  start = position - bytes_before_damage
+  if start < size { start } else { 0 }
+}
+
+fn Fault.damaged_position(self) -> Size? {
+  trial = match self {
+    :rejected(made) | :accepted(made) | :wrong_value(made) | :not_canonical(made) => made
+    :wrong_size(made, _) | :next_misread(made) => made
+    :not_encoded | :encoded_differently(_) | :out_of_order(_) | :bad_layout(_) => return none
+  }
+
+  match trial {
+    :damaged(position, _) | :damaged_and_followed(position, _) => position
+    :intact | :cut(_) | :joined(_) | :stray_byte(_) => none
   }
 }
