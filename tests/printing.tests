@@ -1,7 +1,7 @@
 import roundtrip { Fault, Promise, ascending, check, descending }
 import ./formats {
-  check_frames, decode_little, decode_padded, decode_raw, encode_little, encode_padded, encode_raw,
-  field, fixed_frame_layout, overlapping_layout, payloads,
+  check_frames, decode_big, decode_little, decode_padded, decode_raw, encode_big, encode_little,
+  encode_padded, encode_raw, field, fixed_frame_layout, overlapping_layout, payloads,
 }
 
 test "a report lists each promise, and the evidence against it" {
@@ -174,4 +174,22 @@ test "a breach's text shows the damaged byte" {
   expect breach_after(90)
     == "sample 0 with flip 01 at byte 90 decoded to another value: "
       + "...4a4b4c4d4e4f505152535455565758595b5b5c5d5e5f60616263 (100 bytes, shown from byte 74)"
+}
+
+test "orders are numbered if there's more than one" {
+  report = check([1, 2], encode_big, decode_big, [
+    :sorts_by(descending),
+    :round_trips,
+    :sorts_by(ascending),
+  ])
+
+  expect "{report}".lines().filter(line => not line.starts_with(" ")) == [
+    "checked 2 samples",
+    "BROKEN: sorts like its values (order 0)",
+    "kept: round trips",
+    "kept: sorts like its values (order 1)",
+  ]
+
+  twice = check([1, 2], encode_big, decode_big, [:sorts_by(ascending), :sorts_by(ascending)])
+  expect "{twice}" == "checked 2 samples\nkept: sorts like its values"
 }
