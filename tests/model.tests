@@ -466,8 +466,43 @@ test "each promise is called broken, untried or kept, as the model has it" (
   report = format.check(samples, all_promises)
   expect report.untried
     == all_promises.filter(promise => format.status(promise, samples) == "untried")
-  expect "{report}".lines()[1..].filter(line => not line.starts_with(" ")).map(line => copy line)
-    == all_promises.map(promise => "{format.status(promise, samples)}: {promise}")
+  expect promise_lines(report)
+    == all_promises.map(promise => format.line(promise, all_promises, samples))
+}
+
+fn promise_lines(report: roundtrip.Report<u8>) -> List<Text> {
+  "{report}".lines()[1..].filter(line => not line.starts_with(" ")).map(line => copy line)
+}
+
+// The line for one of the `listed` promises, which have no repeats.
+fn Format.line(self, promise: Promise<u8>, listed: [Promise<u8>], samples: [u8]) -> Text {
+  line = "{@status(promise, samples)}: {promise}"
+  orders = listed.filter(other => other is :sorts_by(_))
+  if orders.size > 1 and orders.find(promise) is some(at) { "{line} (order {at})" } else { line }
+}
+
+fn is_never_before(_a: u8, _b: u8) -> Bool { false }
+
+// Some of `all_promises`, or the order that comes after them in the test.
+type Picks = List<Pick> where it.size <= 8
+type Pick = Int where 0 <= it <= 11
+
+test "no two promises print alike, and an order's line has its breaches' number" (
+  format: Format,
+  values: Samples,
+  picks: Picks,
+) {
+  samples = values.map(value => u8(value))
+  choices = all_promises + [:sorts_by(is_never_before)]
+  report = format.check(samples, picks.map(pick => choices[pick]))
+  lines = promise_lines(report)
+  expect Set.of(lines.map(line => copy line.cut(':').1 else "")).size == report.promises.size
+  expect lines == report.promises.map(promise => format.line(promise, report.promises, samples))
+
+  orders = report.promises.filter(promise => promise is :sorts_by(_))
+  for breach in report.broken {
+    if breach.promise is :sorts_by(_) { expect orders[breach.order] == breach.promise }
+  }
 }
 
 test "each breach's input shows its fault again" (format: Format, values: Samples) {
