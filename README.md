@@ -58,7 +58,7 @@ A promise with no breach is untried, and not kept, if:
 Untried isn't a failure, and adds no breach, so check `report.untried` as the example does. One accepted sample is enough to try `:canonical`, `:detects_damage` or a promise about one of its fields, so declare `:round_trips` or `:marks_its_end` to hear of any that are rejected.
 
 ## The report
-- `report.broken` has the first evidence for each promise and sample: the `promise`, the `sample`'s position, the `fault`, and the `input` bytes that show it. If you declare several orders, `order` says which one it broke, counting from 0 among the orders in `report.promises`, which leaves out repeats. `"{report}"` puts it in words.
+- `report.broken` has the first evidence for each promise and sample: the `promise`, the `sample`'s position, the `fault`, and the `input` bytes that show it. If you declare several orders, `order` says which one it broke, counting from 0 among the orders in `report.promises`, which leaves out repeats. `"{report}"` puts it in words, and if it lists several orders, ends each one's line with that number, as in "(order 1)".
 - `report.untried` lists the promises that are untried, in the order declared.
 - `report.maps[i]` is sample i's byte map, or none if the encoder refused it. It has `verdict(position, damage)`, `positions(verdict)` and `count(verdict)`, and `"{map}"` draws it.
 - `report.summary` adds up all of the maps by field, whatever was declared. See [The summary](#the-summary).

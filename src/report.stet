@@ -22,6 +22,7 @@ pub data Report<T> {
 Report<T> is Shown {
   fn text(self) -> Text {
     var lines: List<Text> = ["checked {@maps.size.with_noun("sample", "samples")}"]
+    has_several_orders = @promises.count(promise => promise is :sorts_by(_)) > 1
     for at, promise in @promises {
       order = order_at(@promises, at)
       breaches = @broken.filter(breach => is_breach_of(breach, promise, order))
@@ -33,7 +34,8 @@ Report<T> is Shown {
         "kept"
       }
 
-      lines.push("{status}: {promise}")
+      number = if has_several_orders and promise is :sorts_by(_) { " (order {order})" } else { "" }
+      lines.push("{status}: {promise}{number}")
       for breach in breaches { lines.push("  {breach}") }
     }
 

@@ -92,8 +92,8 @@ test "each order is printed with its own breaches, even if == can't tell which t
   expect "{report}" == """
     checked 2 samples
     untried: is canonical
-    kept: sorts like its values
-    BROKEN: sorts like its values
+    kept: sorts like its values (order 0)
+    BROKEN: sorts like its values (order 1)
       sample 0 and sample 1 don't sort as their bytes do: 0100
       sample 1 and sample 0 don't sort as their bytes do: 0200
     BROKEN: round trips
@@ -103,10 +103,10 @@ test "each order is printed with its own breaches, even if == can't tell which t
 
   expect "{check([1, 2], encode_little, decode_little, [falling, rising])}" == """
     checked 2 samples
-    BROKEN: sorts like its values
+    BROKEN: sorts like its values (order 0)
       sample 0 and sample 1 don't sort as their bytes do: 0100
       sample 1 and sample 0 don't sort as their bytes do: 0200
-    kept: sorts like its values
+    kept: sorts like its values (order 1)
     """
 }
 

@@ -57,7 +57,9 @@ test "an order isn't skipped for being equal to one that it disagrees with" {
 
   report = check([1, 2], encode_big, decode_big, [rising, falling])
   expect faults(report) == [(0, :out_of_order(1)), (1, :out_of_order(0))]
-  expect "{report}".contains("kept: sorts like its values\nBROKEN: sorts like its values")
+  expect "{report}".contains(
+    "kept: sorts like its values (order 0)\nBROKEN: sorts like its values (order 1)"
+  )
 }
 
 test "a breach's order counts the report's orders, which leave out repeats" {

@@ -109,8 +109,8 @@ test "one order can be broken and another untried, even if == can't tell which i
   expect faults(report) == [(0, :out_of_order(0))] and report.untried.size == 1
   expect "{report}" == """
     checked 1 sample
-    BROKEN: sorts like its values
+    BROKEN: sorts like its values (order 0)
       sample 0 and sample 0 don't sort as their bytes do: 0001
-    untried: sorts like its values
+    untried: sorts like its values (order 1)
     """
 }
