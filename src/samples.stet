@@ -96,7 +96,7 @@ pub fn judge_in_stream<T: Owned>(
 
   // No decoder could object to the intact message, as when its last byte is repeated. But any
   // message after it now has a byte too many or too few in front, so that one is read too.
-  if input.size == damaged.size { return :ignored }
+  if input.size <= damaged.size { return :ignored }
   left = input[taken.size..]
   next = decode(left) else return :ignored
   if next.size == left.size and same(next.value, intact) { :ignored } else { :changed }
