@@ -36,4 +36,5 @@ None.
 - A bad layout breaks every declared field promise for its sample, and none of its names gets a line in the summary. The fault holds the whole of the first bad field, since its name may be listed more than once.
 - A field promise goes by the verdicts for damage in place, even in a sample whose intact bytes are rejected. Such a sample can break one, but can't make it tried.
 - The evidence against a field promise is the first verdict that it rules out, by position and then by kind, whatever order the layout lists its fields in. It's the try with nothing after it unless only the other earned the verdict.
+- A breach that a caller built or shortened, whose input ends 16 or more bytes before its damage, shows its first bytes.
 - The summary's table calls the unnamed bytes "(unnamed)", and shows a control character in a name as U+FFFD. A test that asks the summary gets the exact names, with the unnamed bytes apart from them.

@@ -208,7 +208,7 @@ The values have to own their data, so use Text and not Str.
 
 If your decoder panics on some bytes, so does the check, at the decoder's line. To carry on and count that as a rejection, pass `bytes => tasks.isolated(() => decode(bytes))`, and in a test call `sim.allow_panics` first.
 
-Time grows with the square of a sample's size, and of the number of samples. In an optimized build with a trivial format, a 64 KB sample and then 10,000 small ones took 27 seconds in all, and 20 MB. A 64 KB sample in a stream, whose damage is tried twice, took 25 seconds. `:canonical` compares each alteration that's accepted with every sample, so it took 5 to 9 seconds for 1,000 samples of 100 bytes with no checksum. A layout adds little time: with a field for each byte of a 64 KB sample, two promises about fields and the summary's text took 5 seconds, and 47 MB.
+Time grows with the square of a sample's size, and of the number of samples. In an optimized build with a trivial format, a 64 KB sample and then 10,000 small ones took 27 seconds in all, and 20 MB. A 64 KB sample in a stream, whose damage is tried twice, took 37 seconds with `:canonical` declared. `:canonical` compares each alteration that's accepted with every sample, so it took 5 to 9 seconds for 1,000 samples of 100 bytes with no checksum. A layout adds little time: with a field for each byte of a 64 KB sample, two promises about fields and the summary's text took 5 seconds, and 47 MB.
 
 ## What's proved
 These are proved for `check` and `check_stream`, with any number of samples of any size, and any promises and damage. The claims are in proved.stet, and src/rules.stet states this page's rules precisely.

@@ -203,7 +203,11 @@ pub fn against_canonical_second_tries<T: Owned>(
   }
 
   if not sample.is_delimited { return none }
-  first_damaged(sample, true, input => is_one_encoding(input, sample, others, encode, decode, same))
+  first_damaged(
+    sample,
+    is_followed: true,
+    passes: input => is_one_encoding(input, sample, others, encode, decode, same),
+  )
 }
 
 // All that `:canonical` needs of a map is that it's right about the damage that needn't be tried
@@ -299,7 +303,7 @@ fn first_not_canonical<T: Owned>(sample: Encoded<T>, passes: fn([u8]) -> Bool) -
     if not passes(sample.bytes[..size]) { return not_canonical(:cut(size), sample.bytes[..size]) }
   }
 
-  first_damaged(sample, false, passes)
+  first_damaged(sample, is_followed: false, passes: passes)
 }
 
 // The first damage that doesn't pass, by position and then by kind. If `is_followed`, each is tried

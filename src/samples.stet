@@ -89,7 +89,6 @@ pub fn judge_in_stream<T: Owned>(
 
   message = decode(input) else return :rejected
   taken = input.slice(0, message.size) else return :changed
-
   if not same(message.value, intact) { return :changed }
   if taken == damaged { return :ignored }
   if taken != bytes { return :changed }
