@@ -19,6 +19,7 @@ None.
 13. If tried damage makes my decoder accept a second encoding, in either try, my format is never called canonical.
 14. If tried damage makes my stream's next read go wrong, by README.md's rules for a stream, the map says changed.
 15. The bytes that a breach of damage shows are really in its input, where it says, and include the damaged position if the input has it.
+16. A decoder that could only panic on bytes that it's never given doesn't stop my program from building, whether it's named or inline. One that is given such bytes builds too, and panics when the check runs.
 
 ## Other rules
 - Damaged and joined bytes are compared with what the intact bytes decode to, so a bad round trip isn't counted again as damage. If the intact bytes are rejected, they're compared with the sample.

@@ -206,7 +206,7 @@ Both calls take three more arguments.
 
 The values have to own their data, so use Text and not Str.
 
-If your decoder panics on some bytes, so does the check, at the decoder's line. To carry on and count that as a rejection, pass `bytes => tasks.isolated(() => decode(bytes))`, and in a test call `sim.allow_panics` first.
+Your decoder needn't take every input for your program to build, whether it's named or inline. If it panics on bytes that it's given, so does the check, at the decoder's line. To carry on and count that as a rejection, pass `bytes => tasks.isolated(() => decode(bytes))`, and in a test call `sim.allow_panics` first.
 
 Time grows with the square of a sample's size, and of the number of samples. In an optimized build with a trivial format, a 64 KB sample and then 10,000 small ones took 27 seconds in all, and 20 MB. A 64 KB sample in a stream, whose damage is tried twice, took 37 seconds with `:canonical` declared. `:canonical` compares each alteration that's accepted with every sample, so it took 5 to 9 seconds for 1,000 samples of 100 bytes with no checksum. A layout adds little time: with a field for each byte of a 64 KB sample, two promises about fields and the summary's text took 5 seconds, and 47 MB.
 
@@ -242,6 +242,7 @@ About damage and maps:
 - The order of the summary's lines, and that its bad layouts are in order and listed once.
 - Which evidence a breach gives when there's a choice, and that it's a kind of fault that bears on its promise, at a position that has its name.
 - That an unaltered byte costs no call of your decoder.
+- That a decoder which can't take every input doesn't stop your program from building. test/always_builds.sh has the compiler check 300 such programs, and test/careless_decoders.sh builds and runs some.
 - A breach's `order`, a map's `count`, and all of the printed text, including which promises it calls kept or untried, which bytes it shows, and when it mentions unaltered bytes.
 - The defaults and helpers: `usual_damage`, `equal`, `no_layout`, `ascending` and `descending`.
 

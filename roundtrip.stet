@@ -60,7 +60,7 @@ pub fn check<T: Owned, E>(
   suite.run(
     samples,
     value => encode(value) catch _ { none },
-    bytes => Message { value: try (decode(bytes) catch _ { none }), size: bytes.size },
+    bytes => Message { value: try ask(decode, bytes), size: bytes.size },
     :whole,
     promises,
     same,
@@ -84,7 +84,7 @@ pub fn check_stream<T: Owned, E>(
     samples,
     value => encode(value) catch _ { none },
     bytes => {
-      (value, size) = try (decode(bytes) catch _ { none })
+      (value, size) = try ask(decode, bytes)
       Message { value, size }
     },
     :stream,
@@ -93,6 +93,14 @@ pub fn check_stream<T: Owned, E>(
     damage,
     layout,
   )
+}
+
+// The only call of the user's decoder, which has to stay in a function that isn't `inline`. The
+// compiler checks a closure wherever it's called, with all that's known there, and refuses the
+// user's program if it would panic at any such place, even one that their check never reaches. Here
+// nothing is known about the bytes.
+fn ask<Answer: Owned, E>(decode: fn([u8]) -> Answer? fails E, bytes: [u8]) -> Answer? {
+  decode(bytes) catch _ { none }
 }
 
 // The usual orders, as in `:sorts_by(roundtrip.ascending)`.
