@@ -1,6 +1,6 @@
 // Runs the suite at sizes where careless work would show: long samples, and many short ones.
 
-import roundtrip { Field, ascending, check, check_stream }
+import roundtrip { Field, Tally, ascending, check, check_stream }
 
 fn encode_block(payload: List<u8>) -> List<u8> {
   var bytes = List<u8>()
@@ -104,10 +104,31 @@ fn check_long_set(size: Size) {
   if erased.summary.unnamed?.in_place.changed != size { panic("an erased byte was missed") }
 }
 
+// With no damage, nothing takes time that grows with the square of the size.
+fn check_round_trip_alone(size: Size) {
+  report = check(
+    [List.filled_by(size, at => u8.wrap(at))],
+    payload => copy payload,
+    bytes => copy bytes,
+    [:round_trips, :detects_damage],
+    damage: [],
+  )
+
+  if not report.broken.is_empty() { panic("a sound format broke a promise") }
+  if report.untried != [:detects_damage] { panic("only the damage should be untried") }
+  if report.maps[0]?.rows.size != 0 { panic("the map should have no rows") }
+
+  summary = report.summary
+  if not summary.named.is_empty() or summary.unnamed != (Tally { bytes: size }) {
+    panic("the summary should only count the bytes")
+  }
+}
+
 fn main() {
   check_long_sample(32_768)
   check_long_stream(16_384)
   check_many_samples(5_000)
   check_many_fields(16_384)
   check_long_set(65_536)
+  check_round_trip_alone(1_000_000)
 }

@@ -200,6 +200,36 @@ test "any other evidence comes before a second try's, even a stray byte's" {
   expect faults(report) == [(0, :not_canonical(:stray_byte(0xff)))]
 }
 
+test "a cut is the evidence before damage, that before a join, and that before a stray byte" {
+  extras: List<List<u8>> = [[7], [7, 6], [7, 7, 7, 7], [7, 7, 0xff]]
+  evidence: List<Text> = [
+    "cut to 1 byte was accepted, but isn't its value's one encoding: 07",
+    "with flip 01 at byte 1 was accepted, but isn't its value's one encoding: 0706",
+    "followed by sample 0 was accepted, but isn't its value's one encoding: 07070707",
+    "followed by the byte ff was accepted, but isn't its value's one encoding: 0707ff",
+  ]
+
+  removed = each(0..=4)
+  report = check(
+    [u8(7)],
+    byte => [byte, byte],
+    bytes => if bytes == [7, 7] or extras[removed..].any(extra => extra == bytes) {
+      7
+    } else {
+      none
+    },
+    [:canonical],
+    damage: [:flip(0x01)],
+  )
+
+  expect "{report}".lines()[1..]
+    == if evidence.get(removed) is some(line) {
+      ["BROKEN: is canonical", "  sample 0 {line}"]
+    } else {
+      ["kept: is canonical"]
+    }
+}
+
 test "a second try's value is compared with every sample" {
   // Sample 0 is 01, and 81 01 is 129, which is the same value as sample 1.
   samples: List<u64> = each([1], [1, 1_129])

@@ -113,6 +113,22 @@ test "a sample that the encoder refuses breaks every field promise" {
   expect report.untried == []
 }
 
+test "a layout is asked for once for each sample that encodes" {
+  var asked = List<u8>()
+  _ = check(
+    [u8(1), 200, 2],
+    number => if number < 100 { [number] } else { fail Refused {} },
+    bytes => if bytes is [number] { number } else { none },
+    [:rejects_damage_to("number"), :detects_damage_to("number"), :ignores_damage_to("number")],
+    layout: (number, _) => {
+      asked.push(number)
+      [field("number", 0, 1)]
+    },
+  )
+
+  expect asked == [1, 2]
+}
+
 test "a field past the end breaks the field promises of its sample alone" {
   report = check_frames(["hi", ""], [:round_trips, :rejects_damage_to("magic")], fixed_frame_layout)
   expect evidence(report) == [(:bad_layout(field("payload", 4, 6)), [0xa5, 0x00, 0x00, 0xa5])]

@@ -18,3 +18,23 @@ test "a caller who wants it to be one can isolate the decoder" {
   report = check([1], encode_big, bytes => tasks.isolated(() => decode_carelessly(bytes)), [])
   expect report.maps[0]?.verdict(0, :drop) == :rejected
 }
+
+fn encode_digit(number: u8) -> List<u8> {
+  require number < 10
+
+  ['0' + number]
+}
+
+fn decode_digit(bytes: [u8]) -> u8? {
+  if bytes is [digit] { digit -% '0' } else { none }
+}
+
+test "only the search for a second encoding gives the encoder a value that's no sample" {
+  report = check([9], encode_digit, decode_digit, [:round_trips], damage: [:increment])
+  expect "{report}".ends_with("kept: round trips")
+
+  sim.allow_panics(1)
+  expect tasks.isolated(
+    () => check([9], encode_digit, decode_digit, [:canonical], damage: [:increment]).broken.size
+  ) fails tasks.StopReport { reason: :panic, .. }
+}

@@ -2,8 +2,8 @@
 
 import roundtrip { Damage, Field, Promise, Report, Tally, check, check_stream, usual_damage }
 import ./formats {
-  check_frames, decode_big, encode_big, encode_with_padding, faults, field, first_map,
-  read_with_padding, tally,
+  check_frames, decode_big, encode_big, encode_counted, payloads, encode_with_padding, faults,
+  field, first_map, read_with_padding, tally,
 }
 
 // A tag, the number, and the sum of those three bytes.
@@ -101,6 +101,27 @@ test "setting a stream's count loses the decoder's place" {
     "sample 0 with set 03 at byte 2 and a message after it was wrongly read as 6 bytes long: "
       + "05fa030005fa0100",
   ]
+}
+
+fn check_length(damage: [Damage]) -> Report<List<u8>> {
+  check_stream(
+    payloads(["hi"]),
+    encode_counted,
+    bytes => {
+      end = 1 + Int(try bytes.first())
+      (copy try bytes.slice(1, end), end)
+    },
+    [:rejects_damage_to("length")],
+    damage: damage,
+    layout: (_, _) => [field("length", 0, 1)],
+  )
+}
+
+// README.md gives this limit.
+test "an erased length is rejected if it runs past the one message after it" {
+  expect "{check_length([:set(0xff)])}".ends_with("kept: rejects damage to length")
+  expect check_length([:set(0xff), :set(0x00)]).broken.map(breach => "{breach}")
+    == ["sample 0 with set 00 at byte 0 decoded to another value: 006869"]
 }
 
 test "a byte that has the value already is unaltered, and not ignored" {

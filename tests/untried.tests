@@ -2,8 +2,8 @@
 
 import roundtrip { Promise, ascending, check, check_stream, descending }
 import ./formats {
-  Refused, decode_big, decode_with_parity, encode_big, encode_raw, encode_with_parity, faults,
-  payloads,
+  Refused, decode_big, decode_little, encode_little, decode_with_parity, encode_big, encode_raw,
+  encode_with_parity, faults, payloads,
 }
 
 const all_promises: List<Promise<u16>> = [
@@ -40,6 +40,21 @@ test "one sample tries no order, and no damage tries no detection" {
     kept: round trips
     untried: sorts like its values
     untried: detects damage
+    """
+}
+
+test "two equal samples try an order, and untried orders are still numbered" {
+  orders: List<Promise<u16>> = [:sorts_by(ascending), :sorts_by(descending)]
+  expect "{check([7, 7], encode_little, decode_little, orders)}" == """
+    checked 2 samples
+    kept: sorts like its values (order 0)
+    kept: sorts like its values (order 1)
+    """
+
+  expect "{check([7], encode_little, decode_little, orders)}" == """
+    checked 1 sample
+    untried: sorts like its values (order 0)
+    untried: sorts like its values (order 1)
     """
 }
 
