@@ -5,8 +5,8 @@
 // src/rules.stet says what a true map and a true breach are.
 
 import ./roundtrip { ByteMap, Damage, Field, Promise, Report }
+import ./src/format { Framing, Message, Setup }
 import ./src/rules
-import ./src/samples { Framing, Message }
 
 pub port AnyFormat {
   encode(value: Int) pure -> List<u8>?
@@ -69,8 +69,13 @@ pub fn check_any_format(samples: [Int], promises: [Promise<Int>], kinds: [Damage
   prove every breach in report.broken {
     samples.get(breach.sample) is some(sample)
       and not rules.keeps(
-        breach.promise, sample, samples, AnyFormat.encode, whole_message, :whole, AnyFormat.same,
-        kinds, AnyFormat.layout,
+        breach.promise,
+        sample,
+        Setup { samples, framing: :whole, kinds },
+        AnyFormat.encode,
+        whole_message,
+        AnyFormat.same,
+        AnyFormat.layout,
       )
   } by {
     cases breach.promise
@@ -79,8 +84,15 @@ pub fn check_any_format(samples: [Int], promises: [Promise<Int>], kinds: [Damage
   prove every breach in report.broken {
     samples.get(breach.sample) is some(sample)
       and rules.shows(
-        breach.fault, breach.input, breach.promise, sample, samples, AnyFormat.encode,
-        whole_message, AnyFormat.same, kinds, AnyFormat.layout,
+        breach.fault,
+        breach.input,
+        breach.promise,
+        sample,
+        Setup { samples, framing: :whole, kinds },
+        AnyFormat.encode,
+        whole_message,
+        AnyFormat.same,
+        AnyFormat.layout,
       )
   } by {
     cases breach.fault
@@ -88,8 +100,13 @@ pub fn check_any_format(samples: [Int], promises: [Promise<Int>], kinds: [Damage
 
   prove every promise in report.promises {
     rules.misses_none(
-      report.broken, promise, samples, AnyFormat.encode, whole_message, :whole, AnyFormat.same,
-      kinds, AnyFormat.layout,
+      report.broken,
+      promise,
+      Setup { samples, framing: :whole, kinds },
+      AnyFormat.encode,
+      whole_message,
+      AnyFormat.same,
+      AnyFormat.layout,
     )
   } by {
     cases promise
@@ -134,8 +151,13 @@ pub fn check_any_stream(samples: [Int], promises: [Promise<Int>], kinds: [Damage
   prove every breach in report.broken {
     samples.get(breach.sample) is some(sample)
       and not rules.keeps(
-        breach.promise, sample, samples, AnyFormat.encode, front_message, :stream, AnyFormat.same,
-        kinds, AnyFormat.layout,
+        breach.promise,
+        sample,
+        Setup { samples, framing: :stream, kinds },
+        AnyFormat.encode,
+        front_message,
+        AnyFormat.same,
+        AnyFormat.layout,
       )
   } by {
     cases breach.promise
@@ -144,8 +166,15 @@ pub fn check_any_stream(samples: [Int], promises: [Promise<Int>], kinds: [Damage
   prove every breach in report.broken {
     samples.get(breach.sample) is some(sample)
       and rules.shows(
-        breach.fault, breach.input, breach.promise, sample, samples, AnyFormat.encode,
-        front_message, AnyFormat.same, kinds, AnyFormat.layout,
+        breach.fault,
+        breach.input,
+        breach.promise,
+        sample,
+        Setup { samples, framing: :stream, kinds },
+        AnyFormat.encode,
+        front_message,
+        AnyFormat.same,
+        AnyFormat.layout,
       )
   } by {
     cases breach.fault
@@ -153,8 +182,13 @@ pub fn check_any_stream(samples: [Int], promises: [Promise<Int>], kinds: [Damage
 
   prove every promise in report.promises {
     rules.misses_none(
-      report.broken, promise, samples, AnyFormat.encode, front_message, :stream, AnyFormat.same,
-      kinds, AnyFormat.layout,
+      report.broken,
+      promise,
+      Setup { samples, framing: :stream, kinds },
+      AnyFormat.encode,
+      front_message,
+      AnyFormat.same,
+      AnyFormat.layout,
     )
   } by {
     cases promise
@@ -182,13 +216,22 @@ spec fn has_true_breaches(
   framing: Framing,
 ) -> Bool {
   rules.are_real(
-    report.broken, samples, AnyFormat.encode, decoder, framing, AnyFormat.same, kinds,
+    report.broken,
+    Setup { samples, framing, kinds },
+    AnyFormat.encode,
+    decoder,
+    AnyFormat.same,
     AnyFormat.layout,
   )
     and rules.lists_each(report.promises, promises, samples)
     and every promise in report.promises {
       rules.misses_none(
-        report.broken, promise, samples, AnyFormat.encode, decoder, framing, AnyFormat.same, kinds,
+        report.broken,
+        promise,
+        Setup { samples, framing, kinds },
+        AnyFormat.encode,
+        decoder,
+        AnyFormat.same,
         AnyFormat.layout,
       )
     }
@@ -202,8 +245,13 @@ spec fn has_true_untried(
   framing: Framing,
 ) -> Bool {
   rules.lists_the_untried(
-    report.untried, report.promises, samples, AnyFormat.encode, decoder, framing, AnyFormat.same,
-    kinds, AnyFormat.layout,
+    report.untried,
+    report.promises,
+    Setup { samples, framing, kinds },
+    AnyFormat.encode,
+    decoder,
+    AnyFormat.same,
+    AnyFormat.layout,
   )
 }
 
@@ -265,9 +313,9 @@ proof fn true_reports_miss_no_set_byte(
         or rules.detects_damage(
           bytes,
           rules.intact_value(sample, bytes, decoder),
+          framing,
           kinds,
           decoder,
-          framing,
           AnyFormat.same,
         )
     }
@@ -298,7 +346,7 @@ spec fn damage_gives_no_second_encoding(
   decoder: fn([u8]) -> Message<Int>?,
   framing: Framing,
 ) -> Bool {
-  is_tried_twice = rules.is_delimited(bytes, decoder, framing, AnyFormat.same)
+  is_tried_twice = rules.is_delimited(bytes, framing, decoder, AnyFormat.same)
   every position in 0..bytes.size {
     every damage in kinds {
       damaged = damage.altered(bytes, position)
@@ -428,9 +476,14 @@ proof fn kept_is_borne_out(
   framing: Framing,
 ) {
   require AnyFormat.encode(sample) == map.bytes
-  require rules.is_true_map(map, sample, map.bytes, kinds, decoder, framing, AnyFormat.same)
+  require rules.is_true_map(map, sample, map.bytes, framing, kinds, decoder, AnyFormat.same)
   require rules.keeps(
-    promise, sample, samples, AnyFormat.encode, decoder, framing, AnyFormat.same, kinds,
+    promise,
+    sample,
+    Setup { samples, framing, kinds },
+    AnyFormat.encode,
+    decoder,
+    AnyFormat.same,
     AnyFormat.layout,
   )
   claim bears_out(map, AnyFormat.layout(sample, map.bytes), promise)
@@ -487,11 +540,11 @@ spec fn has_true_maps(
   decoder: fn([u8]) -> Message<Int>?,
   framing: Framing,
 ) -> Bool {
-  report.maps.size == samples.size and every index, sample in samples {
-    match AnyFormat.encode(sample) {
-      some(bytes) => report.maps[index] is some(map)
-        and rules.is_true_map(map, sample, bytes, kinds, decoder, framing, AnyFormat.same)
-      none => report.maps[index] is none
-    }
-  }
+  rules.are_true_maps(
+    report.maps,
+    Setup { samples, framing, kinds },
+    AnyFormat.encode,
+    decoder,
+    AnyFormat.same,
+  )
 }

@@ -5,10 +5,10 @@ pub module
 
 import ./src/byte_map
 import ./src/damage as alterations
+import ./src/format { Message, Setup }
 import ./src/layout as naming
 import ./src/promises as vocabulary
 import ./src/report
-import ./src/samples { Message }
 import ./src/suite
 import ./src/summary
 
@@ -58,13 +58,11 @@ pub fn check<T: Owned, E>(
   layout: fn(T, [u8]) -> List<Field> = no_layout,
 ) -> Report<T> {
   suite.run(
-    samples,
+    promises,
+    Setup { samples, framing: :whole, kinds: damage },
     value => encode(value) catch _ { none },
     bytes => Message { value: try ask(decode, bytes), size: bytes.size },
-    :whole,
-    promises,
     same,
-    damage,
     layout,
   )
 }
@@ -81,16 +79,14 @@ pub fn check_stream<T: Owned, E>(
   layout: fn(T, [u8]) -> List<Field> = no_layout,
 ) -> Report<T> {
   suite.run(
-    samples,
+    promises,
+    Setup { samples, framing: :stream, kinds: damage },
     value => encode(value) catch _ { none },
     bytes => {
       (value, size) = try ask(decode, bytes)
       Message { value, size }
     },
-    :stream,
-    promises,
     same,
-    damage,
     layout,
   )
 }

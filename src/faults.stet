@@ -2,10 +2,10 @@
 
 import ./byte_map { Row, Verdict }
 import ./damage { Damage }
-import ./layout { Field }
+import ./format { Message }
 import ./promises { Fault, Promise, Trial }
 import ./rules
-import ./samples { Encoded, Framing, Message }
+import ./samples { Encoded }
 
 pub data Evidence { fault: Fault, input: List<u8> }
 
@@ -43,7 +43,6 @@ fn against_reading_in_full<T: Owned>(sample: Encoded<T>) -> Evidence? {
 pub fn against_marked_end<T: Owned>(
   sample: Encoded<T>,
   others: [Encoded<T>?],
-  framing: Framing,
   decode: fn([u8]) -> Message<T>?,
   same: fn(T, T) -> Bool,
 ) -> Evidence? {
@@ -51,7 +50,7 @@ pub fn against_marked_end<T: Owned>(
   spec is_read = sample.decoded is some(message) and message.size == bytes.size
   spec survives_joins = every other in others {
     if other is some(next) {
-      rules.survives_join(bytes, next.bytes, sample.intact_value(), decode, framing, same)
+      rules.survives_join(bytes, next.bytes, sample.intact_value(), sample.framing, decode, same)
     }
   }
 
@@ -75,7 +74,7 @@ pub fn against_marked_end<T: Owned>(
   for index in 0..others.size {
     next = others[index] else continue
     input = concat([sample.bytes, next.bytes])
-    if fault_in_join(sample, :joined(index), decode(input), framing, same) is some(fault) {
+    if fault_in_join(sample, :joined(index), decode(input), same) is some(fault) {
       return Evidence { fault, input }
     }
   }
@@ -89,41 +88,38 @@ fn fault_in_join<T: Owned>(
   first: Encoded<T>,
   trial: Trial,
   decoded: Message<T>?,
-  framing: Framing,
   same: fn(T, T) -> Bool,
 ) -> Fault? {
-  message = decoded else return if framing == :stream { :rejected(trial) } else { none }
+  message = decoded else return if first.framing == :stream { :rejected(trial) } else { none }
   if not first.means(message.value, same) { return :wrong_value(trial) }
-  if framing == :stream and message.size != first.bytes.size {
+  if first.framing == :stream and message.size != first.bytes.size {
     return :wrong_size(trial, message.size)
   }
 
   none
 }
 
-// Looks at every trial but a stream's second tries. Only the claims use `_kinds`, which is the
-// damage that the sample's map was made with.
+// Looks at every trial but a stream's second tries.
 pub fn against_canonical_form<T: Owned>(
   sample: Encoded<T>,
   others: [Encoded<T>?],
   encode: fn(T) -> List<u8>?,
   decode: fn([u8]) -> Message<T>?,
   same: fn(T, T) -> Bool,
-  _kinds: [Damage],
 ) -> Evidence? {
   spec bytes = sample.bytes
   spec intact = sample.intact_value()
-  spec is_alone = rules.is_canonical_alone(bytes, intact, _kinds, encode, decode, same)
+  spec is_alone = rules.is_canonical_alone(bytes, intact, sample.kinds, encode, decode, same)
   spec takes_no_stray = rules.is_canonical_before_any_byte(bytes, intact, encode, decode, same)
   spec is_beside_others = every entry in others {
     if entry is some(other) {
       (other.bytes == bytes or not same(sample.value, other.value))
         and rules.is_canonical(bytes + other.bytes, bytes, intact, encode, decode, same)
-        and rules.never_respells(bytes, _kinds, other.value, other.bytes, decode, same)
+        and rules.never_respells(bytes, sample.kinds, other.value, other.bytes, decode, same)
     }
   }
 
-  claim if skips_truly(sample, _kinds, decode) {
+  claim if skips_truly(sample, decode) {
     (result is none) == (is_alone and is_beside_others and takes_no_stray)
   }
 
@@ -172,26 +168,27 @@ pub fn against_canonical_form<T: Owned>(
   first_stray_byte(sample.bytes, input => is_one_encoding(input, sample, [], encode, decode, same))
 }
 
-// Judges a stream's second tries as the damaged messages are judged alone. Only the claims use
-// `_kinds`.
+// Judges a stream's second tries as the damaged messages are judged alone.
 pub fn against_canonical_second_tries<T: Owned>(
   sample: Encoded<T>,
   others: [Encoded<T>?],
   encode: fn(T) -> List<u8>?,
   decode: fn([u8]) -> Message<T>?,
   same: fn(T, T) -> Bool,
-  _kinds: [Damage],
 ) -> Evidence? {
   spec bytes = sample.bytes
   spec intact = sample.intact_value()
-  spec is_alone = rules.is_canonical_when_followed(bytes, intact, _kinds, encode, decode, same)
+  spec is_alone =
+    rules.is_canonical_when_followed(bytes, intact, sample.kinds, encode, decode, same)
   spec is_beside_others = every entry in others {
     if entry is some(other) {
-      rules.never_respells_when_followed(bytes, _kinds, other.value, other.bytes, decode, same)
+      rules.never_respells_when_followed(
+        bytes, sample.kinds, other.value, other.bytes, decode, same,
+      )
     }
   }
 
-  claim if skips_truly(sample, _kinds, decode) {
+  claim if skips_truly(sample, decode) {
     (result is none) == (not sample.is_delimited or (is_alone and is_beside_others))
   }
 
@@ -212,13 +209,9 @@ pub fn against_canonical_second_tries<T: Owned>(
 
 // All that `:canonical` needs of a map is that it's right about the damage that needn't be tried
 // again, which is what it calls rejected or unaltered.
-pub spec fn skips_truly<T: Owned>(
-  sample: Encoded<T>,
-  kinds: [Damage],
-  decode: fn([u8]) -> Message<T>?,
-) -> Bool {
+pub spec fn skips_truly<T: Owned>(sample: Encoded<T>, decode: fn([u8]) -> Message<T>?) -> Bool {
   bytes = sample.bytes
-  sample.map.covers(bytes, kinds) and every row in sample.map.rows {
+  sample.map.covers(bytes, sample.kinds) and every row in sample.map.rows {
     every position in 0..bytes.size {
       damaged = row.damage.altered(bytes, position)
       match row.verdicts[position] {
@@ -408,6 +401,13 @@ pub fn against_sort_order<T: Owned>(
     }
   }
 
+  claim if result is some(found) {
+    found.fault is :out_of_order(at)
+      and found.input == sample.bytes
+      and others.get(at) is some(some(other))
+      and is_before(sample.value, other.value) != (sample.bytes < other.bytes)
+  }
+
   for index in 0..others.size {
     other = others[index] else continue
     if is_before(sample.value, other.value) != (sample.bytes < other.bytes) {
@@ -418,26 +418,27 @@ pub fn against_sort_order<T: Owned>(
   none
 }
 
-// Only the claims use `_framing` and `_kinds`, which the sample's map was made with.
 pub fn against_detecting_damage<T: Owned>(
   sample: Encoded<T>,
   decode: fn([u8]) -> Message<T>?,
-  _framing: Framing,
   same: fn(T, T) -> Bool,
-  _kinds: [Damage],
 ) -> Evidence? {
   claim (result is none) == every position in 0..sample.map.bytes.size {
     every row in sample.map.rows { row.verdicts[position] != :changed }
   }
 
   spec bytes = sample.bytes
-  spec is_true = identical(sample.decoded, rules.answer(bytes, decode))
-    and sample.is_delimited == rules.is_delimited(bytes, decode, _framing, same)
-    and rules.is_true_map(sample.map, sample.value, bytes, _kinds, decode, _framing, same)
+  spec is_true = sample.is_true(decode, same)
 
   claim if is_true {
-    (result is none)
-      == rules.detects_damage(bytes, sample.intact_value(), _kinds, decode, _framing, same)
+    (result is none) == rules.detects_damage(
+      bytes,
+      sample.intact_value(),
+      sample.framing,
+      sample.kinds,
+      decode,
+      same,
+    )
   }
 
   claim if is_true and result is some(found) {
@@ -456,24 +457,16 @@ pub fn against_detecting_damage<T: Owned>(
 }
 
 // Looks among the verdicts for damage in place at the promise's name, for one that it rules out.
-// Only the claims use `_framing`, `_kinds` and `_fields_of`, which the sample's record was made
-// with.
 pub fn against_field<T: Owned>(
   sample: Encoded<T>,
   promise: Promise<T>,
   name: Str,
   decode: fn([u8]) -> Message<T>?,
   same: fn(T, T) -> Bool,
-  _framing: Framing,
-  _kinds: [Damage],
-  _fields_of: fn(T, [u8]) -> List<Field>,
 ) -> Evidence? {
   spec bytes = sample.bytes
-  spec fields = _fields_of(sample.value, bytes)
-  spec is_true = identical(sample.decoded, rules.answer(bytes, decode))
-    and sample.is_delimited == rules.is_delimited(bytes, decode, _framing, same)
-    and rules.is_true_map(sample.map, sample.value, bytes, _kinds, decode, _framing, same)
-    and sample.layout.is_of(fields, bytes.size)
+  spec fields = sample.listed
+  spec is_true = sample.is_true(decode, same)
 
   claim if is_true {
     (result is none) == rules.protects(
@@ -482,9 +475,9 @@ pub fn against_field<T: Owned>(
       fields,
       bytes,
       sample.intact_value(),
-      _kinds,
+      sample.framing,
+      sample.kinds,
       decode,
-      _framing,
       same,
     )
   }

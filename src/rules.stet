@@ -5,9 +5,9 @@
 
 import ./byte_map { ByteMap, Row, Verdict }
 import ./damage { Damage }
+import ./format { Framing, Message, Setup }
 import ./layout { Field }
 import ./promises { Breach, Fault, Promise, Trial }
-import ./samples { Framing, Message }
 import ./summary { Summary, Tally }
 
 // A proof's lists have no size limit, but no decoder can be given more than a real one holds.
@@ -23,8 +23,8 @@ pub spec fn intact_value<T>(sample: T, bytes: [u8], decode: fn([u8]) -> Message<
 // A stream's intact bytes are read in full and with one value, alone and followed by themselves.
 pub spec fn is_delimited<T>(
   bytes: [u8],
-  decode: fn([u8]) -> Message<T>?,
   framing: Framing,
+  decode: fn([u8]) -> Message<T>?,
   same: fn(T, T) -> Bool,
 ) -> Bool {
   framing == :stream
@@ -90,12 +90,12 @@ pub spec fn verdict_on<T>(
   damaged: [u8],
   bytes: [u8],
   intact: T,
-  decode: fn([u8]) -> Message<T>?,
   framing: Framing,
+  decode: fn([u8]) -> Message<T>?,
   same: fn(T, T) -> Bool,
 ) -> Verdict {
   if damaged == bytes { return :unaltered }
-  if is_delimited(bytes, decode, framing, same) {
+  if is_delimited(bytes, framing, decode, same) {
     return verdict_on_both_tries(damaged, bytes, intact, decode, same)
   }
 
@@ -108,16 +108,33 @@ pub spec fn is_true_map<T>(
   map: ByteMap,
   sample: T,
   bytes: [u8],
+  framing: Framing,
   kinds: [Damage],
   decode: fn([u8]) -> Message<T>?,
-  framing: Framing,
   same: fn(T, T) -> Bool,
 ) -> Bool {
   intact = intact_value(sample, bytes, decode)
   map.covers(bytes, kinds) and every row in map.rows {
     every position in 0..bytes.size {
       row.verdicts[position]
-        == verdict_on(row.damage.altered(bytes, position), bytes, intact, decode, framing, same)
+        == verdict_on(row.damage.altered(bytes, position), bytes, intact, framing, decode, same)
+    }
+  }
+}
+
+// Each sample that encodes has a true map, and no other has any.
+pub spec fn are_true_maps<T>(
+  maps: [ByteMap?],
+  setup: Setup<T>,
+  encode: fn(T) -> List<u8>?,
+  decode: fn([u8]) -> Message<T>?,
+  same: fn(T, T) -> Bool,
+) -> Bool {
+  maps.size == setup.samples.size and every index, sample in setup.samples {
+    match encode(sample) {
+      some(bytes) => maps[index] is some(map)
+        and is_true_map(map, sample, bytes, setup.framing, setup.kinds, decode, same)
+      none => maps[index] is none
     }
   }
 }
@@ -126,12 +143,10 @@ pub spec fn is_true_map<T>(
 pub spec fn keeps<T>(
   promise: Promise<T>,
   sample: T,
-  samples: [T],
+  setup: Setup<T>,
   encode: fn(T) -> List<u8>?,
   decode: fn([u8]) -> Message<T>?,
-  framing: Framing,
   same: fn(T, T) -> Bool,
-  kinds: [Damage],
   fields_of: fn(T, [u8]) -> List<Field>,
 ) -> Bool {
   opaque
@@ -142,54 +157,60 @@ pub spec fn keeps<T>(
     :round_trips => is_read_in_full(bytes, decode) and same(intact, sample)
     :marks_its_end => is_read_in_full(bytes, decode)
       and not accepts_a_prefix(bytes, decode)
-      and every other in samples {
-        if encode(other) is some(next) { survives_join(bytes, next, intact, decode, framing, same) }
+      and every other in setup.samples {
+        if encode(other) is some(next) {
+          survives_join(bytes, next, intact, setup.framing, decode, same)
+        }
       }
-    :canonical => is_canonical_alone(bytes, intact, kinds, encode, decode, same)
+    :canonical => is_canonical_alone(bytes, intact, setup.kinds, encode, decode, same)
       and is_canonical_before_any_byte(bytes, intact, encode, decode, same)
-      and every other in samples {
+      and every other in setup.samples {
         if encode(other) is some(next) {
           (next == bytes or not same(sample, other))
             and is_canonical(bytes + next, bytes, intact, encode, decode, same)
-            and never_respells(bytes, kinds, other, next, decode, same)
+            and never_respells(bytes, setup.kinds, other, next, decode, same)
         }
       }
-      and if is_delimited(bytes, decode, framing, same) {
-        is_canonical_when_followed(bytes, intact, kinds, encode, decode, same)
-          and every other in samples {
+      and if is_delimited(bytes, setup.framing, decode, same) {
+        is_canonical_when_followed(bytes, intact, setup.kinds, encode, decode, same)
+          and every other in setup.samples {
             if encode(other) is some(next) {
-              never_respells_when_followed(bytes, kinds, other, next, decode, same)
+              never_respells_when_followed(bytes, setup.kinds, other, next, decode, same)
             }
           }
       }
-    :sorts_by(is_before) => every other in samples {
+    :sorts_by(is_before) => every other in setup.samples {
       if encode(other) is some(next) { is_before(sample, other) == (bytes < next) }
     }
-    :detects_damage => detects_damage(bytes, intact, kinds, decode, framing, same)
-    :rejects_damage_to(name) | :detects_damage_to(name) | :ignores_damage_to(name) =>
-      protects(promise, name, fields_of(sample, bytes), bytes, intact, kinds, decode, framing, same)
+    :detects_damage => detects_damage(bytes, intact, setup.framing, setup.kinds, decode, same)
+    :rejects_damage_to(name) | :detects_damage_to(name) | :ignores_damage_to(name) => protects(
+      promise,
+      name,
+      fields_of(sample, bytes),
+      bytes,
+      intact,
+      setup.framing,
+      setup.kinds,
+      decode,
+      same,
+    )
   }
 }
 
 // No breach is of a promise that its sample keeps, and each has true evidence.
 pub spec fn are_real<T>(
   broken: [Breach<T>],
-  samples: [T],
+  setup: Setup<T>,
   encode: fn(T) -> List<u8>?,
   decode: fn([u8]) -> Message<T>?,
-  framing: Framing,
   same: fn(T, T) -> Bool,
-  kinds: [Damage],
   fields_of: fn(T, [u8]) -> List<Field>,
 ) -> Bool {
   every breach in broken {
-    samples.get(breach.sample) is some(sample)
-      and not keeps(
-        breach.promise, sample, samples, encode, decode, framing, same, kinds, fields_of,
-      )
+    setup.samples.get(breach.sample) is some(sample)
+      and not keeps(breach.promise, sample, setup, encode, decode, same, fields_of)
       and shows(
-        breach.fault, breach.input, breach.promise, sample, samples, encode, decode, same, kinds,
-        fields_of,
+        breach.fault, breach.input, breach.promise, sample, setup, encode, decode, same, fields_of,
       )
   }
 }
@@ -198,17 +219,14 @@ pub spec fn are_real<T>(
 pub spec fn misses_none<T>(
   broken: [Breach<T>],
   promise: Promise<T>,
-  samples: [T],
+  setup: Setup<T>,
   encode: fn(T) -> List<u8>?,
   decode: fn([u8]) -> Message<T>?,
-  framing: Framing,
   same: fn(T, T) -> Bool,
-  kinds: [Damage],
   fields_of: fn(T, [u8]) -> List<Field>,
 ) -> Bool {
-  every index, sample in samples {
-    keeps(promise, sample, samples, encode, decode, framing, same, kinds, fields_of)
-      or blames(broken, promise, index)
+  every index, sample in setup.samples {
+    keeps(promise, sample, setup, encode, decode, same, fields_of) or blames(broken, promise, index)
   }
 }
 
@@ -221,28 +239,27 @@ pub spec fn blames<T>(broken: [Breach<T>], promise: Promise<T>, sample: Int) -> 
 // Nothing put the promise to the test, for one of the reasons that README.md lists.
 pub spec fn has_no_test<T>(
   promise: Promise<T>,
-  samples: [T],
+  setup: Setup<T>,
   encode: fn(T) -> List<u8>?,
   decode: fn([u8]) -> Message<T>?,
-  kinds: [Damage],
   fields_of: fn(T, [u8]) -> List<Field>,
 ) -> Bool {
-  samples.size == 0 or match promise {
+  setup.samples.size == 0 or match promise {
     :round_trips | :marks_its_end => false
-    :sorts_by(_) => samples.size < 2
-    :canonical => every sample in samples {
+    :sorts_by(_) => setup.samples.size < 2
+    :canonical => every sample in setup.samples {
       if encode(sample) is some(bytes) { answer(bytes, decode) is none }
     }
-    :detects_damage => every sample in samples {
+    :detects_damage => every sample in setup.samples {
       if encode(sample) is some(bytes) and answer(bytes, decode) is not none {
-        not damages(bytes, kinds)
+        not damages(bytes, setup.kinds)
       }
     }
     :rejects_damage_to(name)
       | :detects_damage_to(name)
-      | :ignores_damage_to(name) => every sample in samples {
+      | :ignores_damage_to(name) => every sample in setup.samples {
         if encode(sample) is some(bytes) and answer(bytes, decode) is not none {
-          not damages_in_place(name, fields_of(sample, bytes), bytes, kinds)
+          not damages_in_place(name, fields_of(sample, bytes), bytes, setup.kinds)
         }
       }
   }
@@ -257,16 +274,14 @@ pub spec fn damages(bytes: [u8], kinds: [Damage]) -> Bool {
 
 pub spec fn is_untried<T>(
   promise: Promise<T>,
-  samples: [T],
+  setup: Setup<T>,
   encode: fn(T) -> List<u8>?,
   decode: fn([u8]) -> Message<T>?,
-  framing: Framing,
   same: fn(T, T) -> Bool,
-  kinds: [Damage],
   fields_of: fn(T, [u8]) -> List<Field>,
 ) -> Bool {
-  has_no_test(promise, samples, encode, decode, kinds, fields_of) and every sample in samples {
-    keeps(promise, sample, samples, encode, decode, framing, same, kinds, fields_of)
+  has_no_test(promise, setup, encode, decode, fields_of) and every sample in setup.samples {
+    keeps(promise, sample, setup, encode, decode, same, fields_of)
   }
 }
 
@@ -274,20 +289,18 @@ pub spec fn is_untried<T>(
 pub spec fn lists_the_untried<T>(
   untried: [Promise<T>],
   promises: [Promise<T>],
-  samples: [T],
+  setup: Setup<T>,
   encode: fn(T) -> List<u8>?,
   decode: fn([u8]) -> Message<T>?,
-  framing: Framing,
   same: fn(T, T) -> Bool,
-  kinds: [Damage],
   fields_of: fn(T, [u8]) -> List<Field>,
 ) -> Bool {
   (every listed in untried {
-    is_untried(listed, samples, encode, decode, framing, same, kinds, fields_of)
+    is_untried(listed, setup, encode, decode, same, fields_of)
       and any promise in promises { identical(promise, listed) }
   })
     and every promise in promises {
-      if is_untried(promise, samples, encode, decode, framing, same, kinds, fields_of) {
+      if is_untried(promise, setup, encode, decode, same, fields_of) {
         any listed in untried { identical(listed, promise) }
       }
     }
@@ -327,8 +340,8 @@ pub spec fn survives_join<T>(
   bytes: [u8],
   next: [u8],
   intact: T,
-  decode: fn([u8]) -> Message<T>?,
   framing: Framing,
+  decode: fn([u8]) -> Message<T>?,
   same: fn(T, T) -> Bool,
 ) -> Bool {
   message = answer(bytes + next, decode) else return framing == :whole
@@ -461,16 +474,16 @@ pub spec fn never_respells_when_followed<T>(
 pub spec fn detects_damage<T>(
   bytes: [u8],
   intact: T,
+  framing: Framing,
   kinds: [Damage],
   decode: fn([u8]) -> Message<T>?,
-  framing: Framing,
   same: fn(T, T) -> Bool,
 ) -> Bool {
   opaque
 
   every position in 0..bytes.size {
     every damage in kinds {
-      verdict_on(damage.altered(bytes, position), bytes, intact, decode, framing, same) != :changed
+      verdict_on(damage.altered(bytes, position), bytes, intact, framing, decode, same) != :changed
     }
   }
 }
@@ -548,9 +561,9 @@ pub spec fn protects<T>(
   fields: [Field],
   bytes: [u8],
   intact: T,
+  framing: Framing,
   kinds: [Damage],
   decode: fn([u8]) -> Message<T>?,
-  framing: Framing,
   same: fn(T, T) -> Bool,
 ) -> Bool {
   opaque
@@ -560,7 +573,7 @@ pub spec fn protects<T>(
       if name_of(position, fields, bytes.size) == name and keeps_the_size(damage) {
         not rules_out(
           promise,
-          verdict_on(damage.altered(bytes, position), bytes, intact, decode, framing, same),
+          verdict_on(damage.altered(bytes, position), bytes, intact, framing, decode, same),
         )
       }
     }
@@ -573,33 +586,32 @@ pub spec fn shows<T>(
   input: [u8],
   promise: Promise<T>,
   sample: T,
-  samples: [T],
+  setup: Setup<T>,
   encode: fn(T) -> List<u8>?,
   decode: fn([u8]) -> Message<T>?,
   same: fn(T, T) -> Bool,
-  kinds: [Damage],
   fields_of: fn(T, [u8]) -> List<Field>,
 ) -> Bool {
   opaque
 
   bytes = encode(sample) else return fault is :not_encoded and input.size == 0
   intact = intact_value(sample, bytes, decode)
-  is_input_of(trial_in(fault), input, bytes, samples, encode, kinds) and match fault {
+  is_input_of(trial_in(fault), input, bytes, setup, encode) and match fault {
     :not_encoded => false
     :rejected(_) | :accepted(_) | :wrong_value(_) | :wrong_size(_, _) | :next_misread(_) =>
       is_misread(fault, input, sample, bytes, decode, same)
     :not_canonical(_) => not is_canonical(input, bytes, intact, encode, decode, same)
-      or any other in samples {
+      or any other in setup.samples {
         encode(other) is some(encoding) and respells(input, other, encoding, decode, same)
       }
-    :encoded_differently(at) => at < samples.size
-      and encode(samples[at]) is some(other)
-      and same(sample, samples[at])
+    :encoded_differently(at) => at < setup.samples.size
+      and encode(setup.samples[at]) is some(other)
+      and same(sample, setup.samples[at])
       and other != bytes
-    :out_of_order(at) => at < samples.size
-      and encode(samples[at]) is some(other)
+    :out_of_order(at) => at < setup.samples.size
+      and encode(setup.samples[at]) is some(other)
       and promise is :sorts_by(is_before)
-      and is_before(sample, samples[at]) != (bytes < other)
+      and is_before(sample, setup.samples[at]) != (bytes < other)
     :bad_layout(field) => is_first_bad_field(field, fields_of(sample, bytes), bytes.size)
   }
 }
@@ -647,19 +659,19 @@ spec fn is_input_of<T>(
   trial: Trial,
   input: [u8],
   bytes: [u8],
-  samples: [T],
+  setup: Setup<T>,
   encode: fn(T) -> List<u8>?,
-  kinds: [Damage],
 ) -> Bool {
   match trial {
     :intact => input == bytes
     :cut(size) => size < bytes.size and input == bytes[..size]
-    :joined(at) => at < samples.size and encode(samples[at]) is some(next) and input == bytes + next
+    :joined(at) =>
+      at < setup.samples.size and encode(setup.samples[at]) is some(next) and input == bytes + next
     :damaged(position, damage) =>
-      position < bytes.size and kinds.has(damage) and input == damage.altered(bytes, position)
+      position < bytes.size and setup.kinds.has(damage) and input == damage.altered(bytes, position)
     :stray_byte(byte) => input == bytes + [byte]
     :damaged_and_followed(position, damage) => position < bytes.size
-      and kinds.has(damage)
+      and setup.kinds.has(damage)
       and input == damage.altered(bytes, position) + bytes
   }
 }

@@ -2,14 +2,9 @@
 
 import ./byte_map { ByteMap, Verdict }
 import ./damage { Damage }
+import ./format { Framing, Message, Setup }
 import ./layout { Field, Layout }
 import ./rules
-
-// A value that a decoder returned, and how many bytes it says that it took.
-pub data Message<T> { value: T, size: Int }
-
-// Whether a decoder is given exactly one message, or reads one from the front of a stream.
-pub type Framing = whole | stream
 
 // A sample that the encoder accepted.
 pub data Encoded<T> {
@@ -17,29 +12,49 @@ pub data Encoded<T> {
   bytes: List<u8>,
   // What the decoder made of those bytes, or none if it rejected them.
   decoded: Message<T>?,
+  framing: Framing,
   // Whether it's in a stream whose decoder finds its end, both alone and followed by itself. Only
   // then can damage be blamed for the decoder losing its place.
   is_delimited: Bool,
   map: ByteMap,
   layout: Layout,
+  // What the map and the layout were made from.
+  kinds: ProofOnly<List<Damage>>,
+  listed: ProofOnly<List<Field>>,
 }
 
-// Returns none if the encoder refuses the value.
-pub fn examine<T: Owned>(
-  value: T,
+// Returns a record for each sample, which is none if the encoder refuses it.
+pub fn examine_each<T: Owned>(
+  setup: Setup<T>,
   encode: fn(T) -> List<u8>?,
   decode: fn([u8]) -> Message<T>?,
-  framing: Framing,
   same: fn(T, T) -> Bool,
-  kinds: [Damage],
+  fields_of: fn(T, [u8]) -> List<Field>,
+) -> List<Encoded<T>?> {
+  claim are_examined(result, setup, encode, decode, same, fields_of)
+
+  var encoded = List<Encoded<T>?>()
+  for value in setup.samples {
+    encoded.push(examine(value, setup, encode, decode, same, fields_of))
+  }
+
+  encoded
+}
+
+fn examine<T: Owned>(
+  value: T,
+  setup: Setup<T>,
+  encode: fn(T) -> List<u8>?,
+  decode: fn([u8]) -> Message<T>?,
+  same: fn(T, T) -> Bool,
   fields_of: fn(T, [u8]) -> List<Field>,
 ) -> Encoded<T>? {
-  claim is_examined(result, value, encode, decode, framing, same, kinds, fields_of)
+  claim is_examined(result, value, setup, encode, decode, same, fields_of)
 
   bytes = try encode(value)
   decoded = decode(bytes)
-  is_delimited = framing == :stream and finds_the_end(bytes, decoded, decode, same)
-  map = byte_map.survey(bytes, kinds, is_delimited, (input, damaged) => {
+  is_delimited = setup.framing == :stream and finds_the_end(bytes, decoded, decode, same)
+  map = byte_map.survey(bytes, setup.kinds, is_delimited, (input, damaged) => {
     intact = meaning(value, decoded)
     if is_delimited {
       return judge_in_stream(input, damaged, bytes, intact, decode, same)
@@ -49,13 +64,17 @@ pub fn examine<T: Owned>(
     if same(message.value, intact) { :ignored } else { :changed }
   })
 
+  listed = fields_of(value, bytes)
   Encoded {
     value,
     bytes,
     decoded,
+    framing: setup.framing,
     is_delimited,
     map,
-    layout: Layout(fields_of(value, bytes), bytes.size),
+    kinds: proof_only(setup.kinds),
+    listed: proof_only(listed),
+    layout: Layout(listed, bytes.size),
   }
 }
 
@@ -67,7 +86,7 @@ fn finds_the_end<T: Owned>(
   same: fn(T, T) -> Bool,
 ) -> Bool {
   claim if identical(decoded, rules.answer(bytes, decode)) {
-    result == rules.is_delimited(bytes, decode, :stream, same)
+    result == rules.is_delimited(bytes, :stream, decode, same)
   }
 
   alone = decoded else return false
@@ -101,24 +120,48 @@ pub fn judge_in_stream<T: Owned>(
   if next.size == left.size and same(next.value, intact) { :ignored } else { :changed }
 }
 
-// Whether all that's recorded about a value is true.
-pub spec fn is_examined<T: Owned>(
-  entry: Encoded<T>?,
-  value: T,
+pub spec fn are_examined<T: Owned>(
+  encoded: [Encoded<T>?],
+  setup: Setup<T>,
   encode: fn(T) -> List<u8>?,
   decode: fn([u8]) -> Message<T>?,
-  framing: Framing,
   same: fn(T, T) -> Bool,
-  kinds: [Damage],
+  fields_of: fn(T, [u8]) -> List<Field>,
+) -> Bool {
+  encoded.size == setup.samples.size and every index, entry in encoded {
+    is_examined(entry, setup.samples[index], setup, encode, decode, same, fields_of)
+  }
+}
+
+// Whether all that's recorded about a value is true.
+spec fn is_examined<T: Owned>(
+  entry: Encoded<T>?,
+  value: T,
+  setup: Setup<T>,
+  encode: fn(T) -> List<u8>?,
+  decode: fn([u8]) -> Message<T>?,
+  same: fn(T, T) -> Bool,
   fields_of: fn(T, [u8]) -> List<Field>,
 ) -> Bool {
   sample = entry else return encode(value) is none
   identical(sample.value, value)
     and encode(value) == sample.bytes
-    and identical(sample.decoded, rules.answer(sample.bytes, decode))
-    and sample.is_delimited == rules.is_delimited(sample.bytes, decode, framing, same)
-    and rules.is_true_map(sample.map, value, sample.bytes, kinds, decode, framing, same)
-    and sample.layout.is_of(fields_of(value, sample.bytes), sample.bytes.size)
+    and sample.framing == setup.framing
+    and sample.kinds == setup.kinds
+    and sample.listed == fields_of(value, sample.bytes)
+    and sample.is_true(decode, same)
+}
+
+// Whether the rest of the record follows from its value, bytes, framing, kinds and listed fields.
+pub spec fn Encoded.is_true<T: Owned>(
+  self,
+  decode: fn([u8]) -> Message<T>?,
+  same: fn(T, T) -> Bool,
+) -> Bool {
+  identical(@decoded, rules.answer(@bytes, decode))
+    and @is_delimited == rules.is_delimited(@bytes, @framing, decode, same)
+    and rules.is_true_map(@map, @value, @bytes, @framing, @kinds, decode, same)
+    and @layout.is_of(@listed, @bytes.size)
 }
 
 pub spec fn Encoded.intact_value<T: Owned>(self) -> T {

@@ -1,109 +1,71 @@
 // Runs each declared promise's check on each sample.
 
+part suite_proofs
+
 import ./damage { Damage }
 import ./faults { Evidence }
+import ./format { Message, Setup }
 import ./layout { Field }
 import ./promises { Breach, Promise, order_at }
 import ./report { Report }
 import ./rules
-import ./samples { Encoded, Framing, Message }
+import ./samples { Encoded, are_examined, examine_each }
 import ./summary { summarize }
 
-// `encode` and `decode` return none for what they refuse.
 pub fn run<T: Owned>(
-  values: [T],
+  promises: [Promise<T>],
+  setup: Setup<T>,
   encode: fn(T) -> List<u8>?,
   decode: fn([u8]) -> Message<T>?,
-  framing: Framing,
-  promises: [Promise<T>],
   same: fn(T, T) -> Bool,
-  kinds: [Damage],
   fields_of: fn(T, [u8]) -> List<Field>,
 ) -> Report<T> {
   claim every breach in result.broken {
     any promise in promises { identical(promise, breach.promise) }
   }
 
-  claim rules.lists_each(result.promises, promises, values)
-  claim rules.are_real(result.broken, values, encode, decode, framing, same, kinds, fields_of)
-  claim every promise in result.promises {
-    rules.misses_none(
-      result.broken, promise, values, encode, decode, framing, same, kinds, fields_of,
-    )
-  }
-
-  claim rules.lists_the_untried(
-    result.untried, result.promises, values, encode, decode, framing, same, kinds, fields_of,
+  claim rules.lists_each(result.promises, promises, setup.samples)
+  claim is_judged(
+    result.promises, result.broken, result.untried, setup, encode, decode, same, fields_of,
+  )
+  claim rules.are_true_maps(result.maps, setup, encode, decode, same)
+  claim rules.is_true_summary(
+    result.summary, result.maps, setup.samples, fields_of, setup.samples.size,
   )
 
-  claim rules.is_true_summary(result.summary, result.maps, values, fields_of, values.size)
-  claim result.maps.size == values.size
-  claim every index, value in values {
-    match encode(value) {
-      some(bytes) => result.maps[index] is some(map)
-        and rules.is_true_map(map, value, bytes, kinds, decode, framing, same)
-      none => result.maps[index] is none
-    }
-  }
-
-  var encoded = List<Encoded<T>?>()
-  for value in values {
-    encoded.push(samples.examine(value, encode, decode, framing, same, kinds, fields_of))
-  }
-
-  prove are_examined(encoded, values, encode, decode, framing, same, kinds, fields_of)
-
-  declared = without_repeats(promises, values)
+  encoded = examine_each(setup, encode, decode, same, fields_of)
+  declared = without_repeats(promises, setup.samples)
   var broken = List<Breach<T>>(), untried = List<Promise<T>>()
   for at, promise in declared {
-    invariant rules.are_real(broken, values, encode, decode, framing, same, kinds, fields_of)
-    invariant every done in declared[..at] {
-      rules.misses_none(broken, done, values, encode, decode, framing, same, kinds, fields_of)
-    }
-
-    invariant rules.lists_the_untried(
-      untried,
-      declared[..at],
-      values,
-      encode,
-      decode,
-      framing,
-      same,
-      kinds,
-      fields_of,
-    )
+    invariant is_judged(declared[..at], broken, untried, setup, encode, decode, same, fields_of)
 
     spec earlier = broken
     order = order_at(declared, at)
     earlier_count = broken.size
     for index in 0..encoded.size {
-      invariant earlier.is_prefix_of(broken)
-      invariant rules.are_real(broken, values, encode, decode, framing, same, kinds, fields_of)
-      invariant every done in 0..index {
-        rules.keeps(promise, values[done], values, encode, decode, framing, same, kinds, fields_of)
-          or rules.blames(broken, promise, done)
-      }
+      invariant adds_breaches(
+        broken, earlier, promise, index, setup, encode, decode, same, fields_of,
+      )
 
-      invariant (broken.size == earlier_count) == every done in 0..index {
-        rules.keeps(promise, values[done], values, encode, decode, framing, same, kinds, fields_of)
-      }
-
-      evidence = find_evidence(
-        promise, index, encoded, framing, encode, decode, same, values, kinds, fields_of,
-      ) else continue
-      broken.push(Breach {
+      proof evidence_is_true(promise, index, encoded, setup, encode, decode, same, fields_of)
+      found = find_evidence(promise, index, encoded, encode, decode, same) else continue
+      prove not rules.keeps(promise, setup.samples[index], setup, encode, decode, same, fields_of)
+      prove rules.shows(
+        found.fault,
+        found.input,
         promise,
-        order,
-        sample: index,
-        fault: evidence.fault,
-        input: evidence.input,
-      })
+        setup.samples[index],
+        setup,
+        encode,
+        decode,
+        same,
+        fields_of,
+      )
+      broken.push(Breach { promise, order, sample: index, fault: found.fault, input: found.input })
     }
 
-    if broken.size == earlier_count
-        and not is_tried(
-          promise, encoded, kinds, values, encode, decode, framing, same, fields_of,
-        ) {
+    proof tried_means_tested(promise, encoded, setup, encode, decode, same, fields_of)
+    if broken.size == earlier_count and not is_tried(promise, encoded, setup.kinds) {
       untried.push(promise)
     }
   }
@@ -114,27 +76,36 @@ pub fn run<T: Owned>(
     broken,
     untried,
     maps,
-    summary: summarize(encoded, maps, values, fields_of),
+    summary: summarize(encoded, maps, setup.samples, fields_of),
+  }
+}
+
+// The first evidence that the sample at this position breaks the promise.
+fn find_evidence<T: Owned>(
+  promise: Promise<T>,
+  index: Size,
+  encoded: [Encoded<T>?],
+  encode: fn(T) -> List<u8>?,
+  decode: fn([u8]) -> Message<T>?,
+  same: fn(T, T) -> Bool,
+) -> Evidence? {
+  // Skipping a refused sample would let an encoder that refuses everything keep every promise.
+  sample = encoded[index] else return Evidence { fault: :not_encoded, input: [] }
+
+  match promise {
+    :round_trips => faults.against_round_trip(sample, same)
+    :marks_its_end => faults.against_marked_end(sample, encoded, decode, same)
+    :canonical => faults.against_canonical_form(sample, encoded, encode, decode, same)
+      else faults.against_canonical_second_tries(sample, encoded, encode, decode, same)
+    :sorts_by(is_before) => faults.against_sort_order(sample, encoded, is_before)
+    :detects_damage => faults.against_detecting_damage(sample, decode, same)
+    :rejects_damage_to(name) | :detects_damage_to(name) | :ignores_damage_to(name) =>
+      faults.against_field(sample, promise, name, decode, same)
   }
 }
 
 // Whether these samples put a promise to the test, so that having no breach means something.
-// Only the claim uses the arguments after `kinds`, which `encoded` was made with.
-fn is_tried<T: Owned>(
-  promise: Promise<T>,
-  encoded: [Encoded<T>?],
-  kinds: [Damage],
-  _values: [T],
-  _encode: fn(T) -> List<u8>?,
-  _decode: fn([u8]) -> Message<T>?,
-  _framing: Framing,
-  _same: fn(T, T) -> Bool,
-  _fields_of: fn(T, [u8]) -> List<Field>,
-) -> Bool {
-  claim if are_examined(encoded, _values, _encode, _decode, _framing, _same, kinds, _fields_of) {
-    result != rules.has_no_test(promise, _values, _encode, _decode, kinds, _fields_of)
-  }
-
+fn is_tried<T: Owned>(promise: Promise<T>, encoded: [Encoded<T>?], kinds: [Damage]) -> Bool {
   match promise {
     :round_trips | :marks_its_end => not encoded.is_empty()
     :sorts_by(_) => encoded.size >= 2
@@ -176,82 +147,6 @@ fn alters_field<T: Owned>(sample: Encoded<T>, name: Str, kinds: [Damage]) -> Boo
   })
 }
 
-// Only the claims use `_values`, which are the values that `encoded` was made from.
-fn find_evidence<T: Owned>(
-  promise: Promise<T>,
-  index: Size,
-  encoded: [Encoded<T>?],
-  framing: Framing,
-  encode: fn(T) -> List<u8>?,
-  decode: fn([u8]) -> Message<T>?,
-  same: fn(T, T) -> Bool,
-  _values: [T],
-  kinds: [Damage],
-  fields_of: fn(T, [u8]) -> List<Field>,
-) -> Evidence? {
-  claim if are_examined(encoded, _values, encode, decode, framing, same, kinds, fields_of)
-      and index < _values.size {
-    (result is none) == rules.keeps(
-      promise,
-      _values[index],
-      _values,
-      encode,
-      decode,
-      framing,
-      same,
-      kinds,
-      fields_of,
-    )
-  }
-
-  claim if are_examined(encoded, _values, encode, decode, framing, same, kinds, fields_of)
-      and index < _values.size {
-    if result is some(found) {
-      rules.shows(
-        found.fault,
-        found.input,
-        promise,
-        _values[index],
-        _values,
-        encode,
-        decode,
-        same,
-        kinds,
-        fields_of,
-      )
-    }
-  }
-
-  // Skipping a refused sample would let an encoder that refuses everything keep every promise.
-  sample = encoded[index] else return Evidence { fault: :not_encoded, input: [] }
-
-  // The prover needs telling that a stored order treats a value and its record alike.
-  prove if are_examined(encoded, _values, encode, decode, framing, same, kinds, fields_of)
-      and promise is :sorts_by(is_before) {
-    every at, entry in encoded {
-      if entry is some(other) {
-        is_before(sample.value, other.value) == is_before(_values[index], _values[at])
-      }
-    }
-  }
-
-  // A map only calls damage rejected if every try was.
-  prove if are_examined(encoded, _values, encode, decode, framing, same, kinds, fields_of) {
-    faults.skips_truly(sample, kinds, decode)
-  }
-
-  match promise {
-    :round_trips => faults.against_round_trip(sample, same)
-    :marks_its_end => faults.against_marked_end(sample, encoded, framing, decode, same)
-    :canonical => faults.against_canonical_form(sample, encoded, encode, decode, same, kinds)
-      else faults.against_canonical_second_tries(sample, encoded, encode, decode, same, kinds)
-    :sorts_by(is_before) => faults.against_sort_order(sample, encoded, is_before)
-    :detects_damage => faults.against_detecting_damage(sample, decode, framing, same, kinds)
-    :rejects_damage_to(name) | :detects_damage_to(name) | :ignores_damage_to(name) =>
-      faults.against_field(sample, promise, name, decode, same, framing, kinds, fields_of)
-  }
-}
-
 fn without_repeats<T: Owned>(promises: [Promise<T>], values: [T]) -> List<Promise<T>> {
   claim rules.lists_each(result, promises, values)
 
@@ -271,19 +166,4 @@ fn is_repeat<T: Owned>(earlier: Promise<T>, promise: Promise<T>, values: [T]) ->
   :sorts_by(first) = earlier else return true
   :sorts_by(second) = promise else return true
   values.all(a => values.all(b => first(a, b) == second(a, b)))
-}
-
-spec fn are_examined<T: Owned>(
-  encoded: [Encoded<T>?],
-  values: [T],
-  encode: fn(T) -> List<u8>?,
-  decode: fn([u8]) -> Message<T>?,
-  framing: Framing,
-  same: fn(T, T) -> Bool,
-  kinds: [Damage],
-  fields_of: fn(T, [u8]) -> List<Field>,
-) -> Bool {
-  encoded.size == values.size and every index, entry in encoded {
-    samples.is_examined(entry, values[index], encode, decode, framing, same, kinds, fields_of)
-  }
 }
