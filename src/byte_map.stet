@@ -26,19 +26,11 @@ pub type ByteMap { pub readonly bytes: List<u8>, pub readonly rows: List<Row> }
     every j in 0..i { @rows[i].damage != @rows[j].damage }
   }
 
-// Tries each kind of damage at each position, and asks `judge` about the message that results. If
-// `is_followed`, that's tried again with the intact bytes after it. The judge is given the whole
-// input, and then the damaged message that it begins with. It's never asked about unaltered bytes.
-pub fn survey(
-  bytes: [u8],
-  kinds: [Damage],
-  is_followed: Bool,
-  judge: fn([u8], [u8]) -> Verdict,
-) -> ByteMap {
+// Does each kind of damage at each position, and asks `judge` about the message that results. It's
+// never asked about unaltered bytes.
+pub fn survey(bytes: [u8], kinds: [Damage], judge: fn([u8]) -> Verdict) -> ByteMap {
   claim result.covers(bytes, kinds)
-  claim every row in result.rows {
-    is_judged(row.verdicts, bytes, row.damage, is_followed, judge)
-  }
+  claim every row in result.rows { is_judged(row.verdicts, bytes, row.damage, judge) }
 
   var rows = List<Row>()
   for damage in kinds {
@@ -46,18 +38,14 @@ pub fn survey(
 
     var verdicts = List<Verdict>()
     for position in 0..bytes.size {
-      invariant verdicts.size == position and is_judged(verdicts, bytes, damage, is_followed, judge)
+      invariant verdicts.size == position and is_judged(verdicts, bytes, damage, judge)
 
       if not damage.alters(bytes[position]) {
         verdicts.push(:unaltered)
         continue
       }
 
-      damaged = damage.apply(bytes, position)
-      alone = judge(damaged, damaged)
-      verdicts.push(
-        if is_followed { worse(alone, judge(concat([damaged, bytes]), damaged)) } else { alone }
-      )
+      verdicts.push(judge(damage.apply(bytes, position)))
     }
 
     rows.push(Row { damage, verdicts })
@@ -66,30 +54,19 @@ pub fn survey(
   ByteMap { bytes, rows }
 }
 
-table worse(one: Verdict, other: Verdict) -> Verdict {
-  :changed  | _         => :changed
-  _         | :changed  => :changed
-  :rejected | :rejected => :rejected
-  _         | _         => :ignored
-}
-
 // Whether these are the judge's verdicts on this damage, from the first position on.
 pub spec fn is_judged(
   verdicts: [Verdict],
   bytes: [u8],
   damage: Damage,
-  is_followed: Bool,
-  judge: fn([u8], [u8]) -> Verdict,
+  judge: fn([u8]) -> Verdict,
 ) -> Bool {
   verdicts.size <= bytes.size and every position, verdict in verdicts {
     damaged = damage.altered(bytes, position)
     if damaged == bytes {
       verdict == :unaltered
-    } else if is_followed {
-      damaged.size + bytes.size <= Size.max_items()
-        and verdict == worse(judge(damaged, damaged), judge(damaged + bytes, damaged))
     } else {
-      damaged.size <= Size.max_items() and verdict == judge(damaged, damaged)
+      damaged.size <= Size.max_items() and verdict == judge(damaged)
     }
   }
 }

@@ -1,30 +1,12 @@
 // Looks for evidence that one sample breaks one promise.
 
-import ./byte_map { Row, Verdict }
-import ./damage { Damage }
+import ./byte_map { Row }
+import ./evidence { Evidence }
 import ./format { Message }
 import ./promises { Fault, Promise, Trial }
 import ./rules
 import ./samples { Encoded }
-
-pub data Evidence { fault: Fault, input: List<u8> }
-
-// Whether the input is the one that the fault's trial describes.
-spec fn Evidence.has_its_input<T: Owned>(self, sample: Encoded<T>, others: [Encoded<T>?]) -> Bool {
-  bytes = sample.bytes
-  match rules.trial_in(@fault) {
-    :intact => @input == bytes
-    :cut(size) => size < bytes.size and @input == bytes[..size]
-    :joined(at) => at < others.size and others[at] is some(next) and @input == bytes + next.bytes
-    :damaged(position, damage) => position < bytes.size
-      and sample.map.has_tried(damage)
-      and @input == damage.altered(bytes, position)
-    :stray_byte(byte) => @input == bytes + [byte]
-    :damaged_and_followed(position, damage) => position < bytes.size
-      and sample.map.has_tried(damage)
-      and @input == damage.altered(bytes, position) + bytes
-  }
-}
+import ./tries { Try }
 
 pub fn against_round_trip<T: Owned>(sample: Encoded<T>, same: fn(T, T) -> Bool) -> Evidence? {
   if sample.decoded is some(message) and not same(message.value, sample.value) {
@@ -202,8 +184,8 @@ pub fn against_canonical_second_tries<T: Owned>(
   if not sample.is_delimited { return none }
   first_damaged(
     sample,
-    is_followed: true,
-    passes: input => is_one_encoding(input, sample, others, encode, decode, same),
+    :followed,
+    input => is_one_encoding(input, sample, others, encode, decode, same),
   )
 }
 
@@ -296,52 +278,35 @@ fn first_not_canonical<T: Owned>(sample: Encoded<T>, passes: fn([u8]) -> Bool) -
     if not passes(sample.bytes[..size]) { return not_canonical(:cut(size), sample.bytes[..size]) }
   }
 
-  first_damaged(sample, is_followed: false, passes: passes)
+  first_damaged(sample, :alone, passes)
 }
 
-// The first damage that doesn't pass, by position and then by kind. If `is_followed`, each is tried
-// with the intact bytes after it.
-fn first_damaged<T: Owned>(
-  sample: Encoded<T>,
-  is_followed: Bool,
-  passes: fn([u8]) -> Bool,
-) -> Evidence? {
-  claim (result is none) == every_accepted_damage(sample, is_followed, passes)
+// The first damage that doesn't pass in this try, by position and then by kind.
+fn first_damaged<T: Owned>(sample: Encoded<T>, which: Try, passes: fn([u8]) -> Bool) -> Evidence? {
+  claim (result is none) == every_accepted_damage(sample, which, passes)
   claim if result is some(found) {
     found.fault is :not_canonical(_) and found.has_its_input(sample, []) and not passes(found.input)
   }
 
   for position in 0..sample.bytes.size {
     invariant every earlier in 0..position {
-      every row in sample.map.rows {
-        holds_if_accepted(sample.bytes, row, earlier, is_followed, passes)
-      }
+      every row in sample.map.rows { holds_if_accepted(sample.bytes, row, earlier, which, passes) }
     }
 
     for at, row in sample.map.rows {
       invariant every done in sample.map.rows[..at] {
-        holds_if_accepted(sample.bytes, done, position, is_followed, passes)
+        holds_if_accepted(sample.bytes, done, position, which, passes)
       }
 
       if row.verdicts[position] is :rejected | :unaltered { continue }
-      (trial, input) = damaged_try(sample.bytes, position, row.damage, is_followed)
-      if not passes(input) { return not_canonical(trial, input) }
+      input = which.input(row.damage.apply(sample.bytes, position), sample.bytes)
+      if not passes(input) {
+        return not_canonical(which.trial(position, row.damage), input)
+      }
     }
   }
 
   none
-}
-
-// One of a damaged message's two tries, and all that the decoder is given in it.
-fn damaged_try(
-  bytes: [u8],
-  position: Size,
-  damage: Damage,
-  is_followed: Bool,
-) -> (Trial, List<u8>) {
-  damaged = damage.apply(bytes, position)
-  if not is_followed { return (:damaged(position, damage), damaged) }
-  (:damaged_and_followed(position, damage), concat([damaged, bytes]))
 }
 
 // Whether this holds for the intact, cut and damaged bytes.
@@ -349,19 +314,17 @@ spec fn every_unjoined_trial<T: Owned>(sample: Encoded<T>, holds: fn([u8]) -> Bo
   bytes = sample.bytes
   holds(bytes)
     and (every size in 0..bytes.size { holds(bytes[..size]) })
-    and every_accepted_damage(sample, false, holds)
+    and every_accepted_damage(sample, :alone, holds)
 }
 
 // Whether this holds for one try of all damage that the map doesn't call rejected or unaltered.
 spec fn every_accepted_damage<T: Owned>(
   sample: Encoded<T>,
-  is_followed: Bool,
+  which: Try,
   holds: fn([u8]) -> Bool,
 ) -> Bool {
   every position in 0..sample.bytes.size {
-    every row in sample.map.rows {
-      holds_if_accepted(sample.bytes, row, position, is_followed, holds)
-    }
+    every row in sample.map.rows { holds_if_accepted(sample.bytes, row, position, which, holds) }
   }
 }
 
@@ -369,16 +332,11 @@ spec fn holds_if_accepted(
   bytes: [u8],
   row: Row,
   position: Int,
-  is_followed: Bool,
+  which: Try,
   holds: fn([u8]) -> Bool,
 ) -> Bool {
-  damaged = row.damage.altered(bytes, position)
   row.verdicts.get(position) is some(:rejected | :unaltered)
-    or if is_followed {
-      holds_if_it_fits(damaged + bytes, holds)
-    } else {
-      holds_if_it_fits(damaged, holds)
-    }
+    or holds_if_it_fits(which.input_for(row.damage.altered(bytes, position), bytes), holds)
 }
 
 spec fn holds_if_it_fits(input: [u8], holds: fn([u8]) -> Bool) -> Bool {
@@ -450,7 +408,7 @@ pub fn against_detecting_damage<T: Owned>(
   map = sample.map
   for position in 0..map.bytes.size {
     row = map.rows.first_where(each_row => each_row.verdicts[position] == :changed) else continue
-    return silent_change(sample, position, row.damage, decode, same)
+    return tries.silent_change(sample, position, row.damage, decode, same)
   }
 
   none
@@ -496,83 +454,29 @@ pub fn against_field<T: Owned>(
 
   for position in 0..sample.bytes.size {
     if sample.layout.name_at(position) != name { continue }
-    row = sample.map.rows.first_where(
-      each_row => each_row.damage.is_in_place() and offends(promise, each_row.verdicts[position])
-    ) else continue
-
-    return match row.verdicts[position] {
-      :rejected => rejection(sample, position, row.damage)
-      :ignored => acceptance(sample, position, row.damage, decode)
-      :changed => silent_change(sample, position, row.damage, decode, same)
-      :unaltered => panic("no promise rules out an unaltered byte")
+    for row in sample.map.rows {
+      if not row.damage.is_in_place() { continue }
+      if offense(sample, promise, position, row, decode, same) is some(found) { return found }
     }
   }
 
   none
 }
 
-table offends<T>(promise: Promise<T>, verdict: Verdict) -> Bool {
-  :rejects_damage_to(_) | :ignored or :changed  => true
-  :detects_damage_to(_) | :changed              => true
-  :ignores_damage_to(_) | :rejected or :changed => true
-  _                     | _                     => false
-}
-
-// Every try earned a rejected verdict, so this gives the one with nothing after it.
-fn rejection<T: Owned>(sample: Encoded<T>, position: Size, damage: Damage) -> Evidence {
-  Evidence {
-    fault: :rejected(:damaged(position, damage)),
-    input: damage.apply(sample.bytes, position),
-  }
-}
-
-// Works out which try earned an ignored verdict. In a stream, the other may have been rejected.
-fn acceptance<T: Owned>(
+// The evidence for the row's verdict at this position, if the promise rules that verdict out.
+fn offense<T: Owned>(
   sample: Encoded<T>,
+  promise: Promise<T>,
   position: Size,
-  damage: Damage,
-  decode: fn([u8]) -> Message<T>?,
-) -> Evidence {
-  damaged = damage.apply(sample.bytes, position)
-  if sample.is_delimited and decode(damaged) is none {
-    return Evidence {
-      fault: :accepted(:damaged_and_followed(position, damage)),
-      input: concat([damaged, sample.bytes]),
-    }
-  }
-
-  Evidence { fault: :accepted(:damaged(position, damage)), input: damaged }
-}
-
-// Works out which try earned a changed verdict, and what was wrong, since the map doesn't say.
-fn silent_change<T: Owned>(
-  sample: Encoded<T>,
-  position: Size,
-  damage: Damage,
+  row: Row,
   decode: fn([u8]) -> Message<T>?,
   same: fn(T, T) -> Bool,
-) -> Evidence {
-  damaged = damage.apply(sample.bytes, position)
-  if not sample.is_delimited {
-    return Evidence { fault: :wrong_value(:damaged(position, damage)), input: damaged }
+) -> Evidence? {
+  match (promise, row.verdicts[position]) {
+    (:rejects_damage_to(_) | :detects_damage_to(_) | :ignores_damage_to(_), :changed) =>
+      tries.silent_change(sample, position, row.damage, decode, same)
+    (:rejects_damage_to(_), :ignored) => tries.acceptance(sample, position, row.damage, decode)
+    (:ignores_damage_to(_), :rejected) => tries.rejection(sample, position, row.damage)
+    else => none
   }
-
-  intact = samples.meaning(sample.value, sample.decoded)
-  alone = samples.judge_in_stream(damaged, damaged, sample.bytes, intact, decode, same)
-  (trial, input) = if alone == :changed {
-    (Trial.damaged(position, damage), damaged)
-  } else {
-    (Trial.damaged_and_followed(position, damage), concat([damaged, sample.bytes]))
-  }
-
-  if decode(input) is some(message) and same(message.value, intact) {
-    // With the intact message's value and its bytes, only the next read can have gone wrong.
-    if input.slice(0, message.size) is some(taken) and taken == sample.bytes {
-      return Evidence { fault: :next_misread(trial), input }
-    }
-
-    return Evidence { fault: :wrong_size(trial, message.size), input }
-  }
-
-  Evidence { fault: :wrong_value(trial), input }
 }

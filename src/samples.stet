@@ -1,10 +1,11 @@
 // What's learned about a sample whatever the format promises.
 
-import ./byte_map { ByteMap, Verdict }
+import ./byte_map { ByteMap }
 import ./damage { Damage }
 import ./format { Framing, Message, Setup }
 import ./layout { Field, Layout }
 import ./rules
+import ./tries
 
 // A sample that the encoder accepted.
 pub data Encoded<T> {
@@ -54,14 +55,13 @@ fn examine<T: Owned>(
   bytes = try encode(value)
   decoded = decode(bytes)
   is_delimited = setup.framing == :stream and finds_the_end(bytes, decoded, decode, same)
-  map = byte_map.survey(bytes, setup.kinds, is_delimited, (input, damaged) => {
+  map = byte_map.survey(bytes, setup.kinds, damaged => {
     intact = meaning(value, decoded)
     if is_delimited {
-      return judge_in_stream(input, damaged, bytes, intact, decode, same)
+      tries.verdict_on_both(damaged, bytes, intact, decode, same)
+    } else {
+      tries.verdict_on_one(damaged, intact, decode, same)
     }
-
-    message = decode(input) else return :rejected
-    if same(message.value, intact) { :ignored } else { :changed }
   })
 
   listed = fields_of(value, bytes)
@@ -93,31 +93,6 @@ fn finds_the_end<T: Owned>(
   if alone.size != bytes.size { return false }
   followed = decode(concat([bytes, bytes])) else return false
   followed.size == bytes.size and same(followed.value, alone.value)
-}
-
-// Judges one try. The input begins with the `damaged` message, which was made from `bytes`.
-pub fn judge_in_stream<T: Owned>(
-  input: [u8],
-  damaged: [u8],
-  bytes: [u8],
-  intact: T,
-  decode: fn([u8]) -> Message<T>?,
-  same: fn(T, T) -> Bool,
-) -> Verdict {
-  claim result == rules.verdict_on_try(input, damaged, bytes, intact, decode, same)
-
-  message = decode(input) else return :rejected
-  taken = input.slice(0, message.size) else return :changed
-  if not same(message.value, intact) { return :changed }
-  if taken == damaged { return :ignored }
-  if taken != bytes { return :changed }
-
-  // No decoder could object to the intact message, as when its last byte is repeated. But any
-  // message after it now has a byte too many or too few in front, so that one is read too.
-  if input.size <= damaged.size { return :ignored }
-  left = input[taken.size..]
-  next = decode(left) else return :ignored
-  if next.size == left.size and same(next.value, intact) { :ignored } else { :changed }
 }
 
 pub spec fn are_examined<T: Owned>(

@@ -3,7 +3,8 @@
 part suite_proofs
 
 import ./damage { Damage }
-import ./faults { Evidence }
+import ./evidence { Evidence }
+import ./faults
 import ./format { Message, Setup }
 import ./layout { Field }
 import ./promises { Breach, Promise, order_at }

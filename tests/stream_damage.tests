@@ -82,6 +82,19 @@ test "a damaged message's size that's outside the input is a fault and not a pan
   expect faults(report) == [(0, :wrong_size(:damaged(0, :increment), size))]
 }
 
+test "a map needn't compare the value that comes with such a size" {
+  report = check_stream(
+    [1],
+    encode_big,
+    bytes => if bytes.starts_with([0, 1]) { (1, 2) } else { (0, -1) },
+    [],
+    (a, b) => b / a == 1,
+    [:increment],
+  )
+
+  expect first_map(report).count(:changed) == 2
+}
+
 test "damage that's rejected in one try and ignored in the other is ignored" {
   accepted_size = each(2, 4)
   report = check_stream(
