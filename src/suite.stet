@@ -2,6 +2,7 @@
 
 part suite_proofs
 
+import ./canonical
 import ./damage { Damage }
 import ./evidence { Evidence }
 import ./faults
@@ -96,8 +97,7 @@ fn find_evidence<T: Owned>(
   match promise {
     :round_trips => faults.against_round_trip(sample, same)
     :marks_its_end => faults.against_marked_end(sample, encoded, decode, same)
-    :canonical => faults.against_canonical_form(sample, encoded, encode, decode, same)
-      else faults.against_canonical_second_tries(sample, encoded, encode, decode, same)
+    :canonical => canonical.against_canonical_form(sample, encoded, encode, decode, same)
     :sorts_by(is_before) => faults.against_sort_order(sample, encoded, is_before)
     :detects_damage => faults.against_detecting_damage(sample, decode, same)
     :rejects_damage_to(name) | :detects_damage_to(name) | :ignores_damage_to(name) =>

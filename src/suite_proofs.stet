@@ -80,7 +80,7 @@ proof fn evidence_is_true<T: Owned>(
     }
 
     // A map only calls damage rejected if every try was.
-    prove faults.skips_truly(sample, decode)
+    prove canonical.skips_truly(sample, decode)
   }
 }
 

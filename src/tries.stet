@@ -23,6 +23,10 @@ type Outcome<T> =
   | lost_its_place(Message<T>)
   | next_misread
 
+pub fn Try.is_made_for<T: Owned>(self, sample: Encoded<T>) -> Bool {
+  self == :alone or sample.is_delimited
+}
+
 // What a breach calls this try.
 pub fn Try.trial(self, position: Size, damage: Damage) -> Trial {
   match self {
