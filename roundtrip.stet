@@ -3,6 +3,7 @@
 
 pub module
 
+import ./src/breaches
 import ./src/byte_map
 import ./src/damage as alterations
 import ./src/format { Message, Setup }
@@ -15,7 +16,7 @@ import ./src/summary
 pub type Promise<T> = vocabulary.Promise<T>
 pub type Trial = vocabulary.Trial
 pub type Fault = vocabulary.Fault
-pub type Breach<T> = vocabulary.Breach<T>
+pub type Breach<T> = breaches.Breach<T>
 pub type Report<T> = report.Report<T>
 pub type Damage = alterations.Damage
 pub type Mask = alterations.Mask

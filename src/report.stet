@@ -1,7 +1,8 @@
 // The result of checking a format.
 
+import ./breaches { Breach, order_at }
 import ./byte_map { ByteMap }
-import ./promises { Breach, Promise, order_at }
+import ./promises { Promise }
 import ./summary { Summary }
 
 pub data Report<T> {
@@ -25,10 +26,10 @@ Report<T> is Shown {
     has_several_orders = @promises.count(promise => promise is :sorts_by(_)) > 1
     for at, promise in @promises {
       order = order_at(@promises, at)
-      breaches = @broken.filter(breach => is_breach_of(breach, promise, order))
-      status = if not breaches.is_empty() {
+      found = @broken.filter(breach => is_breach_of(breach, promise, order))
+      status = if not found.is_empty() {
         "BROKEN"
-      } else if @untried.any(untried => is_same_kind(untried, promise)) {
+      } else if is_among_untried(promise, @untried) {
         "untried"
       } else {
         "kept"
@@ -36,17 +37,18 @@ Report<T> is Shown {
 
       number = if has_several_orders and promise is :sorts_by(_) { " (order {order})" } else { "" }
       lines.push("{status}: {promise}{number}")
-      for breach in breaches { lines.push("  {breach}") }
+      for breach in found { lines.push("  {breach}") }
     }
 
     lines.join("\n")
   }
 }
 
-// `==` can't always tell which order is which. That's not needed here, since if one order is
-// untried, so is every other that has no breach.
-fn is_same_kind<T>(one: Promise<T>, other: Promise<T>) -> Bool {
-  if one is :sorts_by(_) { other is :sorts_by(_) } else { one == other }
+// For a promise that has no breach. `==` can't always tell which order is which, but if one order
+// is untried, so is every other that has no breach.
+fn is_among_untried<T>(promise: Promise<T>, untried: [Promise<T>]) -> Bool {
+  if promise is :sorts_by(_) { return untried.any(listed => listed is :sorts_by(_)) }
+  untried.any(listed => listed == promise)
 }
 
 fn is_breach_of<T>(breach: Breach<T>, promise: Promise<T>, order: Size) -> Bool {

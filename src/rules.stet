@@ -3,11 +3,12 @@
 // These look at nothing but the samples and the caller's functions, and share no helper with the
 // code, so that one slip can't change both. `encode` and `decode` return none for what they refuse.
 
+import ./breaches { Breach }
 import ./byte_map { ByteMap, Row, Verdict }
 import ./damage { Damage }
 import ./format { Framing, Message, Setup }
 import ./layout { Field }
-import ./promises { Breach, Fault, Promise, Trial }
+import ./promises { Fault, Promise, Trial }
 import ./summary { Summary, Tally }
 
 // A proof's lists have no size limit, but no decoder can be given more than a real one holds.
@@ -676,8 +677,19 @@ spec fn is_input_of<T>(
   }
 }
 
-// One of the numbers in a summary's line. There's just one for unaltered bytes, whatever the kind.
-pub spec type Column = bytes | in_place(Verdict) | other(Verdict)
+// One of the numbers in a summary's line.
+pub spec type Column = bytes | in_place(Judged) | other(Judged) | unaltered
+
+// The verdicts that damage can get if it alters the bytes.
+pub spec type Judged = rejected | ignored | changed
+
+spec fn Judged.verdict(self) -> Verdict {
+  match self {
+    :rejected => :rejected
+    :ignored => :ignored
+    :changed => :changed
+  }
+}
 
 pub spec fn line(summary: Summary, name: Text?) -> Tally? {
   if name is some(given) { summary.named.get(given) } else { summary.unnamed }
@@ -694,7 +706,7 @@ pub spec fn cell(found: Tally?, column: Column) -> Int {
     :other(:rejected) => tally.other.rejected
     :other(:ignored) => tally.other.ignored
     :other(:changed) => tally.other.changed
-    :in_place(:unaltered) | :other(:unaltered) => tally.unaltered
+    :unaltered => tally.unaltered
   }
 }
 
@@ -702,12 +714,13 @@ pub spec fn cell(found: Tally?, column: Column) -> Int {
 pub spec fn count_at(rows: [Row], position: Int, column: Column) -> Int {
   match column {
     :bytes => 1
-    :in_place(:unaltered) | :other(:unaltered) =>
-      rows.count(row => row.verdicts.get(position) == :unaltered)
-    :in_place(verdict) =>
-      rows.count(row => keeps_the_size(row.damage) and row.verdicts.get(position) == verdict)
-    :other(verdict) =>
-      rows.count(row => not keeps_the_size(row.damage) and row.verdicts.get(position) == verdict)
+    :unaltered => rows.count(row => row.verdicts.get(position) == :unaltered)
+    :in_place(judged) => rows.count(
+      row => keeps_the_size(row.damage) and row.verdicts.get(position) == judged.verdict()
+    )
+    :other(judged) => rows.count(
+      row => not keeps_the_size(row.damage) and row.verdicts.get(position) == judged.verdict()
+    )
   }
 }
 

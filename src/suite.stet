@@ -2,13 +2,14 @@
 
 part suite_proofs
 
+import ./breaches { Breach, order_at }
 import ./canonical
 import ./damage { Damage }
 import ./evidence { Evidence }
 import ./faults
 import ./format { Message, Setup }
 import ./layout { Field }
-import ./promises { Breach, Promise, order_at }
+import ./promises { Promise }
 import ./report { Report }
 import ./rules
 import ./samples { Encoded, are_examined, examine_each }
