@@ -52,7 +52,12 @@ pub fn check_any_format(samples: [Int], promises: [Promise<Int>], kinds: [Damage
   claim has_true_unaltered(result, kinds)
   claim never_excuses_a_breach(result)
   claim hides_no_verdict(result, samples)
-  claim rules.is_true_summary(result.summary, result.maps, samples, AnyFormat.layout, samples.size)
+  claim rules.is_true_summary(
+    result.summary,
+    result.maps,
+    rules.layouts_of(samples, AnyFormat.encode, AnyFormat.layout),
+    samples.size,
+  )
   claim every index, sample in samples {
     if promises.has(:marks_its_end) and AnyFormat.encode(sample) is some(bytes) {
       every size in 0..bytes.size {
@@ -129,7 +134,12 @@ pub fn check_any_stream(samples: [Int], promises: [Promise<Int>], kinds: [Damage
   claim has_true_unaltered(result, kinds)
   claim never_excuses_a_breach(result)
   claim hides_no_verdict(result, samples)
-  claim rules.is_true_summary(result.summary, result.maps, samples, AnyFormat.layout, samples.size)
+  claim rules.is_true_summary(
+    result.summary,
+    result.maps,
+    rules.layouts_of(samples, AnyFormat.encode, AnyFormat.layout),
+    samples.size,
+  )
   claim every index, sample in samples {
     if promises.has(:marks_its_end) and AnyFormat.encode(sample) is some(bytes) {
       every size in 0..bytes.size {

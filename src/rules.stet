@@ -739,51 +739,57 @@ pub spec fn count_in_map(
 }
 
 // The same, for the whole maps of the samples before `end`.
-pub spec fn count_in_maps<T>(
+pub spec fn count_in_maps(
   maps: [ByteMap?],
-  samples: [T],
-  fields_of: fn(T, [u8]) -> List<Field>,
+  layouts: [List<Field>],
   end: Int,
   name: Text?,
   column: Column,
 ) -> Int {
   if end <= 0 { return 0 }
-  earlier = count_in_maps(maps, samples, fields_of, end - 1, name, column)
-  if maps.get(end - 1) is some(some(map)) and samples.get(end - 1) is some(sample) {
-    earlier + count_in_map(map, fields_of(sample, map.bytes), map.bytes.size, name, column)
+  earlier = count_in_maps(maps, layouts, end - 1, name, column)
+  if maps.get(end - 1) is some(some(map)) and layouts.get(end - 1) is some(fields) {
+    earlier + count_in_map(map, fields, map.bytes.size, name, column)
   } else {
     earlier
   }
 }
 
+// The fields that are listed for each sample's bytes.
+pub spec fn layouts_of<T>(
+  samples: [T],
+  encode: fn(T) -> List<u8>?,
+  fields_of: fn(T, [u8]) -> List<Field>,
+) -> List<List<Field>> {
+  samples.map(sample => if encode(sample) is some(bytes) { fields_of(sample, bytes) } else { [] })
+}
+
 // It's the summary of the samples before `end`, whatever the order of its lines.
-pub spec fn is_true_summary<T>(
+pub spec fn is_true_summary(
   summary: Summary,
   maps: [ByteMap?],
-  samples: [T],
-  fields_of: fn(T, [u8]) -> List<Field>,
+  layouts: [List<Field>],
   end: Int,
 ) -> Bool {
   opaque
 
   has_no_empty_unnamed(summary)
     and (every name: Text?, column: Column {
-      cell(line(summary, name), column)
-        == count_in_maps(maps, samples, fields_of, end, name, column)
+      cell(line(summary, name), column) == count_in_maps(maps, layouts, end, name, column)
     })
     and (every name: Text {
       summary.named.has(name) == any index in 0..end {
         maps.get(index) is some(some(map))
-          and samples.get(index) is some(sample)
-          and lists_well(name, fields_of(sample, map.bytes), map.bytes.size)
+          and layouts.get(index) is some(fields)
+          and lists_well(name, fields, map.bytes.size)
       }
     })
     and every index: Size {
       summary.bad_layouts.has(index)
         == (index < end
           and maps.get(index) is some(some(map))
-          and samples.get(index) is some(sample)
-          and not is_good_layout(fields_of(sample, map.bytes), map.bytes.size))
+          and layouts.get(index) is some(fields)
+          and not is_good_layout(fields, map.bytes.size))
     }
 }
 

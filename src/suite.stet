@@ -13,7 +13,7 @@ import ./promises { Promise }
 import ./report { Report }
 import ./rules
 import ./samples { Encoded, are_examined, examine_each }
-import ./summary { summarize }
+import ./summary { are_laid_out, summarize }
 
 pub fn run<T: Owned>(
   promises: [Promise<T>],
@@ -33,7 +33,10 @@ pub fn run<T: Owned>(
   )
   claim rules.are_true_maps(result.maps, setup, encode, decode, same)
   claim rules.is_true_summary(
-    result.summary, result.maps, setup.samples, fields_of, setup.samples.size,
+    result.summary,
+    result.maps,
+    rules.layouts_of(setup.samples, encode, fields_of),
+    setup.samples.size,
   )
 
   encoded = examine_each(setup, encode, decode, same, fields_of)
@@ -74,13 +77,8 @@ pub fn run<T: Owned>(
   }
 
   maps = encoded.map(sample => sample?.map)
-  Report {
-    promises: declared,
-    broken,
-    untried,
-    maps,
-    summary: summarize(encoded, maps, setup.samples, fields_of),
-  }
+  prove are_laid_out(encoded, maps, rules.layouts_of(setup.samples, encode, fields_of))
+  Report { promises: declared, broken, untried, maps, summary: summarize(encoded) }
 }
 
 // The first evidence that the sample at this position breaks the promise.

@@ -26,24 +26,19 @@ pub data Summary {
   bad_layouts: List<Size>,
 }
 
-// Only the claims use the other arguments, which are what the report's summary has to
-// agree with.
-pub fn summarize<T: Owned>(
-  encoded: [Encoded<T>?],
-  _maps: [ByteMap?],
-  _values: [T],
-  _fields_of: fn(T, [u8]) -> List<Field>,
-) -> Summary {
-  spec is_true = are_laid_out(encoded, _maps, _values, _fields_of)
-
-  claim if is_true {
-    rules.is_true_summary(result, _maps, _values, _fields_of, _values.size)
+pub fn summarize<T: Owned>(encoded: [Encoded<T>?]) -> Summary {
+  claim every maps: List<ByteMap?>, layouts: List<List<Field>> {
+    if are_laid_out(encoded, maps, layouts) {
+      rules.is_true_summary(result, maps, layouts, encoded.size)
+    }
   }
 
   var summary = Summary { named: Map(), unnamed: none, bad_layouts: [] }
   for index, entry in encoded {
-    invariant if is_true {
-      rules.is_true_summary(summary, _maps, _values, _fields_of, index)
+    invariant every maps: List<ByteMap?>, layouts: List<List<Field>> {
+      if are_laid_out(encoded, maps, layouts) {
+        rules.is_true_summary(summary, maps, layouts, index)
+      }
     }
 
     sample = entry else continue
@@ -54,17 +49,17 @@ pub fn summarize<T: Owned>(
   summary
 }
 
-spec fn are_laid_out<T: Owned>(
+// Whether these are the records' maps, and the fields that their layouts were made from.
+pub spec fn are_laid_out<T: Owned>(
   encoded: [Encoded<T>?],
   maps: [ByteMap?],
-  values: [T],
-  fields_of: fn(T, [u8]) -> List<Field>,
+  layouts: [List<Field>],
 ) -> Bool {
-  maps.size == encoded.size and values.size == encoded.size and every index, entry in encoded {
+  maps.size == encoded.size and layouts.size == encoded.size and every index, entry in encoded {
     match entry {
       some(sample) => maps[index] is some(map)
         and identical(map, sample.map)
-        and sample.layout.is_of(fields_of(values[index], map.bytes), map.bytes.size)
+        and sample.layout.is_of(layouts[index], map.bytes.size)
       none => maps[index] is none
     }
   }
