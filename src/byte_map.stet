@@ -45,7 +45,7 @@ pub fn survey(bytes: [u8], kinds: [Damage], judge: fn([u8]) -> Verdict) -> ByteM
         continue
       }
 
-      verdicts.push(judge(damage.apply(bytes, position)))
+      verdicts.push(verdict_from(damage.apply(bytes, position), judge))
     }
 
     rows.push(Row { damage, verdicts })
@@ -53,6 +53,9 @@ pub fn survey(bytes: [u8], kinds: [Damage], judge: fn([u8]) -> Verdict) -> ByteM
 
   ByteMap { bytes, rows }
 }
+
+// A claim can say that a named function returns, and can't say that of a parameter.
+fn verdict_from(damaged: [u8], judge: fn([u8]) -> Verdict) -> Verdict { judge(damaged) }
 
 // Whether these are the judge's verdicts on this damage, from the first position on.
 pub spec fn is_judged(
@@ -66,7 +69,9 @@ pub spec fn is_judged(
     if damaged == bytes {
       verdict == :unaltered
     } else {
-      damaged.size <= Size.max_items() and verdict == judge(damaged)
+      damaged.size <= Size.max_items()
+        and verdict_from(damaged, judge) returns _
+        and verdict_from(damaged, judge) == verdict
     }
   }
 }

@@ -22,6 +22,9 @@ pub fn against_canonical_form<T: Owned>(
 
   claim if result is some(found) { shows_another(found, sample, others, encode, decode, same) }
 
+  proof damage_is_all_tried(sample, :alone, others, encode, decode, same)
+  proof damage_is_all_tried(sample, :followed, others, encode, decode, same)
+
   // A join's value isn't compared with the other samples, since that would take cubic time. Bytes
   // with a stray one are judged as a join is.
   first_twin(sample, others, same)
@@ -313,4 +316,23 @@ spec fn holds_if_accepted(
 
 spec fn holds_if_it_fits(input: [u8], holds: fn([u8]) -> Bool) -> Bool {
   input.size > Size.max_items() or holds(input)
+}
+
+proof fn damage_is_all_tried<T: Owned>(
+  sample: Encoded<T>,
+  which: Try,
+  others: [Encoded<T>?],
+  encode: fn(T) -> List<u8>?,
+  decode: fn([u8]) -> Message<T>?,
+  same: fn(T, T) -> Bool,
+) {
+  claim if skips_truly(sample, decode)
+      and which.is_made_for(sample)
+      and has_one_encoding(sample, others, encode, decode, same) {
+    every_accepted_damage(
+      sample,
+      which,
+      input => is_one_encoding(input, sample, others, encode, decode, same),
+    )
+  }
 }

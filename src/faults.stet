@@ -188,8 +188,16 @@ pub fn against_field<T: Owned>(
   }
 
   for position in 0..sample.bytes.size {
+    invariant every earlier in 0..position {
+      if rules.name_of(earlier, fields, bytes.size) == name and is_true {
+        every row in sample.map.rows { is_allowed(promise, row, earlier) }
+      }
+    }
+
     if sample.layout.name_at(position) != name { continue }
-    for row in sample.map.rows {
+    for at, row in sample.map.rows {
+      invariant every done in sample.map.rows[..at] { is_allowed(promise, done, position) }
+
       if not row.damage.is_in_place() { continue }
       if offense(sample, promise, position, row, decode, same) is some(found) { return found }
     }
@@ -207,11 +215,20 @@ fn offense<T: Owned>(
   decode: fn([u8]) -> Message<T>?,
   same: fn(T, T) -> Bool,
 ) -> Evidence? {
+  claim row.verdicts.get(position) is some(verdict)
+    and (result is not none) == rules.rules_out(promise, verdict)
+
   match (promise, row.verdicts[position]) {
     (:rejects_damage_to(_) | :detects_damage_to(_) | :ignores_damage_to(_), :changed) =>
       tries.silent_change(sample, position, row.damage, decode, same)
     (:rejects_damage_to(_), :ignored) => tries.acceptance(sample, position, row.damage, decode)
     (:ignores_damage_to(_), :rejected) => tries.rejection(sample, position, row.damage)
     else => none
+  }
+}
+
+spec fn is_allowed<T>(promise: Promise<T>, row: Row, position: Int) -> Bool {
+  if rules.keeps_the_size(row.damage) and row.verdicts.get(position) is some(verdict) {
+    not rules.rules_out(promise, verdict)
   }
 }

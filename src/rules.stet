@@ -140,15 +140,24 @@ pub spec fn are_true_maps<T>(
   }
 }
 
-// Whether one sample keeps one promise, as README.md's table has it.
+// The fields that are listed for a sample's bytes.
+pub spec fn listed_for<T>(
+  sample: T,
+  encode: fn(T) -> List<u8>?,
+  fields_of: fn(T, [u8]) -> List<Field>,
+) -> List<Field> {
+  if encode(sample) is some(bytes) { fields_of(sample, bytes) } else { [] }
+}
+
+// Whether one sample, with these fields, keeps one promise, as README.md's table has it.
 pub spec fn keeps<T>(
   promise: Promise<T>,
   sample: T,
+  fields: [Field],
   setup: Setup<T>,
   encode: fn(T) -> List<u8>?,
   decode: fn([u8]) -> Message<T>?,
   same: fn(T, T) -> Bool,
-  fields_of: fn(T, [u8]) -> List<Field>,
 ) -> Bool {
   opaque
 
@@ -184,17 +193,8 @@ pub spec fn keeps<T>(
       if encode(other) is some(next) { is_before(sample, other) == (bytes < next) }
     }
     :detects_damage => detects_damage(bytes, intact, setup.framing, setup.kinds, decode, same)
-    :rejects_damage_to(name) | :detects_damage_to(name) | :ignores_damage_to(name) => protects(
-      promise,
-      name,
-      fields_of(sample, bytes),
-      bytes,
-      intact,
-      setup.framing,
-      setup.kinds,
-      decode,
-      same,
-    )
+    :rejects_damage_to(name) | :detects_damage_to(name) | :ignores_damage_to(name) =>
+      protects(promise, name, fields, bytes, intact, setup.framing, setup.kinds, decode, same)
   }
 }
 
@@ -209,9 +209,25 @@ pub spec fn are_real<T>(
 ) -> Bool {
   every breach in broken {
     setup.samples.get(breach.sample) is some(sample)
-      and not keeps(breach.promise, sample, setup, encode, decode, same, fields_of)
+      and not keeps(
+        breach.promise,
+        sample,
+        listed_for(sample, encode, fields_of),
+        setup,
+        encode,
+        decode,
+        same,
+      )
       and shows(
-        breach.fault, breach.input, breach.promise, sample, setup, encode, decode, same, fields_of,
+        breach.fault,
+        breach.input,
+        breach.promise,
+        sample,
+        listed_for(sample, encode, fields_of),
+        setup,
+        encode,
+        decode,
+        same,
       )
   }
 }
@@ -227,7 +243,8 @@ pub spec fn misses_none<T>(
   fields_of: fn(T, [u8]) -> List<Field>,
 ) -> Bool {
   every index, sample in setup.samples {
-    keeps(promise, sample, setup, encode, decode, same, fields_of) or blames(broken, promise, index)
+    keeps(promise, sample, listed_for(sample, encode, fields_of), setup, encode, decode, same)
+      or blames(broken, promise, index)
   }
 }
 
@@ -282,7 +299,7 @@ pub spec fn is_untried<T>(
   fields_of: fn(T, [u8]) -> List<Field>,
 ) -> Bool {
   has_no_test(promise, setup, encode, decode, fields_of) and every sample in setup.samples {
-    keeps(promise, sample, setup, encode, decode, same, fields_of)
+    keeps(promise, sample, listed_for(sample, encode, fields_of), setup, encode, decode, same)
   }
 }
 
@@ -587,11 +604,11 @@ pub spec fn shows<T>(
   input: [u8],
   promise: Promise<T>,
   sample: T,
+  fields: [Field],
   setup: Setup<T>,
   encode: fn(T) -> List<u8>?,
   decode: fn([u8]) -> Message<T>?,
   same: fn(T, T) -> Bool,
-  fields_of: fn(T, [u8]) -> List<Field>,
 ) -> Bool {
   opaque
 
@@ -613,7 +630,7 @@ pub spec fn shows<T>(
       and encode(setup.samples[at]) is some(other)
       and promise is :sorts_by(is_before)
       and is_before(sample, setup.samples[at]) != (bytes < other)
-    :bad_layout(field) => is_first_bad_field(field, fields_of(sample, bytes), bytes.size)
+    :bad_layout(field) => is_first_bad_field(field, fields, bytes.size)
   }
 }
 
@@ -755,13 +772,12 @@ pub spec fn count_in_maps(
   }
 }
 
-// The fields that are listed for each sample's bytes.
 pub spec fn layouts_of<T>(
   samples: [T],
   encode: fn(T) -> List<u8>?,
   fields_of: fn(T, [u8]) -> List<Field>,
 ) -> List<List<Field>> {
-  samples.map(sample => if encode(sample) is some(bytes) { fields_of(sample, bytes) } else { [] })
+  samples.map(sample => listed_for(sample, encode, fields_of))
 }
 
 // It's the summary of the samples before `end`, whatever the order of its lines.

@@ -24,22 +24,27 @@ pub data Encoded<T> {
   listed: ProofOnly<List<Field>>,
 }
 
-// Returns a record for each sample, which is none if the encoder refuses it.
+// A setup, with a record for each of its samples, which is none if the encoder refused it.
+pub data Examined<T> { setup: Setup<T>, encoded: List<Encoded<T>?> }
+
 pub fn examine_each<T: Owned>(
   setup: Setup<T>,
   encode: fn(T) -> List<u8>?,
   decode: fn([u8]) -> Message<T>?,
   same: fn(T, T) -> Bool,
   fields_of: fn(T, [u8]) -> List<Field>,
-) -> List<Encoded<T>?> {
-  claim are_examined(result, setup, encode, decode, same, fields_of)
+) -> Examined<T> {
+  claim identical(result.setup, setup) and result.is_true(encode, decode, same)
+  claim every index, value in setup.samples {
+    result.listed_at(index) == rules.listed_for(value, encode, fields_of)
+  }
 
   var encoded = List<Encoded<T>?>()
   for value in setup.samples {
     encoded.push(examine(value, setup, encode, decode, same, fields_of))
   }
 
-  encoded
+  Examined { setup, encoded }
 }
 
 fn examine<T: Owned>(
@@ -50,7 +55,8 @@ fn examine<T: Owned>(
   same: fn(T, T) -> Bool,
   fields_of: fn(T, [u8]) -> List<Field>,
 ) -> Encoded<T>? {
-  claim is_examined(result, value, setup, encode, decode, same, fields_of)
+  claim is_examined(result, value, setup, encode, decode, same)
+  claim if result is some(sample) { sample.listed == fields_of(value, sample.bytes) }
 
   bytes = try encode(value)
   decoded = decode(bytes)
@@ -95,17 +101,19 @@ fn finds_the_end<T: Owned>(
   followed.size == bytes.size and same(followed.value, alone.value)
 }
 
-pub spec fn are_examined<T: Owned>(
-  encoded: [Encoded<T>?],
-  setup: Setup<T>,
+pub spec fn Examined.is_true<T: Owned>(
+  self,
   encode: fn(T) -> List<u8>?,
   decode: fn([u8]) -> Message<T>?,
   same: fn(T, T) -> Bool,
-  fields_of: fn(T, [u8]) -> List<Field>,
 ) -> Bool {
-  encoded.size == setup.samples.size and every index, entry in encoded {
-    is_examined(entry, setup.samples[index], setup, encode, decode, same, fields_of)
+  @encoded.size == @setup.samples.size and every index, entry in @encoded {
+    is_examined(entry, @setup.samples[index], @setup, encode, decode, same)
   }
+}
+
+pub spec fn Examined.listed_at<T: Owned>(self, index: Int) -> List<Field> {
+  if @encoded.get(index) is some(some(sample)) { sample.listed } else { [] }
 }
 
 // Whether all that's recorded about a value is true.
@@ -116,14 +124,12 @@ spec fn is_examined<T: Owned>(
   encode: fn(T) -> List<u8>?,
   decode: fn([u8]) -> Message<T>?,
   same: fn(T, T) -> Bool,
-  fields_of: fn(T, [u8]) -> List<Field>,
 ) -> Bool {
   sample = entry else return encode(value) is none
   identical(sample.value, value)
     and encode(value) == sample.bytes
     and sample.framing == setup.framing
     and sample.kinds == setup.kinds
-    and sample.listed == fields_of(value, sample.bytes)
     and sample.is_true(decode, same)
 }
 

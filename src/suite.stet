@@ -1,6 +1,6 @@
 // Runs each declared promise's check on each sample.
 
-part suite_proofs
+part suite_claims
 
 import ./breaches { Breach, order_at }
 import ./canonical
@@ -12,7 +12,7 @@ import ./layout { Field }
 import ./promises { Promise }
 import ./report { Report }
 import ./rules
-import ./samples { Encoded, are_examined, examine_each }
+import ./samples { Encoded, Examined, examine_each }
 import ./summary { are_laid_out, summarize }
 
 pub fn run<T: Owned>(
@@ -23,75 +23,81 @@ pub fn run<T: Owned>(
   same: fn(T, T) -> Bool,
   fields_of: fn(T, [u8]) -> List<Field>,
 ) -> Report<T> {
+  spec layouts = rules.layouts_of(setup.samples, encode, fields_of)
+
   claim every breach in result.broken {
     any promise in promises { identical(promise, breach.promise) }
   }
 
   claim rules.lists_each(result.promises, promises, setup.samples)
-  claim is_judged(
+  claim are_settled(
     result.promises, result.broken, result.untried, setup, encode, decode, same, fields_of,
   )
   claim rules.are_true_maps(result.maps, setup, encode, decode, same)
-  claim rules.is_true_summary(
-    result.summary,
-    result.maps,
-    rules.layouts_of(setup.samples, encode, fields_of),
-    setup.samples.size,
-  )
+  claim rules.is_true_summary(result.summary, result.maps, layouts, setup.samples.size)
 
-  encoded = examine_each(setup, encode, decode, same, fields_of)
+  examined = examine_each(setup, encode, decode, same, fields_of)
   declared = without_repeats(promises, setup.samples)
   var broken = List<Breach<T>>(), untried = List<Promise<T>>()
   for at, promise in declared {
-    invariant is_judged(declared[..at], broken, untried, setup, encode, decode, same, fields_of)
+    invariant are_settled(declared[..at], broken, untried, setup, encode, decode, same, fields_of)
 
     spec earlier = broken
     order = order_at(declared, at)
     earlier_count = broken.size
-    for index in 0..encoded.size {
+    for index in 0..setup.samples.size {
       invariant adds_breaches(
         broken, earlier, promise, index, setup, encode, decode, same, fields_of,
       )
 
-      proof evidence_is_true(promise, index, encoded, setup, encode, decode, same, fields_of)
-      found = find_evidence(promise, index, encoded, encode, decode, same) else continue
-      prove not rules.keeps(promise, setup.samples[index], setup, encode, decode, same, fields_of)
-      prove rules.shows(
-        found.fault,
-        found.input,
-        promise,
-        setup.samples[index],
-        setup,
-        encode,
-        decode,
-        same,
-        fields_of,
-      )
+      found = find_evidence(promise, index, examined, encode, decode, same) else continue
       broken.push(Breach { promise, order, sample: index, fault: found.fault, input: found.input })
     }
 
-    proof tried_means_tested(promise, encoded, setup, encode, decode, same, fields_of)
-    if broken.size == earlier_count and not is_tried(promise, encoded, setup.kinds) {
-      untried.push(promise)
-    }
+    if broken.size == earlier_count and not is_tried(promise, examined) { untried.push(promise) }
   }
 
-  maps = encoded.map(sample => sample?.map)
-  prove are_laid_out(encoded, maps, rules.layouts_of(setup.samples, encode, fields_of))
-  Report { promises: declared, broken, untried, maps, summary: summarize(encoded) }
+  maps = examined.encoded.map(sample => sample?.map)
+  prove are_laid_out(examined.encoded, maps, layouts)
+  Report { promises: declared, broken, untried, maps, summary: summarize(examined.encoded) }
 }
 
 // The first evidence that the sample at this position breaks the promise.
 fn find_evidence<T: Owned>(
   promise: Promise<T>,
   index: Size,
-  encoded: [Encoded<T>?],
+  examined: Examined<T>,
   encode: fn(T) -> List<u8>?,
   decode: fn([u8]) -> Message<T>?,
   same: fn(T, T) -> Bool,
 ) -> Evidence? {
+  spec setup = examined.setup
+  spec fields = examined.listed_at(index)
+  spec is_true = examined.is_true(encode, decode, same)
+
+  claim if is_true and setup.samples.get(index) is some(value) {
+    (result is none) == rules.keeps(promise, value, fields, setup, encode, decode, same)
+  }
+
+  claim if is_true and setup.samples.get(index) is some(value) and result is some(found) {
+    rules.shows(found.fault, found.input, promise, value, fields, setup, encode, decode, same)
+  }
+
   // Skipping a refused sample would let an encoder that refuses everything keep every promise.
+  encoded = examined.encoded
   sample = encoded[index] else return Evidence { fault: :not_encoded, input: [] }
+
+  // The prover needs telling that a stored order treats a value and its record alike.
+  prove if is_true and promise is :sorts_by(is_before) {
+    every at, entry in encoded {
+      if entry is some(other) {
+        is_before(sample.value, other.value) == is_before(setup.samples[index], setup.samples[at])
+      }
+    }
+  }
+
+  // A map only calls damage rejected if every try was.
+  prove if is_true { canonical.skips_truly(sample, decode) }
 
   match promise {
     :round_trips => faults.against_round_trip(sample, same)
@@ -105,7 +111,9 @@ fn find_evidence<T: Owned>(
 }
 
 // Whether these samples put a promise to the test, so that having no breach means something.
-fn is_tried<T: Owned>(promise: Promise<T>, encoded: [Encoded<T>?], kinds: [Damage]) -> Bool {
+fn is_tried<T: Owned>(promise: Promise<T>, examined: Examined<T>) -> Bool {
+  encoded = examined.encoded
+  kinds = examined.setup.kinds
   match promise {
     :round_trips | :marks_its_end => not encoded.is_empty()
     :sorts_by(_) => encoded.size >= 2
