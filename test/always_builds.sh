@@ -4,13 +4,7 @@
 # the same guards as a build, and is quicker.
 set -eu
 
-package=$(pwd)
-project=$(mktemp -d)
-trap 'rm -rf "$project"' EXIT
-cd "$project"
-
-cp "$package/package.stet" .
-stet add "$package" formats/roundtrip
+. test/support/new_project.sh
 
 tried=0
 refused=0

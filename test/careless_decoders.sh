@@ -4,13 +4,7 @@
 # would refuse in a program.
 set -eu
 
-package=$(pwd)
-project=$(mktemp -d)
-trap 'rm -rf "$project"' EXIT
-cd "$project"
-
-cp "$package/package.stet" .
-stet add "$package" formats/roundtrip
+. test/support/new_project.sh
 
 status=0
 fail() {

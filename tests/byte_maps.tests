@@ -1,11 +1,11 @@
 import roundtrip { Damage, Verdict, check, check_stream, usual_damage }
 import ./formats {
-  decode_big, decode_padded, decode_raw, encode_big, encode_padded, encode_raw, encode_varint,
-  first_map, payloads, read_varint, Refused,
+  Refused, decode_big, decode_raw, decode_with_reserved, encode_big, encode_raw, encode_varint,
+  encode_with_reserved, first_map, payloads, read_varint,
 }
 
 test "the map tells padding from data and from bytes that are checked" {
-  map = first_map(check([5], encode_padded, decode_padded, []))
+  map = first_map(check([5], encode_with_reserved, decode_with_reserved, []))
   expect map.bytes == [0, 5, 0x7e]
   expect map.verdict(0, :flip(0x10)) == :ignored
   expect map.verdict(1, :flip(0x10)) == :changed
@@ -16,11 +16,14 @@ test "the map tells padding from data and from bytes that are checked" {
 }
 
 test "what the map shows breaks no promise by itself" {
-  expect check([5], encode_padded, decode_padded, [:round_trips, :marks_its_end]).broken == []
+  expect check([5], encode_with_reserved, decode_with_reserved, [
+    :round_trips,
+    :marks_its_end,
+  ]).broken == []
 }
 
 test "there's no verdict for what wasn't tried" {
-  map = first_map(check([5], encode_padded, decode_padded, [], damage: [:drop]))
+  map = first_map(check([5], encode_with_reserved, decode_with_reserved, [], damage: [:drop]))
   expect map.verdict(-1, :drop) is none and map.verdict(3, :drop) is none
   expect map.verdict(0, :repeat) is none
 }
@@ -73,7 +76,7 @@ test "the usual damage flips each bit alone, and then makes the other common sli
 }
 
 test "both calls try the usual damage unless they're given other kinds" {
-  whole = first_map(check([5], encode_padded, decode_padded, []))
+  whole = first_map(check([5], encode_with_reserved, decode_with_reserved, []))
   stream = first_map(check_stream([5], encode_varint, read_varint, []))
   expect whole.rows.map(row => row.damage) == usual_damage
   expect stream.rows.map(row => row.damage) == usual_damage

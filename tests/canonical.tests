@@ -1,7 +1,8 @@
 import roundtrip { check, check_stream }
 import ./formats {
-  Refused, decode_big, decode_float, decode_little, decode_padded, decode_raw, encode_big,
-  encode_float, encode_padded, encode_raw, encode_varint, faults, payloads, read_varint,
+  Refused, decode_big, decode_float, decode_little, decode_raw, decode_with_reserved, encode_big,
+  encode_float, encode_raw, encode_varint, encode_with_reserved, faults, first_map, payloads,
+  read_varint,
 }
 
 test "a fixed-width number is canonical" (samples: List<u16>) {
@@ -9,7 +10,7 @@ test "a fixed-width number is canonical" (samples: List<u16>) {
 }
 
 test "a reserved byte that isn't checked gives a second encoding" {
-  report = check([5], encode_padded, decode_padded, [:canonical])
+  report = check([5], encode_with_reserved, decode_with_reserved, [:canonical])
   expect faults(report) == [(0, :not_canonical(:damaged(0, :flip(0x01))))]
 }
 
@@ -64,7 +65,7 @@ test "a newline that's allowed after a netstring is a second encoding, and isn't
   expect report.broken[0].promise == :canonical
   expect report.broken[0].input == [0x31, 0x3a, 0x61, 0x2c, 0x0a]
 
-  map = report.maps[0] else panic("it was encoded")
+  map = first_map(report)
   expect map.count(:rejected) == 45 and map.count(:ignored) == 0 and map.count(:changed) == 11
 }
 

@@ -2,8 +2,8 @@
 
 import roundtrip { Fault, Promise, Report, check, check_stream, no_layout }
 import ./formats {
-  Refused, check_frames, decode_frame, encode_big, encode_frame, encode_with_padding, faults, field,
-  fixed_frame_layout, frame_layout, overlapping_layout, padding_layout, payloads, read_with_padding,
+  Refused, check_frames, check_padding, decode_frame, encode_big, encode_frame, faults, field,
+  fixed_frame_layout, frame_layout, overlapping_layout, padding_layout, payloads, refuse,
   scattered_layout,
 }
 
@@ -105,8 +105,6 @@ test "a sample whose intact bytes are rejected can still break a field promise" 
   expect faults(report) == [(0, :rejected(:damaged(1, :flip(1))))] and report.untried == []
 }
 
-fn refuse(_payload: List<u8>) -> List<u8> { fail Refused {} }
-
 test "a sample that the encoder refuses breaks every field promise" {
   report = check(payloads([""]), refuse, decode_frame, doubtful, layout: frame_layout)
   expect faults(report) == [(0, :not_encoded), (0, :not_encoded), (0, :not_encoded)]
@@ -160,13 +158,10 @@ test "a name in two places is searched by position, and not in the layout's orde
 }
 
 test "a stream's field is judged with a message after it too" {
-  report = check_stream(
-    [5],
-    encode_with_padding,
-    read_with_padding,
+  report = check_padding(
     [:rejects_damage_to("value"), :ignores_damage_to("padding"), :detects_damage_to("count")],
-    damage: [:flip(4), :decrement],
-    layout: padding_layout,
+    [:flip(4), :decrement],
+    padding_layout,
   )
 
   expect report.broken.map(breach => breach.promise) == [:detects_damage_to("count")]

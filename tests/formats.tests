@@ -5,6 +5,9 @@ import roundtrip { ByteMap, Counts, Damage, Fault, Field, Promise, Report, Tally
 
 pub data Refused {}
 
+// An encoder that refuses everything.
+pub fn refuse<T>(_value: T) -> List<u8> { fail Refused {} }
+
 // Each breach as its sample and its fault.
 pub fn faults<T>(report: Report<T>) -> List<(Int, Fault)> {
   report.broken.map(breach => (Int(breach.sample), breach.fault))
@@ -30,7 +33,7 @@ pub fn decode_little(bytes: [u8]) -> u16? {
   if bytes.size == 2 { bytes.le16(0) } else { none }
 }
 
-pub type Short = List<u8> where it.size <= 12
+pub type ShortPayload = List<u8> where it.size <= 12
 
 // The bytes as they are, with nothing to say where they end.
 pub fn encode_raw(payload: List<u8>) -> List<u8> { payload }
@@ -59,9 +62,9 @@ pub fn read_varint(bytes: [u8]) -> (u64, Int)? {
 }
 
 // A byte that's reserved, the value, and a byte that has to be 0x7e.
-pub fn encode_padded(value: u8) -> List<u8> { [0, value, 0x7e] }
+pub fn encode_with_reserved(value: u8) -> List<u8> { [0, value, 0x7e] }
 
-pub fn decode_padded(bytes: [u8]) -> u8? {
+pub fn decode_with_reserved(bytes: [u8]) -> u8? {
   if bytes is [_, value, 0x7e] { value } else { none }
 }
 
@@ -144,4 +147,19 @@ pub fn read_with_padding(bytes: [u8]) -> (u8, Int)? {
 
 pub fn padding_layout(_value: u8, _bytes: [u8]) -> List<Field> {
   [field("value", 0, 2), field("count", 2, 3), field("padding", 3, 4)]
+}
+
+pub fn check_padding(
+  promises: [Promise<u8>],
+  damage: [Damage],
+  layout: fn(u8, [u8]) -> List<Field> = roundtrip.no_layout,
+) -> Report<u8> {
+  roundtrip.check_stream(
+    [5],
+    encode_with_padding,
+    read_with_padding,
+    promises,
+    damage: damage,
+    layout: layout,
+  )
 }

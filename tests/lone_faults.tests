@@ -2,7 +2,9 @@
 // in a long one, so a search that stops early or skips a place would call a broken promise kept.
 
 import roundtrip { Damage, Promise, Trial, ascending, check, check_stream, usual_damage }
-import ./formats { decode_big, decode_little, encode_big, encode_little, encode_raw, faults, field }
+import ./formats {
+  decode_big, decode_little, encode_big, encode_little, encode_raw, faults, field, first_map,
+}
 
 const sample_count = 40
 const sample_size = 40
@@ -150,7 +152,7 @@ test "one alteration that's accepted is found" {
   expect faults(report) == [(0, :not_canonical(trial)), (0, :wrong_value(trial))]
   expect report.broken.all(breach => breach.input == damaged)
 
-  map = report.maps[0] else panic("it was encoded")
+  map = first_map(report)
   expect map.positions(:changed) == [position]
   expect map.count(:rejected) == sample_size * usual_damage.size - 1
 }

@@ -1,10 +1,10 @@
 import roundtrip { check }
 import ./formats {
-  Short, decode_big, decode_counted, decode_raw, encode_big, encode_counted, encode_raw, faults,
+  ShortPayload, decode_counted, decode_raw, encode_big, encode_counted, encode_raw, faults,
   payloads,
 }
 
-test "a length in front marks the end" (shorts: List<Short>) {
+test "a length in front marks the end" (shorts: List<ShortPayload>) {
   samples: List<List<u8>> = shorts.map(short => copy short[..])
   expect check(samples, encode_counted, decode_counted, [:marks_its_end]).broken == []
 }

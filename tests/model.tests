@@ -19,7 +19,7 @@ data Format {
   // Whether each value is followed by a copy of itself.
   is_doubled: Bool,
   // Other bytes for some values, where none makes the encoder refuse the value.
-  exceptions: List<(Value, Short?)>,
+  exceptions: List<(Value, Encoding?)>,
   quirks: List<Quirk>,
   // Whether the decoder rejects by failing, and not by returning none.
   is_failing: Bool,
@@ -44,7 +44,7 @@ type Edge = Int where -1 <= it <= 3
 // With `zero_is_two`, no damage turns a sample into its twin, but damage to another sample can.
 type Sameness = exact | in_pairs | zero_is_two | except_one
 
-type Short = List<Value> where it.size <= 3
+type Encoding = List<Value> where it.size <= 3
 type Samples = List<Value> where it.size <= 5
 
 fn Format.encode(self, value: u8) -> List<u8>? {

@@ -1,7 +1,8 @@
 import roundtrip { Fault, Promise, ascending, check, descending }
 import ./formats {
-  check_frames, decode_big, decode_little, decode_padded, decode_raw, encode_big, encode_little,
-  encode_padded, encode_raw, field, fixed_frame_layout, overlapping_layout, payloads,
+  check_frames, decode_big, decode_little, decode_raw, decode_with_reserved, encode_big,
+  encode_little, encode_raw, encode_with_reserved, field, first_map, fixed_frame_layout,
+  overlapping_layout, payloads,
 }
 
 test "a report lists each promise, and the evidence against it" {
@@ -46,8 +47,8 @@ test "a fault says if a message followed the damage" {
 }
 
 test "a map has a column for each byte and a line for each kind of damage" {
-  report = check([5], encode_padded, decode_padded, [], damage: [:flip(0x80), :drop])
-  map = report.maps[0] else panic("it was encoded")
+  report = check([5], encode_with_reserved, decode_with_reserved, [], damage: [:flip(0x80), :drop])
+  map = first_map(report)
   expect "{map}" == """
     at 0         00 05 7e
       flip 80     o  X  .
@@ -58,7 +59,7 @@ test "a map has a column for each byte and a line for each kind of damage" {
 
 test "a long map continues on more lines" {
   report = check(payloads(["abcdefghijklmnopq"]), encode_raw, decode_raw, [], damage: [:repeat])
-  map = report.maps[0] else panic("it was encoded")
+  map = first_map(report)
   expect "{map}" == """
     at 0         61 62 63 64 65 66 67 68 69 6a 6b 6c 6d 6e 6f 70
       repeat      X  X  X  X  X  X  X  X  X  X  X  X  X  X  X  X
@@ -76,16 +77,17 @@ test "a broken order isn't printed as kept when its function holds a NaN" {
   expect "{report}".contains("BROKEN: sorts like its values")
 }
 
-fn is_before_holding(a: u16, b: u16, is_rising: Bool, _held: F64) -> Bool {
+// An order that stores a NaN as `_held` isn't equal to itself.
+fn rises_or_falls(a: u16, b: u16, is_rising: Bool, _held: F64) -> Bool {
   if is_rising { a < b } else { a > b }
 }
 
 test "each order is printed with its own breaches, even if == can't tell which they are" {
   has_nan = each(false, true)
   rising: Promise<u16> =
-    :sorts_by(if has_nan { is_before_holding(_, _, true, 0.0 / 0.0) } else { ascending })
+    :sorts_by(if has_nan { rises_or_falls(_, _, true, 0.0 / 0.0) } else { ascending })
   falling: Promise<u16> =
-    :sorts_by(if has_nan { is_before_holding(_, _, false, 0.0 / 0.0) } else { descending })
+    :sorts_by(if has_nan { rises_or_falls(_, _, false, 0.0 / 0.0) } else { descending })
 
   report = check([1, 2], encode_little, _ => none, [:canonical, rising, falling, :round_trips])
   expect report.broken.map(breach => breach.order) == [1, 1, 0, 0]
@@ -143,37 +145,6 @@ test "a name can't put a summary's columns out of line" {
     größe      2         0        0        0         2        0        0
     a\u{fffd}b        2         0        0        0         2        0        0
     """
-}
-
-// The breach of a format of 100 bytes whose decoder only checks the first few.
-fn breach_after(checked: Int) -> Text {
-  sample = List.filled_by(100, at => u8(at))
-  report = check(
-    [sample],
-    encode_raw,
-    bytes => if bytes.size == 100 and bytes[..checked] == sample[..checked] {
-      copy bytes
-    } else {
-      none
-    },
-    [:detects_damage],
-    damage: [:flip(0x01)],
-  )
-
-  "{report.broken[0]}"
-}
-
-test "a breach's text shows the damaged byte" {
-  expect breach_after(31)
-    == "sample 0 with flip 01 at byte 31 decoded to another value: "
-      + "000102030405060708090a0b0c0d0e0f101112131415161718191a1b1c1d1e1e... (100 bytes)"
-  expect breach_after(32)
-    == "sample 0 with flip 01 at byte 32 decoded to another value: "
-      + "...101112131415161718191a1b1c1d1e1f212122232425262728292a2b2c2d2e2f... "
-      + "(100 bytes, shown from byte 16)"
-  expect breach_after(90)
-    == "sample 0 with flip 01 at byte 90 decoded to another value: "
-      + "...4a4b4c4d4e4f505152535455565758595b5b5c5d5e5f60616263 (100 bytes, shown from byte 74)"
 }
 
 test "orders are numbered if there's more than one" {

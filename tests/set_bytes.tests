@@ -2,8 +2,8 @@
 
 import roundtrip { Damage, Field, Promise, Report, Tally, check, check_stream, usual_damage }
 import ./formats {
-  check_frames, decode_big, encode_big, encode_counted, payloads, encode_with_padding, faults,
-  field, first_map, read_with_padding, tally,
+  check_frames, check_padding, decode_big, encode_big, encode_counted, faults, field, first_map,
+  payloads, tally,
 }
 
 // A tag, the number, and the sum of those three bytes.
@@ -90,12 +90,8 @@ test "setting a byte that's never read is ignored" {
   expect "{report}".ends_with("kept: ignores damage to reserved")
 }
 
-fn check_padding(damage: [Damage]) -> Report<u8> {
-  check_stream([5], encode_with_padding, read_with_padding, [:detects_damage], damage: damage)
-}
-
 test "setting a stream's count loses the decoder's place" {
-  report = check_padding([:set(0x03)])
+  report = check_padding([:detects_damage], [:set(0x03)])
   expect first_map(report).rows[0].verdicts == [:rejected, :rejected, :changed, :ignored]
   expect report.broken.map(breach => "{breach}") == [
     "sample 0 with set 03 at byte 2 and a message after it was wrongly read as 6 bytes long: "
@@ -134,7 +130,7 @@ test "a byte that has the value already is unaltered, and not ignored" {
     . 5 rejected   o 0 ignored   X 1 changed   - 2 unaltered
     """
 
-  expect first_map(check_padding([:set(0x00)])).rows[0].verdicts
+  expect first_map(check_padding([:detects_damage], [:set(0x00)])).rows[0].verdicts
     == [:rejected, :rejected, :changed, :unaltered]
 }
 
@@ -201,13 +197,13 @@ test "the summary counts unaltered bytes in a column of their own" {
 }
 
 test "that column is there for unnamed bytes too, and only if it has something to count" {
-  expect "{check_padding([:set(0x00)]).summary}" == """
+  expect "{check_padding([:detects_damage], [:set(0x00)]).summary}" == """
                       in place                       other
     field      bytes  rejected  ignored  changed  rejected  ignored  changed  unaltered
     (unnamed)      4         2        0        1         0        0        0          1
     """
 
-  expect not "{check_padding([:set(0x03)]).summary}".contains("unaltered")
+  expect not "{check_padding([:detects_damage], [:set(0x03)]).summary}".contains("unaltered")
 }
 
 // How often the decoder of a 32-bit number is given the bytes of the one sample, which is 0.

@@ -1,7 +1,8 @@
 // Reads a breach's text back, to see which bytes it shows and where it says that they are.
 
 import codec
-import roundtrip { Breach, Damage, Fault, Trial }
+import roundtrip { Breach, Damage, Fault, Trial, check }
+import ./formats { encode_raw }
 
 // These reach well past both sides of the 32 bytes that are shown.
 type Length = Int where 1 <= it <= 90
@@ -71,4 +72,35 @@ test "any other breach shows the first bytes" (size: Length, number: Position) {
   for fault in trials.flat_map(faults_of) + [:encoded_differently(number), :out_of_order(number)] {
     expect range_shown(fault, size).0 == 0
   }
+}
+
+// The breach of a format of 100 bytes whose decoder only checks the first few.
+fn breach_after(checked: Int) -> Text {
+  sample = List.filled_by(100, at => u8(at))
+  report = check(
+    [sample],
+    encode_raw,
+    bytes => if bytes.size == 100 and bytes[..checked] == sample[..checked] {
+      copy bytes
+    } else {
+      none
+    },
+    [:detects_damage],
+    damage: [:flip(0x01)],
+  )
+
+  "{report.broken[0]}"
+}
+
+test "a breach's text shows the damaged byte" {
+  expect breach_after(31)
+    == "sample 0 with flip 01 at byte 31 decoded to another value: "
+      + "000102030405060708090a0b0c0d0e0f101112131415161718191a1b1c1d1e1e... (100 bytes)"
+  expect breach_after(32)
+    == "sample 0 with flip 01 at byte 32 decoded to another value: "
+      + "...101112131415161718191a1b1c1d1e1f212122232425262728292a2b2c2d2e2f... "
+      + "(100 bytes, shown from byte 16)"
+  expect breach_after(90)
+    == "sample 0 with flip 01 at byte 90 decoded to another value: "
+      + "...4a4b4c4d4e4f505152535455565758595b5b5c5d5e5f60616263 (100 bytes, shown from byte 74)"
 }

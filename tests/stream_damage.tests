@@ -1,10 +1,9 @@
 // A stream's damaged message is tried alone, and with the sample's intact bytes after it.
 
 import crc
-import roundtrip { Verdict, check, check_stream }
+import roundtrip { Promise, Verdict, check, check_stream }
 import ./formats {
-  decode_with_parity, encode_big, encode_with_padding, encode_with_parity, faults, first_map,
-  payloads, read_with_padding,
+  check_padding, decode_with_parity, encode_big, encode_with_parity, faults, first_map, payloads,
 }
 
 fn read_with_parity(bytes: [u8]) -> (u16, Int)? {
@@ -34,37 +33,29 @@ test "no message follows the damage if the decoder is given exactly one" {
   expect "{report}".ends_with("kept: detects damage")
 }
 
-fn check_padding(damage: [roundtrip.Damage]) -> roundtrip.Report<u8> {
-  check_stream(
-    [5],
-    encode_with_padding,
-    read_with_padding,
-    [:marks_its_end, :detects_damage],
-    damage: damage,
-  )
-}
+const end_and_damage: List<Promise<u8>> = [:marks_its_end, :detects_damage]
 
 test "damage to a padding length loses the decoder's place" {
-  report = check_padding([:flip(4), :decrement])
+  report = check_padding(end_and_damage, [:flip(4), :decrement])
   row: List<Verdict> = [:rejected, :rejected, :changed, :ignored]
   expect first_map(report).rows.map(each_row => each_row.verdicts) == [row, row]
   expect report.broken.map(breach => breach.promise) == [:detects_damage]
 }
 
 test "a size that's too long only shows with a message after it" {
-  report = check_padding([:flip(4)])
+  report = check_padding(end_and_damage, [:flip(4)])
   expect faults(report) == [(0, :wrong_size(:damaged_and_followed(2, :flip(4)), 8))]
   expect report.broken[0].input == [0x05, 0xfa, 0x05, 0x00, 0x05, 0xfa, 0x01, 0x00]
 }
 
 test "the evidence has no message after it if the fault shows without one" {
-  report = check_padding([:decrement])
+  report = check_padding(end_and_damage, [:decrement])
   expect faults(report) == [(0, :wrong_size(:damaged(2, :decrement), 3))]
   expect report.broken[0].input == [0x05, 0xfa, 0x00, 0x00]
 }
 
 test "taking the intact message's size isn't enough if the bytes are others" {
-  report = check_padding([:insert(1)])
+  report = check_padding(end_and_damage, [:insert(1)])
   expect faults(report) == [(0, :wrong_size(:damaged(2, :insert(1)), 4))]
   expect first_map(report).positions(:changed) == [2, 3]
 }

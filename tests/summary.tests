@@ -1,10 +1,9 @@
 // The summary adds up every map's verdicts by the names that a layout gives to their positions.
 
-import roundtrip { Field, Summary, Tally, check, check_stream, no_layout }
+import roundtrip { Field, Summary, Tally, check, no_layout }
 import ./formats {
-  Refused, check_frames, decode_frame, encode_frame, encode_with_padding, field, fixed_frame_layout,
-  frame_layout, overlapping_layout, padding_layout, payloads, read_with_padding, scattered_layout,
-  tally,
+  check_frames, check_padding, decode_frame, encode_frame, field, fixed_frame_layout, frame_layout,
+  overlapping_layout, padding_layout, payloads, refuse, scattered_layout, tally,
 }
 
 // `==` on a Map would ignore the order of its lines.
@@ -39,8 +38,6 @@ test "bytes are counted even if no damage is tried" {
   expect check_frames([""], [], no_layout, []).summary.unnamed == tally(4, [0, 0, 0], [0, 0, 0])
 }
 
-fn refuse(_payload: List<u8>) -> List<u8> { fail Refused {} }
-
 test "a sample that the encoder refuses adds no line" {
   summary = check(payloads([""]), refuse, decode_frame, [], layout: frame_layout).summary
   expect summary.named.is_empty() and summary.unnamed is none and summary.bad_layouts == []
@@ -67,14 +64,7 @@ test "a name in two places has one line, where it's first listed" {
 }
 
 test "a stream's two tries are counted as one verdict" {
-  report = check_stream(
-    [5],
-    encode_with_padding,
-    read_with_padding,
-    [],
-    damage: [:flip(4), :decrement],
-    layout: padding_layout,
-  )
+  report = check_padding([], [:flip(4), :decrement], padding_layout)
   expect report.summary.named.get("count") == tally(1, [0, 0, 2], [0, 0, 0])
 }
 
@@ -109,7 +99,7 @@ test is_allowed {
   Int.max_value(), Int.min_value() => false
 }
 
-test "a layout changes neither the maps nor the old promises" {
+test "a layout changes neither the maps nor the promises that aren't about a field" {
   is_bad = each(false, true)
   promises: List<roundtrip.Promise<List<u8>>> = [
     :round_trips,

@@ -2,11 +2,11 @@
 
 import roundtrip { Promise, ascending, check, check_stream, descending }
 import ./formats {
-  Refused, decode_big, decode_little, encode_little, decode_with_parity, encode_big, encode_raw,
-  encode_with_parity, faults, payloads,
+  decode_big, decode_little, decode_with_parity, encode_big, encode_little, encode_raw,
+  encode_with_parity, faults, payloads, refuse,
 }
 
-const all_promises: List<Promise<u16>> = [
+const fieldless_promises: List<Promise<u16>> = [
   :round_trips,
   :marks_its_end,
   :canonical,
@@ -15,12 +15,12 @@ const all_promises: List<Promise<u16>> = [
 ]
 
 test "with no samples, every promise is untried" {
-  report = check(List<u16>(), encode_big, decode_big, all_promises + all_promises)
-  expect report.untried == all_promises and report.broken == []
+  report = check(List<u16>(), encode_big, decode_big, fieldless_promises + fieldless_promises)
+  expect report.untried == fieldless_promises and report.broken == []
 }
 
 test "with two samples and the usual damage, none is" {
-  report = check([1, 2], encode_with_parity, decode_with_parity, all_promises)
+  report = check([1, 2], encode_with_parity, decode_with_parity, fieldless_promises)
   expect report.untried == [] and report.broken == []
 }
 
@@ -66,11 +66,9 @@ test "a decoder that rejects everything isn't canonical or detecting damage" {
   expect "{report}".ends_with("untried: is canonical\nuntried: detects damage")
 }
 
-fn refuse(_number: u16) -> List<u8> { fail Refused {} }
-
 test "a sample that the encoder refuses leaves every promise broken, and none untried" {
-  report = check([0x0102], refuse, decode_with_parity, all_promises)
-  expect report.broken.map(breach => breach.promise) == all_promises
+  report = check([0x0102], refuse, decode_with_parity, fieldless_promises)
+  expect report.broken.map(breach => breach.promise) == fieldless_promises
   expect report.untried == [] and not "{report}".contains("untried")
 }
 
@@ -111,14 +109,15 @@ test "intact bytes count as accepted even if they're misread" {
   expect report.broken == [] and report.untried == []
 }
 
-fn is_before_holding(a: u16, b: u16, is_strict: Bool, _held: F64) -> Bool {
+// An order that stores a NaN as `_held` isn't equal to itself.
+fn is_below_or_at(a: u16, b: u16, is_strict: Bool, _held: F64) -> Bool {
   if is_strict { a < b } else { a <= b }
 }
 
 test "one order can be broken and another untried, even if == can't tell which is which" {
   report = check([1], encode_big, decode_big, [
-    :sorts_by(is_before_holding(_, _, false, 0.0 / 0.0)),
-    :sorts_by(is_before_holding(_, _, true, 0.0 / 0.0)),
+    :sorts_by(is_below_or_at(_, _, false, 0.0 / 0.0)),
+    :sorts_by(is_below_or_at(_, _, true, 0.0 / 0.0)),
   ])
 
   expect faults(report) == [(0, :out_of_order(0))] and report.untried.size == 1
