@@ -1,20 +1,18 @@
-// Compares the package with a plain reading of each promise, on formats that are generated. Each
-// is a sound format with a few quirks, so that promises are both kept and broken.
+// A plain reading of each promise, for formats that are generated. Each is a sound format with a
+// few quirks, so that promises are both kept and broken. tests/against_model.tests compares the
+// package with this, so it mustn't call the package.
 
-import roundtrip {
-  Breach, Counts, Damage, Fault, Field, Promise, Tally, Trial, Verdict, ascending, check,
-  check_stream, descending,
-}
+import roundtrip { Breach, Counts, Damage, Fault, Field, Promise, Tally, Trial, Verdict }
 import ./formats { Refused, field }
 
 // With so few values, samples often repeat and damage often turns one into another.
-type Value = u8 where it < 4
+pub type Value = u8 where it < 4
 
 // Makes the decoder give another answer for about one input in sixteen.
-data Quirk { bucket: u8, answer: (Value, Taken)? }
-type Taken = Int where -1 <= it <= 5
+pub data Quirk { bucket: u8, answer: (Value, Taken)? }
+pub type Taken = Int where -1 <= it <= 5
 
-data Format {
+pub data Format {
   is_stream: Bool,
   // Whether each value is followed by a copy of itself.
   is_doubled: Bool,
@@ -34,20 +32,19 @@ data Format {
   mix: Mix,
 } where exceptions.size <= 2 and quirks.size <= 3 and extras.size <= 3 and set_bytes.size <= 2
 
-type Mix = sets_first | sets_last | only_sets
+pub type Mix = sets_first | sets_last | only_sets
 
-type Name = a | b
-data Extra { value: Value, name: Name, start: Edge, end: Edge }
-type Edge = Int where -1 <= it <= 3
+pub type Name = a | b
+pub data Extra { value: Value, name: Name, start: Edge, end: Edge }
+pub type Edge = Int where -1 <= it <= 3
 
 // The caller's `same` may be coarser than `==`, or may find a value unlike itself, as NaN is.
 // With `zero_is_two`, no damage turns a sample into its twin, but damage to another sample can.
-type Sameness = exact | in_pairs | zero_is_two | except_one
+pub type Sameness = exact | in_pairs | zero_is_two | except_one
 
-type Encoding = List<Value> where it.size <= 3
-type Samples = List<Value> where it.size <= 5
+pub type Encoding = List<Value> where it.size <= 3
 
-fn Format.encode(self, value: u8) -> List<u8>? {
+pub fn Format.encode(self, value: u8) -> List<u8>? {
   for (special, bytes) in @exceptions {
     if special == value { return (try bytes).map(byte => u8(byte)) }
   }
@@ -69,7 +66,7 @@ fn Format.read(self, input: [u8]) -> (u8, Int)? {
   (input[0], size)
 }
 
-fn Format.same(self, a: u8, b: u8) -> Bool {
+pub fn Format.same(self, a: u8, b: u8) -> Bool {
   match @sameness {
     :exact => a == b
     :in_pairs => a / 2 == b / 2
@@ -78,7 +75,7 @@ fn Format.same(self, a: u8, b: u8) -> Bool {
   }
 }
 
-fn Format.fields(self, value: u8, bytes: [u8]) -> List<Field> {
+pub fn Format.fields(self, value: u8, bytes: [u8]) -> List<Field> {
   var fields = List<Field>()
   for at in 0..bytes.size {
     if @names[at] is some(name) { fields.push(field(name.name, at, at + 1)) }
@@ -91,7 +88,7 @@ fn Format.fields(self, value: u8, bytes: [u8]) -> List<Field> {
   if @is_listed_backward { fields.reversed() } else { fields }
 }
 
-fn Format.bad_field(self, value: u8, bytes: [u8]) -> Field? {
+pub fn Format.bad_field(self, value: u8, bytes: [u8]) -> Field? {
   var used = Set<Int>()
   for listed in @fields(value, bytes) {
     if listed.start < 0 or listed.end < listed.start or listed.end > bytes.size { return listed }
@@ -112,7 +109,7 @@ fn Format.name_at(self, at: Int, value: u8, bytes: [u8]) -> Text? {
 
 const other_kinds: List<Damage> = [:flip(3), :increment, :decrement, :drop, :repeat, :insert(1)]
 
-fn Format.kinds(self) -> List<Damage> {
+pub fn Format.kinds(self) -> List<Damage> {
   sets = Set.of(@set_bytes).keys().map(byte => Damage.set(byte))
   match @mix {
     :sets_first => sets + other_kinds
@@ -122,7 +119,7 @@ fn Format.kinds(self) -> List<Damage> {
 }
 
 // The bytes after each of `kinds`, in the same order.
-fn Format.alterations(self, bytes: [u8], at: Int) -> List<List<u8>> {
+pub fn Format.alterations(self, bytes: [u8], at: Int) -> List<List<u8>> {
   byte = bytes[at]
   @kinds().map(damage => {
     middle: List<u8> = match damage {
@@ -147,7 +144,7 @@ fn Format.damaged(self, bytes: [u8]) -> List<List<u8>> {
     .filter(altered => altered != bytes)
 }
 
-fn Format.verdict(self, sample: u8, bytes: [u8], damaged: [u8]) -> Verdict {
+pub fn Format.verdict(self, sample: u8, bytes: [u8], damaged: [u8]) -> Verdict {
   if damaged == bytes { return :unaltered }
   verdicts = @tries(sample, bytes, damaged).map(((_, verdict)) => verdict)
   if verdicts.has(:changed) {
@@ -196,10 +193,10 @@ fn Format.misreads(self, left: [u8], intact: u8) -> Bool {
 }
 
 // One piece of damage.
-data Hit { at: Size, damage: Damage, damaged: List<u8>, verdict: Verdict }
+pub data Hit { at: Size, damage: Damage, damaged: List<u8>, verdict: Verdict }
 
 // All of the damage, by position and then by kind.
-fn Format.all_hits(self, sample: u8, bytes: [u8]) -> List<Hit> {
+pub fn Format.all_hits(self, sample: u8, bytes: [u8]) -> List<Hit> {
   var hits = List<Hit>()
   for at in 0..bytes.size {
     for kind, damaged in @alterations(bytes, at) {
@@ -223,7 +220,7 @@ fn Format.hits(self, name: Str, sample: u8, bytes: [u8]) -> List<Hit> {
 }
 
 // Those whose verdicts the promise rules out.
-fn Format.offenses(self, promise: Promise<u8>, sample: u8, bytes: [u8]) -> List<Hit> {
+pub fn Format.offenses(self, promise: Promise<u8>, sample: u8, bytes: [u8]) -> List<Hit> {
   name = name_in(promise) else return []
   @hits(name, sample, bytes).filter(hit => match promise {
     :rejects_damage_to(_) => hit.verdict != :rejected
@@ -232,7 +229,7 @@ fn Format.offenses(self, promise: Promise<u8>, sample: u8, bytes: [u8]) -> List<
   })
 }
 
-fn name_in(promise: Promise<u8>) -> Text? {
+pub fn name_in(promise: Promise<u8>) -> Text? {
   match promise {
     :rejects_damage_to(name) | :detects_damage_to(name) | :ignores_damage_to(name) => name
     else => none
@@ -243,7 +240,7 @@ fn loses_its_place(input: [u8], size: Int, damaged: [u8], bytes: [u8]) -> Bool {
   not [damaged, bytes].any(message => size == message.size and input.starts_with(message))
 }
 
-fn Format.keeps(self, promise: Promise<u8>, sample: u8, samples: [u8]) -> Bool {
+pub fn Format.keeps(self, promise: Promise<u8>, sample: u8, samples: [u8]) -> Bool {
   bytes = @encode(sample) else return false
   (intact, taken) = @read(bytes) else (sample, -1)
   prefixes = List.filled_by(bytes.size, size => copy bytes[..size])
@@ -270,7 +267,12 @@ fn Format.keeps(self, promise: Promise<u8>, sample: u8, samples: [u8]) -> Bool {
   }
 }
 
-fn Format.is_canonical_but_for_second_tries(self, sample: u8, bytes: [u8], samples: [u8]) -> Bool {
+pub fn Format.is_canonical_but_for_second_tries(
+  self,
+  sample: u8,
+  bytes: [u8],
+  samples: [u8],
+) -> Bool {
   (intact, _) = @read(bytes) else (sample, 0)
   prefixes = List.filled_by(bytes.size, size => copy bytes[..size])
   joins = samples.filter_map(other => concat([bytes, try @encode(other)]))
@@ -283,7 +285,7 @@ fn Format.is_canonical_but_for_second_tries(self, sample: u8, bytes: [u8], sampl
 }
 
 // The second tries in which a second encoding is accepted, by position and then by kind.
-fn Format.second_encodings_when_followed(self, bytes: [u8], samples: [u8]) -> List<Trial> {
+pub fn Format.second_encodings_when_followed(self, bytes: [u8], samples: [u8]) -> List<Trial> {
   if not @is_delimited(bytes) { return [] }
   (intact, _) = @read(bytes) else panic("a delimited message is accepted")
   var trials = List<Trial>()
@@ -333,7 +335,7 @@ fn Format.input_of(self, trial: Trial, bytes: [u8], samples: [u8]) -> List<u8>? 
 }
 
 // Whether the breach has the input that its fault describes, and the format does that with it.
-fn Format.shows(self, breach: Breach<u8>, samples: [u8]) -> Bool {
+pub fn Format.shows(self, breach: Breach<u8>, samples: [u8]) -> Bool {
   sample = samples[breach.sample]
   input = breach.input
   bytes = @encode(sample) else return breach.fault == :not_encoded and input.is_empty()
@@ -376,72 +378,15 @@ fn Format.shows(self, breach: Breach<u8>, samples: [u8]) -> Bool {
   }
 }
 
-fn Format.check(self, samples: [u8], promises: [Promise<u8>]) -> roundtrip.Report<u8> {
-  if @is_stream {
-    check_stream(
-      samples,
-      value => @encode_or_fail(value),
-      input => @read_or_fail(input),
-      promises,
-      (a, b) => @same(a, b),
-      damage: @kinds(),
-      layout: (value, bytes) => @fields(value, bytes),
-    )
-  } else {
-    check(
-      samples,
-      value => @encode_or_fail(value),
-      input => (try @read_or_fail(input)).0,
-      promises,
-      (a, b) => @same(a, b),
-      damage: @kinds(),
-      layout: (value, bytes) => @fields(value, bytes),
-    )
-  }
-}
+pub fn Format.encode_or_fail(self, value: u8) -> List<u8> { @encode(value) else fail Refused {} }
 
-fn Format.encode_or_fail(self, value: u8) -> List<u8> { @encode(value) else fail Refused {} }
-
-fn Format.read_or_fail(self, input: [u8]) -> (u8, Int)? {
+pub fn Format.read_or_fail(self, input: [u8]) -> (u8, Int)? {
   answer = @read(input)
   if answer is none and @is_failing { fail Refused {} }
   answer
 }
 
-const all_promises: List<Promise<u8>> = [
-  :round_trips,
-  :marks_its_end,
-  :sorts_by(descending),
-  :rejects_damage_to("a"),
-  :ignores_damage_to("b"),
-  :canonical,
-  :detects_damage_to("a"),
-  :sorts_by(ascending),
-  :rejects_damage_to("b"),
-  :detects_damage,
-  :ignores_damage_to("a"),
-]
-
-test "exactly the declared promises that the model breaks are reported" (
-  format: Format,
-  values: Samples,
-  is_declared: [Bool; 11],
-) {
-  samples = values.map(value => u8(value))
-  var declared = List<Promise<u8>>(), expected = List<(Promise<u8>, Int)>()
-  for at, promise in all_promises {
-    if not is_declared[at] { continue }
-    declared.push(promise)
-    for index, sample in samples {
-      if not format.keeps(promise, sample, samples) { expected.push((promise, index)) }
-    }
-  }
-
-  report = format.check(samples, declared)
-  expect report.broken.map(breach => (breach.promise, Int(breach.sample))) == expected
-}
-
-fn Format.status(self, promise: Promise<u8>, samples: [u8]) -> Str {
+pub fn Format.status(self, promise: Promise<u8>, samples: [u8]) -> Str {
   if samples.any(sample => not @keeps(promise, sample, samples)) { return "BROKEN" }
 
   accepted = samples.filter_map(sample => @encode(sample)).filter(bytes => @read(bytes) is not none)
@@ -458,123 +403,15 @@ fn Format.status(self, promise: Promise<u8>, samples: [u8]) -> Str {
   if is_untried { "untried" } else { "kept" }
 }
 
-test "each promise is called broken, untried or kept, as the model has it" (
-  format: Format,
-  values: Samples,
-) {
-  samples = values.map(value => u8(value))
-  report = format.check(samples, all_promises)
-  expect report.untried
-    == all_promises.filter(promise => format.status(promise, samples) == "untried")
-  expect promise_lines(report)
-    == all_promises.map(promise => format.line(promise, all_promises, samples))
-}
-
-fn promise_lines(report: roundtrip.Report<u8>) -> List<Text> {
-  "{report}".lines()[1..].filter(line => not line.starts_with(" ")).map(line => copy line)
-}
-
 // The line for one of the `listed` promises, which have no repeats.
-fn Format.line(self, promise: Promise<u8>, listed: [Promise<u8>], samples: [u8]) -> Text {
+pub fn Format.line(self, promise: Promise<u8>, listed: [Promise<u8>], samples: [u8]) -> Text {
   line = "{@status(promise, samples)}: {promise}"
   orders = listed.filter(other => other is :sorts_by(_))
   if orders.size > 1 and orders.find(promise) is some(at) { "{line} (order {at})" } else { line }
 }
 
-fn is_never_before(_a: u8, _b: u8) -> Bool { false }
-
-// Some of `all_promises`, or the order that comes after them in the test.
-type Picks = List<Pick> where it.size <= 8
-type Pick = Int where 0 <= it <= 11
-
-test "no two promises print alike, and an order's line has its breaches' number" (
-  format: Format,
-  values: Samples,
-  picks: Picks,
-) {
-  samples = values.map(value => u8(value))
-  choices = all_promises + [:sorts_by(is_never_before)]
-  report = format.check(samples, picks.map(pick => choices[pick]))
-  lines = promise_lines(report)
-  expect Set.of(lines.map(line => copy line.cut(':').1 else "")).size == report.promises.size
-  expect lines == report.promises.map(promise => format.line(promise, report.promises, samples))
-
-  orders = report.promises.filter(promise => promise is :sorts_by(_))
-  for breach in report.broken {
-    if breach.promise is :sorts_by(_) { expect orders[breach.order] == breach.promise }
-  }
-}
-
-test "each breach's input shows its fault again" (format: Format, values: Samples) {
-  samples = values.map(value => u8(value))
-  for breach in format.check(samples, all_promises).broken { expect format.shows(breach, samples) }
-}
-
-test "the first second try that shows a second encoding is the evidence, if nothing else is" (
-  format: Format,
-  values: Samples,
-) {
-  samples = values.map(value => u8(value))
-  stream = Format { ..format, is_stream: true }
-  broken = stream.check(samples, [:canonical]).broken
-  for index, sample in samples {
-    bytes = stream.encode(sample) else continue
-    fault = broken.first_where(breach => breach.sample == index)?.fault
-    if stream.is_canonical_but_for_second_tries(sample, bytes, samples) {
-      trials = stream.second_encodings_when_followed(bytes, samples)
-      expect fault == trials.first().map(trial => Fault.not_canonical(trial))
-    } else {
-      expect fault is some(found) and found is not :not_canonical(:damaged_and_followed(_, _))
-    }
-  }
-}
-
-test "each verdict is what the decoder did" (format: Format, sample: Value) {
-  report = format.check([sample], [])
-  expect report.maps[0]?.bytes == format.encode(sample)
-
-  map = report.maps[0] else return
-  for at in 0..map.bytes.size {
-    for kind, damaged in format.alterations(map.bytes, at) {
-      expect map.verdict(at, format.kinds()[kind]) == format.verdict(sample, map.bytes, damaged)
-    }
-  }
-}
-
-test "a field promise's evidence is its first offense, on the first try that earned it" (
-  format: Format,
-  values: Samples,
-) {
-  samples = values.map(value => u8(value))
-  promises = all_promises.filter(promise => name_in(promise) is not none)
-  for breach in format.check(samples, promises).broken {
-    sample = samples[breach.sample]
-    bytes = format.encode(sample) else continue
-    if format.bad_field(sample, bytes) is some(blamed) {
-      expect breach.fault == :bad_layout(blamed) and breach.input == bytes
-      continue
-    }
-
-    hit = format.offenses(breach.promise, sample, bytes)[0]
-    expect (breach.fault, breach.input) == format.evidence(hit, sample, bytes)
-  }
-}
-
-test "the evidence against detecting damage is the first changed verdict" (
-  format: Format,
-  values: Samples,
-) {
-  samples = values.map(value => u8(value))
-  for breach in format.check(samples, [:detects_damage]).broken {
-    sample = samples[breach.sample]
-    bytes = format.encode(sample) else continue
-    hit = format.all_hits(sample, bytes).filter(each_hit => each_hit.verdict == :changed)[0]
-    expect (breach.fault, breach.input) == format.evidence(hit, sample, bytes)
-  }
-}
-
 // The fault and the input of the first try that earned the hit's verdict.
-fn Format.evidence(self, hit: Hit, sample: u8, bytes: [u8]) -> (Fault, List<u8>) {
+pub fn Format.evidence(self, hit: Hit, sample: u8, bytes: [u8]) -> (Fault, List<u8>) {
   tries = @tries(sample, bytes, hit.damaged)
   (input, _) = tries.filter(((_, verdict)) => verdict == hit.verdict)[0]
   trial: Trial = if input == hit.damaged {
@@ -596,7 +433,7 @@ fn Format.evidence(self, hit: Hit, sample: u8, bytes: [u8]) -> (Fault, List<u8>)
 }
 
 // The summary's line for a name, or for the unnamed bytes.
-fn Format.tally(self, name: Text?, samples: [u8]) -> Tally {
+pub fn Format.tally(self, name: Text?, samples: [u8]) -> Tally {
   var byte_count = 0, unaltered = 0, in_place = List<Verdict>(), other = List<Verdict>()
   for sample in samples {
     bytes = @encode(sample) else continue
@@ -619,77 +456,5 @@ fn counted(verdicts: [Verdict]) -> Counts {
     rejected: verdicts.count(verdict => verdict == :rejected),
     ignored: verdicts.count(verdict => verdict == :ignored),
     changed: verdicts.count(verdict => verdict == :changed),
-  }
-}
-
-test "the summary is the model's" (format: Format, values: Samples) {
-  samples = values.map(value => u8(value))
-  var names = List<Text>(), bad_layouts = List<Size>()
-  for index, sample in samples {
-    bytes = format.encode(sample) else continue
-    if format.bad_field(sample, bytes) is not none {
-      bad_layouts.push(index)
-    } else {
-      for listed in format.fields(sample, bytes) { names.push_unique(listed.name) }
-    }
-  }
-
-  summary = format.check(samples, []).summary
-  expect summary.bad_layouts == bad_layouts and summary.named.keys() == names
-  for name, tally in summary.named { expect tally == format.tally(name, samples) }
-
-  unnamed = format.tally(none, samples)
-  expect summary.unnamed == if unnamed.bytes == 0 { none } else { unnamed }
-}
-
-// Each input that the decoder is given in a check of one sample, in order.
-fn Format.inputs_read(self, sample: u8, promise: Promise<u8>, damage: [Damage]) -> List<List<u8>> {
-  var inputs = List<List<u8>>()
-  if @is_stream {
-    _ = check_stream(
-      [sample],
-      value => @encode_or_fail(value),
-      input => {
-        inputs.push(input)
-        @read_or_fail(input)
-      },
-      [promise],
-      (a, b) => @same(a, b),
-      damage: damage,
-      layout: (value, bytes) => @fields(value, bytes),
-    )
-  } else {
-    _ = check(
-      [sample],
-      value => @encode_or_fail(value),
-      input => {
-        inputs.push(input)
-        (try @read_or_fail(input)).0
-      },
-      [promise],
-      (a, b) => @same(a, b),
-      damage: damage,
-      layout: (value, bytes) => @fields(value, bytes),
-    )
-  }
-
-  inputs
-}
-
-test "an unaltered byte costs no call of the decoder, whatever is promised" (
-  format: Format,
-  sample: Value,
-  written: Value,
-) {
-  bytes = format.encode(sample) else return
-  for promise in all_promises {
-    undamaged = format.inputs_read(sample, promise, [])
-    inputs = format.inputs_read(sample, promise, [:set(written)])
-    if bytes.all(byte => byte == written) { expect inputs == undamaged }
-
-    // These are an unaltered byte's two tries. A breach at another byte can end a search early.
-    for tried in [bytes, bytes + bytes] {
-      expect inputs.count(input => input == tried) <= undamaged.count(input => input == tried)
-    }
   }
 }
