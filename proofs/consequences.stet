@@ -5,12 +5,6 @@ part of proved
 proof fn true_maps_have_true_unaltered<C: Check>(report: Report<Int>, setup: Setup<Int>) {
   require has_true_maps<C>(report, setup)
   claim has_true_unaltered(report, setup.kinds)
-
-  prove every bytes: List<u8>, damage: Damage {
-    every position, byte in bytes {
-      (damage.altered(bytes, position) == bytes) == (damage == :set(byte))
-    }
-  }
 }
 
 proof fn true_maps_hide_no_misreading<C: Check>(report: Report<Int>, setup: Setup<Int>) {

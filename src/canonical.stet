@@ -22,8 +22,8 @@ pub fn against_canonical_form<T: Owned>(
 
   claim if result is some(found) { shows_another(found, sample, others, encode, decode, same) }
 
-  proof damage_is_all_tried(sample, :alone, others, encode, decode, same)
-  proof damage_is_all_tried(sample, :followed, others, encode, decode, same)
+  proof kept_damage_passes(sample, :alone, others, encode, decode, same)
+  proof kept_damage_passes(sample, :followed, others, encode, decode, same)
 
   // A join's value isn't compared with the other samples, since that would take cubic time. Bytes
   // with a stray one are judged as a join is.
@@ -118,8 +118,6 @@ fn first_intact_or_cut<T: Owned>(sample: Encoded<T>, passes: fn([u8]) -> Bool) -
   if not passes(sample.bytes) { return not_canonical(:intact, sample.bytes) }
 
   for size in 0..sample.bytes.size {
-    invariant every shorter in 0..size { passes(bytes[..shorter]) }
-
     if not passes(sample.bytes[..size]) { return not_canonical(:cut(size), sample.bytes[..size]) }
   }
 
@@ -136,10 +134,6 @@ fn first_damaged<T: Owned>(sample: Encoded<T>, which: Try, passes: fn([u8]) -> B
   if not which.is_made_for(sample) { return none }
 
   for position in 0..sample.bytes.size {
-    invariant every earlier in 0..position {
-      every row in sample.map.rows { holds_if_accepted(sample.bytes, row, earlier, which, passes) }
-    }
-
     for at, row in sample.map.rows {
       invariant every done in sample.map.rows[..at] {
         holds_if_accepted(sample.bytes, done, position, which, passes)
@@ -168,10 +162,6 @@ fn first_join<T: Owned>(
   claim is_failed_trial(result, sample, others, passes)
 
   for index in 0..others.size {
-    invariant every done in 0..index {
-      if others[done] is some(other) { holds_if_it_fits(sample.bytes + other.bytes, passes) }
-    }
-
     next = others[index] else continue
     input = concat([sample.bytes, next.bytes])
     if not passes(input) { return not_canonical(:joined(index), input) }
@@ -318,7 +308,8 @@ spec fn holds_if_it_fits(input: [u8], holds: fn([u8]) -> Bool) -> Bool {
   input.size > Size.max_items() or holds(input)
 }
 
-proof fn damage_is_all_tried<T: Owned>(
+// If the rule holds, no damage that a search tries again can fail.
+proof fn kept_damage_passes<T: Owned>(
   sample: Encoded<T>,
   which: Try,
   others: [Encoded<T>?],
