@@ -79,8 +79,8 @@ pub fn verdict_on_both<T: Owned>(
 }
 
 // Makes this try in a stream. The `damaged` message was made from `bytes`, which stand for
-// `intact`.
-fn Try.outcome<T: Owned>(
+// `intact`. Without `inline`, a stream of short messages takes a fifth longer to check.
+inline fn Try.outcome<T: Owned>(
   self,
   damaged: [u8],
   bytes: [u8],
